@@ -1,0 +1,95 @@
+// A set of the cells in one square, with a bit for each.
+import ./grid { Area, Offset, Spot, Square, side }
+
+pub type Mask { rows: [u32; side] = [0; side] }
+
+pub fn Mask.empty() -> Mask {
+  claim every spot: Spot { not result.has(spot) }
+
+  Mask {}
+}
+
+// Returns the cells of the square that lie in the area.
+pub fn Mask.of_area(square: Square, area: Area) -> Mask {
+  claim every spot: Spot { result.has(spot) == area.has(square.x(spot), square.y(spot)) }
+
+  inside = area.overlap(square.area()) else return Mask.empty()
+  Mask.block(inside.left % side, inside.top % side, inside.right % side, inside.bottom % side)
+}
+
+// Returns a rectangle of cells, which includes its edges.
+pub fn Mask.block(left: Offset, top: Offset, right: Offset, bottom: Offset) -> Mask {
+  claim every spot: Spot {
+    result.has(spot) == (left <= spot % side <= right and top <= spot / side <= bottom)
+  }
+
+  var mask = Mask {}
+  bits = bits_between(left, right)
+  for row in top..bottom + 1 { mask.rows[row] = bits }
+  mask
+}
+
+fn bits_between(low: Offset, high: Offset) -> u32 {
+  claim every bit in 0..32 { has_bit(result, bit) == (low <= bit <= high) }
+
+  (u32.max_value() <<% low) & (u32.max_value() >> (side - 1 - high))
+}
+
+fn has_bit(bits: u32, bit: Offset) -> Bool { ((bits >> bit) & 1) == 1 }
+
+pub fn Mask.has(self, spot: Spot) -> Bool { has_bit(@rows[spot / side], spot % side) }
+
+pub fn Mask.add(edit self, added: Spot) {
+  claim every spot: Spot { @has(spot) == (spot == added or (old self).has(spot)) }
+
+  @rows[added / side] |= u32(1) << (added % side)
+}
+
+pub fn Mask.is_empty(self) -> Bool {
+  claim result == every spot: Spot { not @has(spot) }
+
+  @rows.all(bits => bits == 0)
+}
+
+pub fn Mask.count(self) -> Int { @rows.sum(bits => Int(bits.count_ones())) }
+
+pub fn Mask.union(self, other: Mask) -> Mask {
+  claim every spot: Spot { result.has(spot) == (@has(spot) or other.has(spot)) }
+
+  var mask = Mask {}
+  for row in 0..side { mask.rows[row] = @rows[row] | other.rows[row] }
+  mask
+}
+
+pub fn Mask.intersection(self, other: Mask) -> Mask {
+  claim every spot: Spot { result.has(spot) == (@has(spot) and other.has(spot)) }
+
+  var mask = Mask {}
+  for row in 0..side { mask.rows[row] = @rows[row] & other.rows[row] }
+  mask
+}
+
+pub fn Mask.without(self, other: Mask) -> Mask {
+  claim every spot: Spot { result.has(spot) == (@has(spot) and not other.has(spot)) }
+
+  var mask = Mask {}
+  for row in 0..side { mask.rows[row] = @rows[row] & ~other.rows[row] }
+  mask
+}
+
+pub fn Mask.overlaps(self, other: Mask) -> Bool {
+  claim result == any spot: Spot { @has(spot) and other.has(spot) }
+
+  not @intersection(other).is_empty()
+}
+
+// Visits the cells in order, row by row.
+pub inline fn Mask.each_spot<E>(self, visit: fn(Spot) fails E) {
+  for row in 0..side {
+    var bits = @rows[row]
+    while bits != 0 {
+      visit(row * side + bits.trailing_zeros())
+      bits &= bits - 1
+    }
+  }
+}
