@@ -1,8 +1,4 @@
-fn mask_of(spots: [Spot]) -> Mask {
-  var mask = Mask.empty()
-  for spot in spots { mask.add(spot) }
-  mask
-}
+import ./samples { mask_of }
 
 test "a mask visits and counts each of its cells once, in order" (spots: List<Spot>) {
   var visited = List<Spot>()

@@ -1,0 +1,85 @@
+// Works out which survey shows in each cell of a square, without looking at any value.
+import bytes { Bytes }
+import time
+import ./grid { Spot }
+import ./mask { Mask }
+
+pub type PatchId = Int where it >= 1
+
+// Orders surveys by date, and those of one date by submission. `survey` is the id of the patch that
+// the survey was submitted as, and it stays the same when that patch is joined to others.
+pub data Stamp { date: time.Date, survey: PatchId }
+
+pub Stamp is Ordered
+pub Stamp is Bytes
+
+// The cells that one survey has in one square. `patch` is the patch whose tile holds their values.
+pub data Layer { patch: PatchId, stamp: Stamp, cells: Mask }
+
+// Says that no layer has the cell from a survey that's newer than `stamp`.
+pub spec fn none_newer(layers: [Layer], spot: Spot, stamp: Stamp) -> Bool {
+  every layer in layers {
+    if layer.cells.has(spot) { layer.stamp <= stamp }
+  }
+}
+
+// Says that the survey has the cell, in the layer's patch.
+pub spec fn comes_from(layers: [Layer], spot: Spot, shown: Layer) -> Bool {
+  any layer in layers {
+    layer.patch == shown.patch and layer.stamp == shown.stamp and layer.cells.has(spot)
+  }
+}
+
+pub spec fn is_surveyed(layers: [Layer], spot: Spot) -> Bool {
+  any layer in layers { layer.cells.has(spot) }
+}
+
+// Returns the part of each layer that shows in the wanted cells, newest first. A layer that's
+// wholly buried is left out.
+pub fn uncover(layers: [Layer], wanted: Mask) -> List<Layer> {
+  claim every shown in result, spot: Spot {
+    if shown.cells.has(spot) {
+      wanted.has(spot) and comes_from(layers, spot, shown) and none_newer(layers, spot, shown.stamp)
+    }
+  }
+
+  claim every spot: Spot {
+    is_surveyed(result, spot) == (wanted.has(spot) and is_surveyed(layers, spot))
+  }
+
+  claim every shown in result { not shown.cells.is_empty() }
+
+  var newest_first = copy layers
+  newest_first.sort_with((a, b) => a.stamp > b.stamp)
+
+  var shown = List<Layer>(), uncovered = wanted
+  for at, layer in newest_first {
+    invariant every spot: Spot {
+      uncovered.has(spot) == (wanted.has(spot) and not is_surveyed(newest_first[..at], spot))
+    }
+    invariant every spot: Spot {
+      is_surveyed(shown, spot) == (wanted.has(spot) and not uncovered.has(spot))
+    }
+    invariant every part in shown, spot: Spot {
+      if part.cells.has(spot) {
+        comes_from(newest_first, spot, part) and none_newer(newest_first, spot, part.stamp)
+      }
+    }
+
+    cells = layer.cells.intersection(uncovered)
+    if cells.is_empty() { continue }
+    shown.push(Layer { ..layer, cells })
+    uncovered = uncovered.without(cells)
+  }
+
+  shown
+}
+
+// Returns the cells that any of the layers has.
+pub fn cells_of(layers: [Layer]) -> Mask {
+  claim every spot: Spot { result.has(spot) == is_surveyed(layers, spot) }
+
+  var cells = Mask.empty()
+  for layer in layers { cells = cells.union(layer.cells) }
+  cells
+}
