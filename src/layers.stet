@@ -34,6 +34,13 @@ pub spec fn is_surveyed(layers: [Layer], spot: Spot) -> Bool {
   any layer in layers { layer.cells.has(spot) }
 }
 
+// Says that no cell has two surveys.
+pub spec fn is_flat(layers: [Layer]) -> Bool {
+  every a in layers, b in layers, spot: Spot {
+    if a.cells.has(spot) and b.cells.has(spot) { a.stamp == b.stamp and a.patch == b.patch }
+  }
+}
+
 // Returns the part of each layer that shows in the wanted cells, newest first. A layer that's
 // wholly buried is left out.
 pub fn uncover(layers: [Layer], wanted: Mask) -> List<Layer> {
@@ -48,6 +55,7 @@ pub fn uncover(layers: [Layer], wanted: Mask) -> List<Layer> {
   }
 
   claim every shown in result { not shown.cells.is_empty() }
+  claim is_flat(result)
 
   var newest_first = copy layers
   newest_first.sort_with((a, b) => a.stamp > b.stamp)
@@ -57,14 +65,18 @@ pub fn uncover(layers: [Layer], wanted: Mask) -> List<Layer> {
     invariant every spot: Spot {
       uncovered.has(spot) == (wanted.has(spot) and not is_surveyed(newest_first[..at], spot))
     }
+
     invariant every spot: Spot {
       is_surveyed(shown, spot) == (wanted.has(spot) and not uncovered.has(spot))
     }
+
     invariant every part in shown, spot: Spot {
       if part.cells.has(spot) {
         comes_from(newest_first, spot, part) and none_newer(newest_first, spot, part.stamp)
       }
     }
+
+    invariant is_flat(shown)
 
     cells = layer.cells.intersection(uncovered)
     if cells.is_empty() { continue }

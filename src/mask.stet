@@ -83,13 +83,24 @@ pub fn Mask.overlaps(self, other: Mask) -> Bool {
   not @intersection(other).is_empty()
 }
 
-// Visits the cells in order, row by row.
-pub inline fn Mask.each_spot<E>(self, visit: fn(Spot) fails E) {
+// Returns the cells in order, row by row.
+pub fn Mask.spots(self) -> List<Spot> {
+  claim every spot: Spot { result.has(spot) == @has(spot) }
+
+  var spots = List<Spot>()
+  spots.reserve(@count())
   for row in 0..side {
-    var bits = @rows[row]
-    while bits != 0 {
-      visit(row * side + bits.trailing_zeros())
-      bits &= bits - 1
+    invariant every spot: Spot { spots.has(spot) == (spot < row * side and @has(spot)) }
+
+    if @rows[row] == 0 { continue }
+    for column in 0..side {
+      invariant every spot: Spot {
+        spots.has(spot) == (spot < row * side + column and @has(spot))
+      }
+
+      if has_bit(@rows[row], column) { spots.push(row * side + column) }
     }
   }
+
+  spots
 }

@@ -1,10 +1,9 @@
 import ./samples { mask_of }
 
-test "a mask visits and counts each of its cells once, in order" (spots: List<Spot>) {
-  var visited = List<Spot>()
-  mask_of(spots).each_spot(spot => visited.push(spot))
-  expect visited == Set.of(spots).keys().sorted()
-  expect mask_of(spots).count() == visited.size
+test "a mask lists and counts each of its cells once, in order" (spots: List<Spot>) {
+  listed = mask_of(spots).spots()
+  expect listed == Set.of(spots).keys().sorted()
+  expect mask_of(spots).count() == listed.size
 }
 
 test "an area is cut off at the edges of a square" {
