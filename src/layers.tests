@@ -1,4 +1,4 @@
-import ./samples { layer_of, mask_of }
+import ./samples { layer_of }
 
 const everything = Mask.block(0, 0, 31, 31)
 
@@ -19,5 +19,5 @@ test "a layer is buried by several that each cover a part of it" {
 
 test "a layer that only shows outside the wanted cells is left out" {
   layers = [layer_of(1, 10, [0, 1]), layer_of(2, 11, [1])]
-  expect uncover(layers, mask_of([1, 5])) == [layer_of(2, 11, [1])]
+  expect uncover(layers, Mask.of([1, 5])) == [layer_of(2, 11, [1])]
 }

@@ -1,4 +1,5 @@
 // A set of the cells in one square, with a bit for each.
+import bytes { Bytes }
 import ./grid { Area, Offset, Spot, Square, side }
 
 pub type Mask { rows: [u32; side] = [0; side] }
@@ -7,6 +8,12 @@ pub fn Mask.empty() -> Mask {
   claim every spot: Spot { not result.has(spot) }
 
   Mask {}
+}
+
+pub fn Mask.of(spots: [Spot]) -> Mask {
+  var mask = Mask.empty()
+  for spot in spots { mask.add(spot) }
+  mask
 }
 
 // Returns the cells of the square that lie in the area.
@@ -103,4 +110,32 @@ pub fn Mask.spots(self) -> List<Spot> {
   }
 
   spots
+}
+
+// How a mask is saved. Most are rectangles or a few cells, which take far less room than a bitmap.
+pub type Shape =
+  | block(left: Offset, top: Offset, right: Offset, bottom: Offset)
+  | spots(List<Spot>)
+  | bitmap([u32; side])
+
+pub Shape is Bytes
+
+// Above this many cells, a bitmap is smaller than a list.
+const most_listed = 64
+
+pub fn Mask.shape(self) -> Shape {
+  top = @rows.find_where(bits => bits != 0) else return :spots([])
+  bottom = @rows.find_last_where(bits => bits != 0) else panic("the top row has a cell")
+  left = Offset(@rows[top].trailing_zeros())
+  right = Offset(@rows[top].bit_width() - 1)
+  if self == Mask.block(left, top, right, bottom) { return :block(left, top, right, bottom) }
+  if @count() <= most_listed { :spots(@spots()) } else { :bitmap(@rows) }
+}
+
+pub fn Shape.mask(self) -> Mask {
+  match self {
+    :block(left, top, right, bottom) => Mask.block(left, top, right, bottom)
+    :spots(spots) => Mask.of(spots)
+    :bitmap(rows) => Mask { rows }
+  }
 }

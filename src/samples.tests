@@ -8,15 +8,9 @@ import ./tile { Covers, no_covers }
 
 pub fn june(day: Int) -> time.Date { time.Date.of(2020, 6, day) else panic("June has 30 days") }
 
-pub fn mask_of(spots: [Spot]) -> Mask {
-  var mask = Mask.empty()
-  for spot in spots { mask.add(spot) }
-  mask
-}
-
 // A layer of a patch that was surveyed on this day of June, and hasn't been joined.
 pub fn layer_of(patch: PatchId, day: Int, spots: [Spot]) -> Layer {
-  Layer { patch, stamp: Stamp { date: june(day), survey: patch }, cells: mask_of(spots) }
+  Layer { patch, stamp: Stamp { date: june(day), survey: patch }, cells: Mask.of(spots) }
 }
 
 // Gives every one of these cells the same value.
