@@ -1,0 +1,68 @@
+// Reads the parts of patches' files, and checks each against its checksum.
+import bytes
+import io
+import ./grid { Square }
+import ./layers { Layer, PatchId, cells_of }
+import ./patch { BandEntry, Block, Directory, Page, Patch }
+import ./tile { Covers }
+
+pub data Damaged { file: Text }
+
+pub Damaged is Shown {
+  fn text(self) -> Text { "{@file} is damaged" }
+}
+
+// What a page says of a tile that hasn't been opened.
+pub data ListedTile { square: Square, layers: List<Layer>, values: Block }
+
+// A map may have more patches than a process may have open files.
+const most_open_files = 128
+
+pub type Reader { folder: Path, files: Map<PatchId, io.File> }
+
+pub fn Reader.new(folder: Path) -> Reader { Reader { folder, files: Map() } }
+
+pub fn file_name(id: PatchId) -> Text { "{id.zero_pad(6)}.patch" }
+
+pub fn Reader.bands(edit self, source: Patch) -> List<BandEntry> {
+  encoded = @read_block(source.id, source.directory)
+  directory = bytes.try_decode<Directory>(encoded) else fail damaged(source.id)
+  directory.bands
+}
+
+pub fn Reader.list_tiles(edit self, source: Patch, entry: BandEntry) -> List<ListedTile> {
+  page = bytes.try_decode<Page>(@read_block(source.id, entry.page)) else fail damaged(source.id)
+  page.tiles.map(listed => ListedTile {
+    square: Square { band: entry.band, column: listed.column },
+    layers: listed.layers.map(layer => Layer {
+      patch: source.id,
+      stamp: layer.stamp,
+      cells: layer.cells.mask(),
+    }),
+    values: listed.values,
+  })
+}
+
+pub fn Reader.open_tile(edit self, source: Patch, listed: ListedTile) -> Covers {
+  cells = cells_of(listed.layers)
+  slots = patch.slots_of(source.kind, source.bounds, listed.square, cells)
+  encoded = @read_block(source.id, listed.values)
+  patch.decode_tile(encoded, slots, cells) else fail damaged(source.id)
+}
+
+fn Reader.read_block(edit self, id: PatchId, block: Block) -> List<u8> {
+  if not @files.has(id) { @open_file(id) }
+  file = @files.get(id) else panic("the file was just opened")
+  contents = file.read_exact(block.at, block.size) else fail damaged(id)
+  if patch.checksum(contents) != block.checksum { fail damaged(id) }
+  contents
+}
+
+fn Reader.open_file(edit self, id: PatchId) {
+  if @files.size == most_open_files { @files.clear() }
+  file = io.open("{@folder}/{file_name(id)}")
+  if file.read_exact(0, patch.magic.size) != patch.magic.bytes { fail damaged(id) }
+  @files[id] = file
+}
+
+fn damaged(id: PatchId) -> Damaged { Damaged { file: file_name(id) } }
