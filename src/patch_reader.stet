@@ -24,6 +24,13 @@ pub fn Reader.new(folder: Path) -> Reader { Reader { folder, files: Map() } }
 
 pub fn file_name(id: PatchId) -> Text { "{id.zero_pad(6)}.patch" }
 
+// Returns none for a file that isn't a patch.
+pub fn id_in_file_name(name: Str) -> PatchId? {
+  digits = try name.strip_suffix(".patch")
+  id = try PatchId.of(try digits.parse_digits(10))
+  if file_name(id) == name { id } else { none }
+}
+
 pub fn Reader.bands(edit self, source: Patch) -> List<BandEntry> {
   encoded = @read_block(source.id, source.directory)
   directory = bytes.try_decode<Directory>(encoded) else fail damaged(source.id)

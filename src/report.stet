@@ -1,0 +1,28 @@
+// The text that the commands print.
+import unicode
+import ./catalog { Catalog }
+import ./patch { Patch }
+
+pub fn patch_list(current: Catalog) -> Text {
+  heading = "{current.width} x {current.height} cells, {current.patches.size.with_noun("patch", "patches")}\n"
+  if current.patches.is_empty() { return heading }
+
+  var rows: List<List<Text>> = [["patch", "kind", "area", "cells", "tiles", "surveyed"]]
+  for listed in current.newest_first() {
+    rows.push([
+      "{listed.id}",
+      listed.kind.name,
+      "{listed.bounds}",
+      "{listed.cell_count}",
+      "{listed.tile_count}",
+      dates(listed),
+    ])
+  }
+
+  heading + unicode.format_table(rows, [:right, :left, :left, :right, :right])
+}
+
+fn dates(listed: Patch) -> Text {
+  (first, last) = (listed.oldest.date, listed.newest.date)
+  if first == last { "{first}" } else { "{first} to {last}" }
+}
