@@ -12,6 +12,11 @@ pub fn Catalog.area(self) -> Area {
   Area { left: 0, top: 0, right: @width - 1, bottom: @height - 1 }
 }
 
+pub fn Catalog.new_id(edit self) -> PatchId {
+  @next_id += 1
+  @next_id - 1
+}
+
 pub fn Catalog.lists(self, id: Int) -> Bool { @patches.any(listed => listed.id == id) }
 
 pub fn Catalog.newest_first(self) -> List<Patch> {

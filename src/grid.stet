@@ -90,6 +90,36 @@ pub fn Square.area(self) -> Area {
   Area { left: @x(0), top: @y(0), right: @x(spot_count - 1), bottom: @y(spot_count - 1) }
 }
 
+pub data Cell { x: Coordinate, y: Coordinate }
+
+pub Cell is Shown {
+  fn text(self) -> Text { "{@x},{@y}" }
+}
+
+pub Cell is FromText {
+  misfit = "must be a cell, such as 40,25"
+
+  fn read(text: Str) -> Cell? {
+    (x, y) = try read_pair(text)
+    Cell { x: try Coordinate.of(x), y: try Coordinate.of(y) }
+  }
+}
+
+// Reads two whole numbers with a comma between them.
+pub fn read_pair(text: [u8]) -> (Int, Int)? {
+  (first, second) = text.cut(',')
+  (try first.trim().to_int(), try (try second).trim().to_int())
+}
+
+pub fn Cell.area(self) -> Area { Area.of_cell(@x, @y) }
+pub fn Cell.square(self) -> Square { Square.holding(@x, @y) }
+
+// A number that's different for each cell, and sorts cells by their squares.
+pub fn Cell.tile_order(self) -> Int {
+  square = @square()
+  (square.band * (max_extent / side) + square.column) * spot_count + spot_of(@x, @y)
+}
+
 test "areas that only touch don't overlap" {
   area = Area { left: 0, top: 0, right: 4, bottom: 4 }
   expect area.overlap(Area { left: 5, top: 0, right: 9, bottom: 4 }) is none

@@ -1,5 +1,6 @@
 // These tests run the real main on a simulated machine.
 import server/scenarios { CommandResult, read_file_bytes, run_command, write_file }
+import ./samples { june }
 
 // Runs a test's commands beside an empty map, in the folder m.
 fn with_map(scene: fn()) {
@@ -36,5 +37,69 @@ test "a damaged catalog is reported" with scenarios {
     saved = read_file_bytes("m/catalog") else panic("init saves a catalog")
     write_file("m/catalog", saved[..saved.size - 1])
     expect run_command("patches m") == failure(3, "the catalog is damaged")
+  })
+}
+
+// Runs a command that has to succeed, and returns what it printed.
+fn output_of(arguments: Str, input: Str = "") -> Text {
+  outcome = run_command(arguments, input)
+  expect (outcome.exit_code, outcome.stderr) == (0, "")
+  outcome.stdout
+}
+
+fn dense(at: Str, day: Int, rows: Str) {
+  _ = output_of("submit-dense m - --date {june(day)} --at {at}", rows)
+}
+
+fn scattered(day: Int, lines: Str) {
+  _ = output_of("submit-scattered m - --date {june(day)}", lines)
+}
+
+test "each survey becomes a patch, and they're listed by date" with scenarios {
+  with_map(() => {
+    write_file("rows", "# north ridge\r\n1 2.5 .\r\n\r\n0\t100  3\r\n")
+    expect output_of("submit-dense m rows --date 2020-06-10 --at 31,5")
+      == "patch 1: 5 cells in 31,5 to 33,6, surveyed 2020-06-10\n"
+    scattered(20, "x,y,cover\n99,99,1\n0, 70, 2\n")
+    scattered(1, "7,7,0")
+    expect output_of("patches m") == """
+      100 x 100 cells, 3 patches
+      patch  kind       area           cells  tiles  surveyed
+          2  scattered  0,70 to 99,99      2      2  2020-06-20
+          1  dense      31,5 to 33,6       5      2  2020-06-10
+          3  scattered  7,7 to 7,7         1      1  2020-06-01
+
+      """
+  })
+}
+
+test "a survey with a mistake is refused whole" with scenarios {
+  bad_cover = "a cover is a percentage from 0 to 100, with at most two decimal places"
+  (command, input, message) = each(
+    ("submit-dense --at 0,0", "1 2\n3 101\n", "line 2: {bad_cover}"),
+    ("submit-dense --at 0,0", "1 2\n\n3\n", "line 3: this row isn't as long as the first"),
+    ("submit-dense --at 99,0", "1 2\n", "line 1: this goes outside the map"),
+    ("submit-dense --at 0,99", "1\n2\n", "line 2: this goes outside the map"),
+    ("submit-dense --at 0,0", ". .\n", "the survey has no values"),
+    ("submit-scattered", "", "the survey has no values"),
+    ("submit-scattered", "1,1,5\n1,2\n", "line 2: expected x,y,cover"),
+    ("submit-scattered", "1,1,\n", "line 1: {bad_cover}"),
+    ("submit-scattered", "-1,1,5\n", "line 1: this goes outside the map"),
+    ("submit-scattered", "1,100,5\n", "line 1: this goes outside the map"),
+    ("submit-scattered", "1,1,5\n2,1,5\n1,1,6\n", "line 3: this cell is already in the survey"),
+  )
+
+  with_map(() => {
+    expect run_command("{command} m - --date 2020-06-01", input) == failure(1, message)
+    expect output_of("patches m") == "100 x 100 cells, 0 patches\n"
+  })
+}
+
+test "a survey may be from today, but not from the future" with scenarios {
+  with_map(() => {
+    _ = output_of("submit-scattered m - --date {time.date(Clock.now())}", "1,1,5")
+    later = time.date(Clock.now() + 48h)
+    expect run_command("submit-scattered m - --date {later}", "1,1,5")
+      == failure(1, "{later} is in the future")
   })
 }

@@ -22,6 +22,10 @@ pub fn patch_list(current: Catalog) -> Text {
   heading + unicode.format_table(rows, [:right, :left, :left, :right, :right])
 }
 
+pub fn sealed(added: Patch) -> Text {
+  "patch {added.id}: {added.cell_count.with_noun("cell", "cells")} in {added.bounds}, surveyed {dates(added)}\n"
+}
+
 fn dates(listed: Patch) -> Text {
   (first, last) = (listed.oldest.date, listed.newest.date)
   if first == last { "{first}" } else { "{first} to {last}" }

@@ -4,10 +4,14 @@
 // replaced. Changes take turns by a lock on the map's folder. Reads don't wait for them. They share
 // a lock on `patches`, which only puts off the removal of files that they may still need.
 import io
+import time
 import ./catalog { Catalog }
 import ./grid { Extent }
-import ./layers { PatchId }
+import ./layers { PatchId, Stamp }
+import ./patch { Patch }
 import ./patch_reader { Damaged }
+import ./patch_writer
+import ./survey { Survey }
 
 pub table FolderError | message: Str {
   no_map              | "there's no map in that folder"
@@ -30,17 +34,35 @@ pub fn create(folder: Path, width: Extent, height: Extent) {
 }
 
 // Passes on the catalog as it is now. Its patches stay readable until `look` returns.
-pub fn view<E>(folder: Path, look: fn(Catalog) fails E) {
+pub fn view<T: Owned, E>(folder: Path, look: fn(Catalog) -> T fails E) -> T {
   _pin = io.lock("{patches_folder(folder)}/", shared: true) catch e { fail_to_open(e) }
   look(load_catalog(folder))
 }
 
+// Seals a survey as a new patch.
+pub fn submit(folder: Path, submitted: Survey, date: time.Date) -> Patch {
+  change(folder, (edit current) => {
+    id = current.new_id()
+    added = patch_writer.write(
+      patch_path(folder, id),
+      id,
+      submitted.kind(),
+      submitted.bounds,
+      add => { submitted.each_tile(Stamp { date, survey: id }, add) },
+    )
+
+    current.patches.push(added)
+    added
+  })
+}
+
 // Every change goes through here. `work` writes any new patches, and lists them in the catalog.
-pub fn change<E>(folder: Path, work: fn(edit Catalog) fails E) {
+fn change<T: Owned, E>(folder: Path, work: fn(edit Catalog) -> T fails E) -> T {
   _turn = io.lock("{folder}/") catch e { fail_to_open(e) }
   var current = load_catalog(folder)
-  work(edit current)
+  outcome = work(edit current)
   commit(folder, current)
+  outcome
 }
 
 fn commit(folder: Path, current: Catalog) {
@@ -67,8 +89,10 @@ fn sweep(folder: Path, current: Catalog) {
   for id in unlisted { remove_patch(folder, id) }
 }
 
-fn remove_patch(folder: Path, id: PatchId) {
-  io.remove("{patches_folder(folder)}/{patch_reader.file_name(id)}", durable: false)
+fn remove_patch(folder: Path, id: PatchId) { io.remove(patch_path(folder, id), durable: false) }
+
+fn patch_path(folder: Path, id: PatchId) -> Path {
+  "{patches_folder(folder)}/{patch_reader.file_name(id)}"
 }
 
 fn stored_ids(folder: Path) -> List<PatchId> {

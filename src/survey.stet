@@ -1,0 +1,153 @@
+// A crew's survey: reading it from text, and cutting it into tiles.
+import io
+import ./cover { Cover }
+import ./grid { Area, Cell, Coordinate, Square, SquareIndex, side, spot_of }
+import ./layers { Layer, Stamp }
+import ./mask { Mask }
+import ./patch { Kind }
+import ./tile { Tile, no_covers }
+
+// A survey has at least one value, and lies inside the map that it was read for.
+pub type Survey { pub readonly bounds: Area, values: Values }
+
+type Values =
+  | dense(List<Cover?>)      // row by row
+  | scattered(List<Sample>)  // in the order of their squares
+
+data Sample { cell: Cell, cover: Cover, line_number: Int }
+
+pub table Problem | message: Str {
+  bad_cover       | "a cover is a percentage from 0 to 100, with at most two decimal places"
+  ragged          | "this row isn't as long as the first"
+  outside         | "this goes outside the map"
+  bad_sample      | "expected x,y,cover"
+  repeated_cell   | "this cell is already in the survey"
+}
+
+pub type BadSurvey = at_line(Int, Problem) | no_cells
+
+pub BadSurvey is Shown {
+  fn text(self) -> Text {
+    match self {
+      :at_line(line_number, problem) => "line {line_number}: {problem.message}"
+      :no_cells => "the survey has no values"
+    }
+  }
+}
+
+// Reads a rectangle whose first cell is `corner`. Each line is a row of covers with spaces between
+// them, in which a dot is a cell that wasn't surveyed.
+pub fn read_dense(take input: io.Reader, corner: Cell, land: Area) -> Survey {
+  var covers = List<Cover?>(), width = 0, height = 0
+  each_line(input, (line, line_number) => {
+    row_start = covers.size
+    for word in line.words() {
+      covers.push(if word == ".".bytes { none } else { read_cover(word, line_number) })
+    }
+
+    if height == 0 { width = covers.size }
+    if covers.size - row_start != width { fail BadSurvey.at_line(line_number, :ragged) }
+    if not land.has(corner.x + width - 1, corner.y + height) {
+      fail BadSurvey.at_line(line_number, :outside)
+    }
+
+    height += 1
+  })
+
+  if covers.all(value => value is none) { fail BadSurvey.no_cells }
+  right = Coordinate(corner.x + width - 1)
+  bottom = Coordinate(corner.y + height - 1)
+  Survey { bounds: Area { left: corner.x, top: corner.y, right, bottom }, values: :dense(covers) }
+}
+
+// Reads lines of x,y,cover, in any order. The first may be just those three words.
+pub fn read_scattered(take input: io.Reader, land: Area) -> Survey {
+  var samples = List<Sample>()
+  each_line(input, (line, line_number) => {
+    if samples.is_empty() and line == "x,y,cover".bytes { return }
+    (place, some(word)) = line.cut_last(',') else fail BadSurvey.at_line(line_number, :bad_sample)
+    (x, y) = grid.read_pair(place) else fail BadSurvey.at_line(line_number, :bad_sample)
+    if not land.has(x, y) { fail BadSurvey.at_line(line_number, :outside) }
+    cell = Cell { x, y }
+    samples.push(Sample { cell, cover: read_cover(word.trim(), line_number), line_number })
+  })
+
+  if samples.is_empty() { fail BadSurvey.no_cells }
+  samples.sort_by_int(sample => sample.cell.tile_order())
+  var bounds = samples[0].cell.area()
+  for at in 1..samples.size {
+    sample = samples[at]
+    if sample.cell == samples[at - 1].cell {
+      fail BadSurvey.at_line(sample.line_number, :repeated_cell)
+    }
+
+    bounds = bounds.around(sample.cell.area())
+  }
+
+  Survey { bounds, values: :scattered(samples) }
+}
+
+// Leaves out blank lines and comments.
+fn each_line<E>(take input: io.Reader, handle: fn([u8], Int) fails E) {
+  var line_number = 0
+  input.each_line(raw => {
+    line_number += 1
+    line = raw.trim()
+    if not line.is_empty() and not line.starts_with("#") { handle(line, line_number) }
+  })
+}
+
+fn read_cover(word: [u8], line_number: Int) -> Cover {
+  cover.parse(word) else fail BadSurvey.at_line(line_number, :bad_cover)
+}
+
+pub fn Survey.kind(self) -> Kind {
+  match @values {
+    :dense(_) => :dense
+    :scattered(_) => :scattered
+  }
+}
+
+// Passes on a tile for each square that has a value, in order.
+pub fn Survey.each_tile<E>(self, stamp: Stamp, add: fn(Tile) fails E) {
+  match @values {
+    :dense(covers) => for band in @bounds.top / side..=@bounds.bottom / side {
+      for column in @bounds.left / side..=@bounds.right / side {
+        if dense_tile(Square { band, column }, @bounds, covers, stamp) is some(cut) { add(cut) }
+      }
+    }
+    :scattered(samples) => for run in samples.chunks_by(sample => sample.cell.square()) {
+      add(scattered_tile(run, stamp))
+    }
+  }
+}
+
+fn dense_tile(square: Square, bounds: Area, rows: [Cover?], stamp: Stamp) -> Tile? {
+  part = try bounds.overlap(square.area())
+  var covers = no_covers(), cells = Mask.empty()
+  for y in part.top..=part.bottom {
+    for x in part.left..=part.right {
+      value = rows[(y - bounds.top) * bounds.width() + x - bounds.left] else continue
+      covers[spot_of(x, y)] = value
+      cells.add(spot_of(x, y))
+    }
+  }
+
+  if cells.is_empty() { return none }
+  Tile { square, layers: [Layer { patch: stamp.survey, stamp, cells }], covers }
+}
+
+fn scattered_tile(samples: [Sample], stamp: Stamp) -> Tile {
+  var covers = no_covers(), cells = Mask.empty()
+  for sample in samples {
+    spot = spot_of(sample.cell.x, sample.cell.y)
+    covers[spot] = sample.cover
+    cells.add(spot)
+  }
+
+  Tile {
+    square: samples[0].cell.square(),
+    layers: [Layer { patch: stamp.survey, stamp, cells }],
+    covers,
+  }
+}
