@@ -4,8 +4,10 @@ import io
 import system
 import time
 import ./grid { Area, Cell, Extent }
+import ./map_text { Format }
 import ./patch_reader { Damaged }
 import ./report
+import ./scan { Scan }
 import ./store
 import ./survey { Survey }
 
@@ -14,6 +16,7 @@ type Command =
   | init(map: cli.File, Init)  // start an empty map in a folder
   | submit_dense(map: cli.File, file: cli.FileOrDash, Dense)  // add a rectangle of covers
   | submit_scattered(map: cli.File, file: cli.FileOrDash, Scattered)  // add lines of x,y,cover
+  | read(map: cli.File, Read)  // print each cell's newest cover and its date
   | patches(map: cli.File)  // list the patches, newest first
 
 data Init {
@@ -30,15 +33,29 @@ data Scattered {
   date: time.Date,  // the day of the survey
 }
 
+data Read {
+  from: Cell?,  // the top left cell, if it isn't the map's
+  to: Cell?,    // the bottom right cell, if it isn't the map's
+  format: Format = :grid,
+  stats: Bool,  // say on standard error how many tiles were opened
+}
+
 Command is cli.Cli
 Init is cli.Cli
 Dense is cli.Cli { at as "--at X,Y" }
 Scattered is cli.Cli
+Read is cli.Cli { from as "--from X,Y", to as "--to X,Y", format as "--format" }
 
-data FutureDate { date: time.Date }
+type BadRequest = future_date(time.Date) | backward_area | outside_map(land: Area)
 
-FutureDate is Shown {
-  fn text(self) -> Text { "{@date} is in the future" }
+BadRequest is Shown {
+  fn text(self) -> Text {
+    match self {
+      :future_date(date) => "{date} is in the future"
+      :backward_area => "--from is below or to the right of --to"
+      :outside_map(land) => "the map only goes from {land}"
+    }
+  }
 }
 
 fn run(command: Command) {
@@ -50,6 +67,7 @@ fn run(command: Command) {
     :submit_scattered(map, file, options) => submit(map.path(), options.date, land => {
       survey.read_scattered(io.reader_or_stdin(file.path()), land)
     })
+    :read(map, options) => read_area(map.path(), options)
     :patches(map) => store.view(map.path(), current => io.write_stdout(report.patch_list(current)))
   }
 }
@@ -57,11 +75,28 @@ fn run(command: Command) {
 fn submit<E>(folder: Path, date: time.Date, read_survey: fn(Area) -> Survey fails E) {
   // A patch can't be taken back, so a mistyped year would bury every real survey until then. No
   // time zone is more than 14 hours ahead of UTC.
-  if date > time.date(Clock.now() + 14h) { fail FutureDate { date } }
+  if date > time.date(Clock.now() + 14h) { fail BadRequest.future_date(date) }
 
   // The input is read with no lock held, so that a slow pipe holds up nobody else.
   submitted = read_survey(store.view(folder, current => current.area()))
   io.write_stdout(report.sealed(store.submit(folder, submitted, date)))
+}
+
+fn read_area(folder: Path, options: Read) {
+  store.view(folder, current => {
+    area = chosen_area(options, current.area())
+    var tiles = Scan(store.patches_folder(folder), current.patches, area)
+    io.with_stdout(out => map_text.print(edit tiles, area, options.format, out))
+    if options.stats { io.print_error(report.read_stats(tiles)) }
+  })
+}
+
+fn chosen_area(options: Read, land: Area) -> Area {
+  first = options.from else Cell { x: land.left, y: land.top }
+  last = options.to else Cell { x: land.right, y: land.bottom }
+  if not land.contains(first.area().around(last.area())) { fail BadRequest.outside_map(land) }
+  if first.x > last.x or first.y > last.y { fail BadRequest.backward_area }
+  Area { left: first.x, top: first.y, right: last.x, bottom: last.y }
 }
 
 const refused: u8 = 1

@@ -1,5 +1,6 @@
 // These tests run the real main on a simulated machine.
 import server/scenarios { CommandResult, read_file_bytes, run_command, write_file }
+import ./patch
 import ./samples { june }
 
 // Runs a test's commands beside an empty map, in the folder m.
@@ -102,4 +103,55 @@ test "a survey may be from today, but not from the future" with scenarios {
     expect run_command("submit-scattered m - --date {later}", "1,1,5")
       == failure(1, "{later} is in the future")
   })
+}
+
+test "a read shows the newest cover and its date, and tells zero from unsurveyed" with scenarios {
+  with_map(() => {
+    dense("31,31", 10, "0 12.5\n99.99 .\n")
+    scattered(20, "32,31,100\n")
+    dense("31,32", 1, "7 8\n")
+    expect output_of("read m --from 30,30 --to 33,33").lines() == [
+      "                .                .                .                .",
+      "                .     0@2020-06-10   100@2020-06-20                .",
+      "                . 99.99@2020-06-10     8@2020-06-01                .",
+      "                .                .                .                .",
+    ]
+    expect output_of("read m --format csv").lines() == [
+      "x,y,cover,date",
+      "31,31,0,2020-06-10",
+      "32,31,100,2020-06-20",
+      "31,32,99.99,2020-06-10",
+      "32,32,8,2020-06-01",
+    ]
+  })
+}
+
+test "a read has to name an area of the map" with scenarios {
+  with_map(() => {
+    expect run_command("read m --to 100,5") == failure(1, "the map only goes from 0,0 to 99,99")
+    expect run_command("read m --from 5,5 --to 4,5")
+      == failure(1, "--from is below or to the right of --to")
+    expect run_command("read m --from 5").exit_code == 2
+  })
+}
+
+test "a buried tile is never opened, so damage to it doesn't reach a read" with scenarios {
+  with_map(() => {
+    dense("0,0", 1, "1 1 1\n")
+    dense("0,0", 2, "2\n")
+    scattered(3, "1,0,3\n")
+    damage_first_tile("m/patches/000001.patch")
+    expect run_command("read m --to 1,0 --stats") == CommandResult {
+      stdout: "     2@2020-06-02     3@2020-06-03\n",
+      stderr: "tiles opened: 2, buried and skipped: 1\n",
+    }
+
+    expect run_command("read m --to 2,0") == failure(3, "000001.patch is damaged")
+  })
+}
+
+fn damage_first_tile(path: Str) {
+  var contents = read_file_bytes(path) else panic("{path} is missing")
+  contents[patch.magic.size] ^= 1
+  write_file(path, contents)
 }

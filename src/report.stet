@@ -2,6 +2,7 @@
 import unicode
 import ./catalog { Catalog }
 import ./patch { Patch }
+import ./scan { Scan }
 
 pub fn patch_list(current: Catalog) -> Text {
   heading = "{current.width} x {current.height} cells, {current.patches.size.with_noun("patch", "patches")}\n"
@@ -24,6 +25,10 @@ pub fn patch_list(current: Catalog) -> Text {
 
 pub fn sealed(added: Patch) -> Text {
   "patch {added.id}: {added.cell_count.with_noun("cell", "cells")} in {added.bounds}, surveyed {dates(added)}\n"
+}
+
+pub fn read_stats(finished: Scan) -> Text {
+  "tiles opened: {finished.opened_count}, buried and skipped: {finished.buried_count}"
 }
 
 fn dates(listed: Patch) -> Text {
