@@ -10,6 +10,12 @@ pub fn Mask.empty() -> Mask {
   Mask {}
 }
 
+pub fn Mask.full() -> Mask {
+  claim every spot: Spot { result.has(spot) }
+
+  Mask.block(0, 0, side - 1, side - 1)
+}
+
 pub fn Mask.of(spots: [Spot]) -> Mask {
   var mask = Mask.empty()
   for spot in spots { mask.add(spot) }

@@ -1,11 +1,10 @@
 import ./samples { covers_of, june, layer_of }
 
 const corner = Square { band: 0, column: 0 }
-const everything = Mask.block(0, 0, 31, 31)
 
 test "each cell has its newest value and date, and a buried tile isn't opened" {
   stack = [layer_of(1, 5, [0, 1]), layer_of(2, 20, [0]), layer_of(3, 10, [0, 1, 2])]
-  shown = uncover(stack, everything)
+  shown = uncover(stack, Mask.full())
   expect tiles_to_open(shown).keys() == [2, 3]
 
   opened = Map<PatchId, Covers>.of_pairs([(2, covers_of(200, [0])), (3, covers_of(0, [0, 1, 2]))])
@@ -17,5 +16,5 @@ test "each cell has its newest value and date, and a buried tile isn't opened" {
 
 test "a tile with several layers is opened once" {
   stack = [layer_of(1, 5, [0]), layer_of(2, 6, [1])].map(layer => Layer { ..layer, patch: 3 })
-  expect tiles_to_open(uncover(stack, everything)).keys() == [3]
+  expect tiles_to_open(uncover(stack, Mask.full())).keys() == [3]
 }

@@ -1,0 +1,106 @@
+// Which cells a patch has, and from which surveys. That's all it takes to judge a join.
+import ./grid { Area, Spot, Square }
+import ./layers { Layer, PatchId, Stamp, cells_of, is_surveyed, none_newer, uncover }
+import ./mask { Mask }
+import ./patch { Kind }
+
+pub data Footprint {
+  patches: List<PatchId>,  // more than one, for a join that hasn't been written yet
+  kind: Kind,
+  bounds: Area,
+  cell_count: Size,
+  newest: Stamp,  // gives its place in the pile
+  squares: Map<Square, List<Layer>>,
+}
+
+pub fn Footprint.is_join(self) -> Bool { @patches.size > 1 }
+
+// Returns the number of cells that the patch is laid out for, surveyed or not.
+pub fn slot_count(kind: Kind, bounds: Area, cell_count: Int) -> Int {
+  match kind {
+    :dense => bounds.cell_count()
+    :scattered => cell_count
+  }
+}
+
+pub fn Footprint.slot_count(self) -> Int { slot_count(@kind, @bounds, @cell_count) }
+pub fn Footprint.empty_count(self) -> Int { @slot_count() - @cell_count }
+
+// A join is one dense rectangle, unless all of its members are scattered.
+pub fn joined_kind(a: Kind, b: Kind) -> Kind {
+  if a is :scattered { b } else { :dense }
+}
+
+// Returns the footprint of the patch that the group would be joined into.
+pub fn merge(group: [Frozen<Footprint>]) -> Footprint {
+  require not group.is_empty()
+
+  var squares = Map<Square, List<Layer>>()
+  var kind = group[0].kind, bounds = group[0].bounds, newest = group[0].newest
+  for member in group {
+    kind = joined_kind(kind, member.kind)
+    bounds = bounds.around(member.bounds)
+    newest = max(newest, member.newest)
+    for square, layers in member.squares { squares.get_or_insert(square, []).extend(layers) }
+  }
+
+  var cell_count: Size = 0
+  for _, edit layers in squares {
+    layers = uncover(layers, Mask.full())
+    cell_count += cells_of(layers).count()
+  }
+
+  Footprint {
+    patches: group.flat_map(member => member.patches),
+    kind,
+    bounds,
+    cell_count,
+    newest,
+    squares,
+  }
+}
+
+// Says that `upper` is higher in the pile, and has an older survey of a cell that `lower` has too.
+pub spec fn hides_newer(upper: Footprint, lower: Footprint) -> Bool {
+  upper.newest > lower.newest and any square, above in upper.squares {
+    lower.squares.get(square) is some(below) and has_older_cell(above, below)
+  }
+}
+
+spec fn has_older_cell(above: [Layer], below: [Layer]) -> Bool {
+  any a in above, b in below, spot: Spot {
+    a.cells.has(spot) and b.cells.has(spot) and a.stamp < b.stamp
+  }
+}
+
+pub fn Footprint.would_hide_newer(self, lower: Footprint) -> Bool {
+  claim result == hides_newer(self, lower)
+
+  if @newest <= lower.newest { return false }
+
+  // A large patch is compared with many small ones, so this goes through the smaller of the two.
+  if @squares.size <= lower.squares.size {
+    @squares.any(
+      (square, above) => lower.squares.get(square) is some(below)
+        and is_older_somewhere(above, below)
+    )
+  } else {
+    lower.squares.any(
+      (square, below) => @squares.get(square) is some(above) and is_older_somewhere(above, below)
+    )
+  }
+}
+
+fn is_older_somewhere(above: [Layer], below: [Layer]) -> Bool {
+  claim result == has_older_cell(above, below)
+
+  above.any(a => below.any(b => a.stamp < b.stamp and a.cells.overlaps(b.cells)))
+}
+
+// Whatever other layers there are, now or later, each cell has the same newest survey whether a
+// group's layers have been merged or not.
+pub proof fn merging_keeps_the_map(group: [Layer], others: [Layer], spot: Spot, stamp: Stamp) {
+  claim is_surveyed(others + uncover(group, Mask.full()), spot) == is_surveyed(others + group, spot)
+  claim none_newer(others + uncover(group, Mask.full()), spot, stamp)
+    == none_newer(others + group, spot, stamp)
+}
