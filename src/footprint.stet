@@ -31,32 +31,106 @@ pub fn joined_kind(a: Kind, b: Kind) -> Kind {
   if a is :scattered { b } else { :dense }
 }
 
+pub type Squares = Map<Square, List<Layer>>
+
+// Says that this survey has the cell.
+pub spec fn has_cell(squares: Squares, square: Square, spot: Spot, stamp: Stamp) -> Bool {
+  squares.get(square) is some(layers)
+    and any layer in layers { layer.stamp == stamp and layer.cells.has(spot) }
+}
+
+pub spec fn group_has(
+  group: [Frozen<Footprint>],
+  square: Square,
+  spot: Spot,
+  stamp: Stamp,
+) -> Bool {
+  any member in group { has_cell(member.squares, square, spot, stamp) }
+}
+
 // Returns the footprint of the patch that the group would be joined into.
 pub fn merge(group: [Frozen<Footprint>]) -> Footprint {
   require not group.is_empty()
+  claim every member in group { member.newest <= result.newest }
 
-  var squares = Map<Square, List<Layer>>()
+  // Each cell of the group is kept, with its newest survey and no other.
+  claim every square: Square, spot: Spot, stamp: Stamp {
+    has_cell(result.squares, square, spot, stamp)
+      == (group_has(group, square, spot, stamp) and every other: Stamp {
+        if group_has(group, square, spot, other) { other <= stamp }
+      })
+  }
+
   var kind = group[0].kind, bounds = group[0].bounds, newest = group[0].newest
   for member in group {
     kind = joined_kind(kind, member.kind)
     bounds = bounds.around(member.bounds)
     newest = max(newest, member.newest)
-    for square, layers in member.squares { squares.get_or_insert(square, []).extend(layers) }
   }
 
+  squares = drop_buried(gather(group))
   var cell_count: Size = 0
-  for _, edit layers in squares {
-    layers = uncover(layers, Mask.full())
-    cell_count += cells_of(layers).count()
+  for _, layers in squares { cell_count += cells_of(layers).count() }
+  patches = group.flat_map(member => member.patches)
+  Footprint { patches, kind, bounds, cell_count, newest, squares }
+}
+
+fn gather(group: [Frozen<Footprint>]) -> Squares {
+  claim every square: Square, spot: Spot, stamp: Stamp {
+    has_cell(result, square, spot, stamp) == group_has(group, square, spot, stamp)
   }
 
-  Footprint {
-    patches: group.flat_map(member => member.patches),
-    kind,
-    bounds,
-    cell_count,
-    newest,
-    squares,
+  var squares = Squares()
+  for at, added in group {
+    invariant every square: Square, spot: Spot, stamp: Stamp {
+      has_cell(squares, square, spot, stamp) == group_has(group[..at], square, spot, stamp)
+    }
+
+    add_layers(edit squares, added.squares)
+  }
+
+  squares
+}
+
+fn add_layers(edit squares: Squares, added: Squares) {
+  claim every square: Square, spot: Spot, stamp: Stamp {
+    has_cell(squares, square, spot, stamp)
+      == (has_cell(old squares, square, spot, stamp) or has_cell(added, square, spot, stamp))
+  }
+
+  for place, layers in added {
+    invariant every square: Square, spot: Spot, stamp: Stamp {
+      has_cell(squares, square, spot, stamp)
+        == (has_cell(old squares, square, spot, stamp)
+          or (not _rest.has(square) and has_cell(added, square, spot, stamp)))
+    }
+
+    squares.get_or_insert(place, []).extend(layers)
+  }
+}
+
+// Keeps just the newest survey of each cell.
+fn drop_buried(squares: Squares) -> Squares {
+  claim every square: Square, spot: Spot, stamp: Stamp {
+    has_cell(result, square, spot, stamp) == shows(squares, square, spot, stamp)
+  }
+
+  var shown = Squares()
+  for place, layers in squares {
+    invariant every square: Square, spot: Spot, stamp: Stamp {
+      has_cell(shown, square, spot, stamp)
+        == (not _rest.has(square) and shows(squares, square, spot, stamp))
+    }
+
+    shown[place] = uncover(layers, Mask.full())
+  }
+
+  shown
+}
+
+spec fn shows(squares: Squares, square: Square, spot: Spot, stamp: Stamp) -> Bool {
+  has_cell(squares, square, spot, stamp) and every other: Stamp {
+    if has_cell(squares, square, spot, other) { other <= stamp }
   }
 }
 
@@ -64,6 +138,27 @@ pub fn merge(group: [Frozen<Footprint>]) -> Footprint {
 pub spec fn hides_newer(upper: Footprint, lower: Footprint) -> Bool {
   upper.newest > lower.newest and any square, above in upper.squares {
     lower.squares.get(square) is some(below) and has_older_cell(above, below)
+  }
+}
+
+// A footprint that hid nothing of any member hides nothing of their join.
+pub proof fn merging_adds_nothing_to_hide(
+  upper: Footprint,
+  group: [Frozen<Footprint>],
+  joined: Footprint,
+) {
+  require every member in group {
+    member.newest <= joined.newest and not hides_newer(upper, member)
+  }
+
+  require every square: Square, spot: Spot, stamp: Stamp {
+    if has_cell(joined.squares, square, spot, stamp) { group_has(group, square, spot, stamp) }
+  }
+
+  claim not hides_newer(upper, joined)
+
+  prove every square, below in joined.squares, layer in below, spot: Spot {
+    if layer.cells.has(spot) { has_cell(joined.squares, square, spot, layer.stamp) }
   }
 }
 

@@ -1,5 +1,5 @@
 // The rules for joining patches. Joins are made here in memory, before any of them is written.
-import ./footprint { Footprint, hides_newer, merge }
+import ./footprint { Footprint, hides_newer, merge, merging_adds_nothing_to_hide }
 import ./layers { PatchId }
 
 // The share of a joined patch's slots that may be empty, in percent.
@@ -11,6 +11,9 @@ pub type Pile {
 }
   claim every joined in @footprints {
     if joined.is_join() { is_lightly_padded(joined, @limit) }
+  }
+  claim every joined in @footprints, other in @footprints {
+    if joined.is_join() { not hides_newer(joined, other) }
   }
 
 spec fn is_lightly_padded(joined: Footprint, limit: Int) -> Bool {
@@ -55,6 +58,12 @@ pub fn Pile.join(edit self, patches: Set<PatchId>) {
 
   joined = merge(group)
   if refusal(joined, outside, @limit) is some(reason) { fail reason }
+  prove every other in outside {
+    if other.is_join() { not hides_newer(other, joined) }
+  } by {
+    merging_adds_nothing_to_hide(other, group, joined)
+  }
+
   outside.insert(outside.partition_point(each => each.newest < joined.newest), Frozen.of(joined))
   @footprints = outside
 }
