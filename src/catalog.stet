@@ -17,6 +17,12 @@ pub fn Catalog.new_id(edit self) -> PatchId {
   @next_id - 1
 }
 
+pub fn Catalog.replace(edit self, members: [Patch], joined: Patch) {
+  ids = Set.of(members.map(member => member.id))
+  @patches.retain(listed => not ids.has(listed.id))
+  @patches.push(joined)
+}
+
 pub fn Catalog.lists(self, id: Int) -> Bool { @patches.any(listed => listed.id == id) }
 
 pub fn Catalog.newest_first(self) -> List<Patch> {

@@ -4,8 +4,10 @@ import io
 import system
 import time
 import ./grid { Area, Cell, Extent }
+import ./layers { PatchId }
 import ./map_text { Format }
 import ./patch_reader { Damaged }
+import ./pile { PaddingLimit, Pile }
 import ./report
 import ./scan { Scan }
 import ./store
@@ -18,6 +20,9 @@ type Command =
   | submit_scattered(map: cli.File, file: cli.FileOrDash, Scattered)  // add lines of x,y,cover
   | read(map: cli.File, Read)  // print each cell's newest cover and its date
   | patches(map: cli.File)  // list the patches, newest first
+  | join(map: cli.File, patches: PatchIds, Joining)  // join these patches, if the rules allow it
+
+type PatchIds = List<PatchId> where it.size > 0
 
 data Init {
   width: Extent,   // cells from west to east
@@ -40,10 +45,16 @@ data Read {
   stats: Bool,  // say on standard error how many tiles were opened
 }
 
+data Joining {
+  max_padding: PaddingLimit = 25,  // the percentage of a joined patch that may be empty
+  dry_run: Bool,                   // say what would be joined, and change nothing
+}
+
 Command is cli.Cli
 Init is cli.Cli
 Dense is cli.Cli { at as "--at X,Y" }
 Scattered is cli.Cli
+Joining is cli.Cli { max_padding as "--max-padding PERCENT" }
 Read is cli.Cli { from as "--from X,Y", to as "--to X,Y", format as "--format" }
 
 type BadRequest = future_date(time.Date) | backward_area | outside_map(land: Area)
@@ -69,6 +80,8 @@ fn run(command: Command) {
     })
     :read(map, options) => read_area(map.path(), options)
     :patches(map) => store.view(map.path(), current => io.write_stdout(report.patch_list(current)))
+    :join(map, patches, options) =>
+      join(map.path(), options, (edit pile) => pile.join(Set.of(patches)))
   }
 }
 
@@ -97,6 +110,16 @@ fn chosen_area(options: Read, land: Area) -> Area {
   if not land.contains(first.area().around(last.area())) { fail BadRequest.outside_map(land) }
   if first.x > last.x or first.y > last.y { fail BadRequest.backward_area }
   Area { left: first.x, top: first.y, right: last.x, bottom: last.y }
+}
+
+fn join<E>(folder: Path, options: Joining, choose: fn(edit Pile) fails E) {
+  made = if options.dry_run {
+    store.preview(folder, options.max_padding, choose)
+  } else {
+    store.join(folder, options.max_padding, choose)
+  }
+
+  io.write_stdout(report.joins(made))
 }
 
 const refused: u8 = 1

@@ -155,3 +155,61 @@ fn damage_first_tile(path: Str) {
   contents[patch.magic.size] ^= 1
   write_file(path, contents)
 }
+
+test "a join keeps each cell's date, and its padding hides nothing" with scenarios {
+  with_map(() => {
+    dense("2,0", 1, "9\n")
+    dense("0,0", 10, "1 0\n")
+    dense("4,0", 20, "2\n")
+    before = output_of("read m --to 5,0")
+    expect output_of("join m 2 3 --max-padding 40 --dry-run")
+      == "would join 2, 3: 3 cells in 0,0 to 4,0, 2 empty\n"
+    expect output_of("join m 2 3 --max-padding 40")
+      == "joined 2, 3 into patch 4: 3 cells in 0,0 to 4,0, 2 empty\n"
+    expect output_of("read m --to 5,0") == before
+    expect output_of("patches m").contains("2020-06-10 to 2020-06-20")
+    expect [1, 2, 3, 4].filter(id => has_patch_file(id)) == [1, 4]
+  })
+}
+
+fn has_patch_file(id: Int) -> Bool {
+  read_file_bytes("m/patches/{id.zero_pad(6)}.patch") is not none
+}
+
+test "a late report lands between the surveys of a joined patch" with scenarios {
+  with_map(() => {
+    dense("0,0", 10, "1\n")
+    dense("1,0", 20, "3\n")
+    _ = output_of("join m 1 2")
+    dense("0,0", 15, "2 2\n")
+    expect output_of("read m --to 1,0") == "     2@2020-06-15     3@2020-06-20\n"
+  })
+}
+
+test "a join that's refused says why, and changes nothing" with scenarios {
+  (arguments, message) = each(
+    ("1 3", "the joined patch would cover a newer value in patch 2"),
+    ("2 3", "1 of the joined patch's 3 cells would be empty, which is over 25%"),
+    ("1 9", "there's no patch 9"),
+    ("1 1", "it takes two different patches to make a join"),
+  )
+
+  with_map(() => {
+    dense("0,0", 1, "1 1\n")
+    dense("0,0", 2, "2\n")
+    dense("2,0", 3, "3\n")
+    before = output_of("patches m")
+    expect run_command("join m {arguments}") == failure(1, message)
+    expect output_of("patches m") == before
+  })
+}
+
+test "a damaged patch isn't joined, and its partner is kept" with scenarios {
+  with_map(() => {
+    dense("0,0", 1, "1\n")
+    dense("1,0", 2, "2\n")
+    damage_first_tile("m/patches/000001.patch")
+    expect run_command("join m 1 2") == failure(3, "000001.patch is damaged")
+    expect output_of("read m --from 1,0 --to 1,0") == "     2@2020-06-02\n"
+  })
+}

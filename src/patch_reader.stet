@@ -24,6 +24,8 @@ pub fn Reader.new(folder: Path) -> Reader { Reader { folder, files: Map() } }
 
 pub fn file_name(id: PatchId) -> Text { "{id.zero_pad(6)}.patch" }
 
+pub fn path(folder: Path, id: PatchId) -> Path { "{folder}/{file_name(id)}" }
+
 // Returns none for a file that isn't a patch.
 pub fn id_in_file_name(name: Str) -> PatchId? {
   digits = try name.strip_suffix(".patch")
@@ -67,7 +69,7 @@ fn Reader.read_block(edit self, id: PatchId, block: Block) -> List<u8> {
 
 fn Reader.open_file(edit self, id: PatchId) {
   if @files.size == most_open_files { @files.clear() }
-  file = io.open("{@folder}/{file_name(id)}")
+  file = io.open(path(@folder, id))
   if file.read_exact(0, patch.magic.size) != patch.magic.bytes { fail damaged(id) }
   @files[id] = file
 }

@@ -23,6 +23,7 @@ spec fn is_lightly_padded(joined: Footprint, limit: Int) -> Bool {
 }
 
 pub type Refusal =
+  | unknown(PatchId)
   | too_few
   | too_padded(empty_count: Int, slot_count: Int, limit: PaddingLimit)
   | hides_newer(outside: List<PatchId>)
@@ -30,6 +31,7 @@ pub type Refusal =
 pub Refusal is Shown {
   fn text(self) -> Text {
     match self {
+      :unknown(id) => "there's no patch {id}"
       :too_few => "it takes two different patches to make a join"
       :too_padded(empty, slots, limit) =>
         "{empty} of the joined patch's {slots} cells would be empty, which is over {limit}%"
@@ -54,6 +56,11 @@ pub fn Pile.join(edit self, patches: Set<PatchId>) {
 
   group = @footprints.filter(each => is_chosen(each, patches))
   var outside = @footprints.filter(each => not is_chosen(each, patches))
+  known = Set.of(group.flat_map(member => member.patches))
+  for id in patches {
+    if not known.has(id) { fail Refusal.unknown(id) }
+  }
+
   if group.size < 2 { fail Refusal.too_few }
 
   joined = merge(group)

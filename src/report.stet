@@ -3,6 +3,7 @@ import unicode
 import ./catalog { Catalog }
 import ./patch { Patch }
 import ./scan { Scan }
+import ./store { Join }
 
 pub fn patch_list(current: Catalog) -> Text {
   heading = "{current.width} x {current.height} cells, {current.patches.size.with_noun("patch", "patches")}\n"
@@ -25,6 +26,24 @@ pub fn patch_list(current: Catalog) -> Text {
 
 pub fn sealed(added: Patch) -> Text {
   "patch {added.id}: {added.cell_count.with_noun("cell", "cells")} in {added.bounds}, surveyed {dates(added)}\n"
+}
+
+pub fn joins(made: [Join]) -> Text {
+  if made.is_empty() { return "no patches are worth joining\n" }
+  made.map(join => join_line(join)).join("")
+}
+
+fn join_line(join: Join) -> Text {
+  joined = join.footprint
+  members = joined.patches.sorted().map(id => "{id}").join(", ")
+  action = if join.id is some(id) {
+    "joined {members} into patch {id}"
+  } else {
+    "would join {members}"
+  }
+
+  cells = joined.cell_count.with_noun("cell", "cells")
+  "{action}: {cells} in {joined.bounds}, {joined.empty_count().with_commas()} empty\n"
 }
 
 pub fn read_stats(finished: Scan) -> Text {

@@ -6,11 +6,14 @@
 import io
 import time
 import ./catalog { Catalog }
+import ./footprint { Footprint }
 import ./grid { Extent }
+import ./joining
 import ./layers { PatchId, Stamp }
 import ./patch { Patch }
 import ./patch_reader { Damaged }
 import ./patch_writer
+import ./pile { PaddingLimit, Pile }
 import ./survey { Survey }
 
 pub table FolderError | message: Str {
@@ -56,6 +59,37 @@ pub fn submit(folder: Path, submitted: Survey, date: time.Date) -> Patch {
   })
 }
 
+// `id` is the new patch, or none in a dry run.
+pub data Join { footprint: Frozen<Footprint>, id: PatchId? }
+
+// Makes all of the joins that `choose` makes in the pile, or none of them.
+pub fn join<E>(folder: Path, limit: PaddingLimit, choose: fn(edit Pile) fails E) -> List<Join> {
+  change(folder, (edit current) => {
+    plan(folder, current, limit, choose).map(planned => Join {
+      footprint: planned,
+      id: joining.carry_out(patches_folder(folder), edit current, planned),
+    })
+  })
+}
+
+// Returns what `join` would do.
+pub fn preview<E>(folder: Path, limit: PaddingLimit, choose: fn(edit Pile) fails E) -> List<Join> {
+  view(folder, current => {
+    plan(folder, current, limit, choose).map(planned => Join { footprint: planned, id: none })
+  })
+}
+
+fn plan<E>(
+  folder: Path,
+  current: Catalog,
+  limit: PaddingLimit,
+  choose: fn(edit Pile) fails E,
+) -> List<Frozen<Footprint>> {
+  var stored = joining.load_pile(patches_folder(folder), current, limit)
+  choose(edit stored)
+  stored.joins()
+}
+
 // Every change goes through here. `work` writes any new patches, and lists them in the catalog.
 fn change<T: Owned, E>(folder: Path, work: fn(edit Catalog) -> T fails E) -> T {
   _turn = io.lock("{folder}/") catch e { fail_to_open(e) }
@@ -91,9 +125,7 @@ fn sweep(folder: Path, current: Catalog) {
 
 fn remove_patch(folder: Path, id: PatchId) { io.remove(patch_path(folder, id), durable: false) }
 
-fn patch_path(folder: Path, id: PatchId) -> Path {
-  "{patches_folder(folder)}/{patch_reader.file_name(id)}"
-}
+fn patch_path(folder: Path, id: PatchId) -> Path { patch_reader.path(patches_folder(folder), id) }
 
 fn stored_ids(folder: Path) -> List<PatchId> {
   io.list_names(patches_folder(folder)).filter_map(name => patch_reader.id_in_file_name(name))

@@ -1,0 +1,80 @@
+// Carries out the joins that a Pile has allowed.
+import ./catalog { Catalog }
+import ./footprint { Footprint, Squares }
+import ./grid
+import ./layers { PatchId }
+import ./patch { Patch }
+import ./patch_reader { Damaged, Reader }
+import ./patch_writer
+import ./pile { PaddingLimit, Pile }
+import ./scan { Scan }
+import ./tile { Tile }
+
+// Reads every patch's pages, and none of its tiles.
+pub fn load_pile(folder: Path, current: Catalog, limit: PaddingLimit) -> Pile {
+  var reader = Reader(folder)
+  Pile(current.patches.map(stored => Frozen.of(load_footprint(edit reader, stored))), limit)
+}
+
+fn load_footprint(edit reader: Reader, stored: Patch) -> Footprint {
+  var squares = Squares()
+  for band in reader.bands(stored) {
+    for listed in reader.list_tiles(stored, band) { squares[listed.square] = listed.layers }
+  }
+
+  Footprint {
+    patches: [stored.id],
+    kind: stored.kind,
+    bounds: stored.bounds,
+    cell_count: stored.cell_count,
+    newest: stored.newest,
+    squares,
+  }
+}
+
+// Writes the joined patch, and lists it in place of its members.
+pub fn carry_out(folder: Path, edit current: Catalog, planned: Footprint) -> PatchId {
+  // The members' files will be removed, so the new one is first read back and compared with them.
+  claim before Catalog.replace(_, members, joined) {
+    last shows_the_same(_, members, joined) returned true
+  }
+
+  ids = Set.of(planned.patches)
+  members = current.patches.filter(stored => ids.has(stored.id))
+  id = current.new_id()
+  joined = patch_writer.write(
+    patch_reader.path(folder, id),
+    id,
+    planned.kind,
+    planned.bounds,
+    add => {
+      var tiles = Scan(folder, members, planned.bounds)
+      while tiles.next() is some(shown) { add(shown) }
+    },
+  )
+
+  if not shows_the_same(folder, members, joined) {
+    fail Damaged { file: patch_reader.file_name(id) }
+  }
+
+  current.replace(members, joined)
+  id
+}
+
+fn shows_the_same(folder: Path, members: [Patch], joined: Patch) -> Bool {
+  var before = Scan(folder, members, grid.everywhere)
+  var after = Scan(folder, [joined], grid.everywhere)
+  while before.next() is some(expected) {
+    found = after.next() else return false
+    if not is_same_tile(expected, found) { return false }
+  }
+
+  after.next() is none
+}
+
+fn is_same_tile(a: Tile, b: Tile) -> Bool {
+  a.square == b.square
+    and a.covers == b.covers
+    and a.layers.map(layer => (layer.stamp, layer.cells))
+      == b.layers.map(layer => (layer.stamp, layer.cells))
+}
