@@ -8,6 +8,7 @@ import ./layers { PatchId }
 import ./map_text { Format }
 import ./patch_reader { Damaged }
 import ./pile { PaddingLimit, Pile }
+import ./planner { ReadCost }
 import ./report
 import ./scan { Scan }
 import ./store
@@ -20,9 +21,12 @@ type Command =
   | submit_scattered(map: cli.File, file: cli.FileOrDash, Scattered)  // add lines of x,y,cover
   | read(map: cli.File, Read)  // print each cell's newest cover and its date
   | patches(map: cli.File)  // list the patches, newest first
+  | consolidate(map: cli.File, Consolidation)  // join the patches that are worth joining
   | join(map: cli.File, patches: PatchIds, Joining)  // join these patches, if the rules allow it
 
 type PatchIds = List<PatchId> where it.size > 0
+
+const default_padding = 25
 
 data Init {
   width: Extent,   // cells from west to east
@@ -45,15 +49,28 @@ data Read {
   stats: Bool,  // say on standard error how many tiles were opened
 }
 
+data Consolidation {
+  // the percentage of a joined patch that may be empty
+  max_padding: PaddingLimit = default_padding,
+  read_cost: ReadCost = 1024,  // how many empty cells are worth storing to save one read
+  dry_run: Bool,               // say what would be joined, and change nothing
+}
+
 data Joining {
-  max_padding: PaddingLimit = 25,  // the percentage of a joined patch that may be empty
-  dry_run: Bool,                   // say what would be joined, and change nothing
+  // the percentage of a joined patch that may be empty
+  max_padding: PaddingLimit = default_padding,
+  dry_run: Bool,  // say what would be joined, and change nothing
 }
 
 Command is cli.Cli
 Init is cli.Cli
 Dense is cli.Cli { at as "--at X,Y" }
 Scattered is cli.Cli
+
+Consolidation is cli.Cli {
+  max_padding as "--max-padding PERCENT", read_cost as "--read-cost CELLS"
+}
+
 Joining is cli.Cli { max_padding as "--max-padding PERCENT" }
 Read is cli.Cli { from as "--from X,Y", to as "--to X,Y", format as "--format" }
 
@@ -80,6 +97,10 @@ fn run(command: Command) {
     })
     :read(map, options) => read_area(map.path(), options)
     :patches(map) => store.view(map.path(), current => io.write_stdout(report.patch_list(current)))
+    :consolidate(map, options) => {
+      joining = Joining { max_padding: options.max_padding, dry_run: options.dry_run }
+      join(map.path(), joining, (edit pile) => planner.consolidate(edit pile, options.read_cost))
+    }
     :join(map, patches, options) =>
       join(map.path(), options, (edit pile) => pile.join(Set.of(patches)))
   }

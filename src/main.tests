@@ -213,3 +213,20 @@ test "a damaged patch isn't joined, and its partner is kept" with scenarios {
     expect output_of("read m --from 1,0 --to 1,0") == "     2@2020-06-02\n"
   })
 }
+
+test "consolidation takes fewer reads to show the same map" with scenarios {
+  with_map(() => {
+    dense("0,0", 1, "1 1\n")
+    dense("90,90", 2, "2\n")
+    dense("0,1", 3, "3 3\n")
+    before = run_command("read m --format csv --stats")
+    expect before.stderr == "tiles opened: 3, buried and skipped: 0\n"
+    expect output_of("consolidate m --dry-run")
+      == "would join 1, 3: 4 cells in 0,0 to 1,1, 0 empty\n"
+    expect output_of("consolidate m")
+      == "joined 1, 3 into patch 4: 4 cells in 0,0 to 1,1, 0 empty\n"
+    expect run_command("read m --format csv --stats")
+      == CommandResult { ..before, stderr: "tiles opened: 2, buried and skipped: 0\n" }
+    expect output_of("consolidate m") == "no patches are worth joining\n"
+  })
+}

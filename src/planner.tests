@@ -1,0 +1,50 @@
+import ./samples { strip }
+
+fn groups(
+  stored: [Frozen<Footprint>],
+  limit: PaddingLimit = 25,
+  read_cost: ReadCost = 1024,
+) -> List<List<PatchId>> {
+  var planned = Pile(stored, limit)
+  consolidate(edit planned, read_cost)
+  planned.joins().map(joined => joined.patches.sorted()).sorted()
+}
+
+test "neighbors are joined, and a distant patch between them in time is left alone" {
+  expect groups([strip(1, 1, 0, 9), strip(2, 2, 500, 509), strip(3, 3, 10, 19)]) == [[1, 3]]
+}
+
+test "a join has to save enough reads to pay for its empty cells" {
+  // The join saves a file and a tile, and adds ten empty cells.
+  stored = [strip(1, 1, 0, 9), strip(2, 2, 20, 29)]
+  expect groups(stored, limit: 50, read_cost: 5) == [[1, 2]]
+  expect groups(stored, limit: 50, read_cost: 4).is_empty()
+  expect groups(stored, limit: 33, read_cost: 5).is_empty()
+}
+
+test "a group is joined if it fills its rectangle, though no pair of it would" {
+  stored = [
+    strip(1, 1, 0, 0),
+    strip(2, 2, 2, 2),
+    strip(3, 3, 1, 1, :scattered),
+    strip(4, 4, 90, 90),
+  ]
+  expect groups(stored, limit: 0) == [[1, 2, 3]]
+}
+
+test "two regions that were surveyed by turns are each joined" {
+  bases = [strip(1, each(1, 30), 0, 99), strip(2, each(2, 29), 900, 999)]
+  updates = [strip(3, 3, 5, 5), strip(4, 4, 905, 905), strip(5, 5, 90, 90), strip(6, 6, 990, 990)]
+  expect groups(bases[..] + updates) == [[1, 3, 5], [2, 4, 6]]
+}
+
+test "a patch that can't be joined keeps apart those that it lies between" {
+  holed = Footprint { ..strip(2, 2, 5, 5), bounds: Area { left: 5, top: 0, right: 999, bottom: 0 } }
+  expect groups([strip(1, 1, 0, 9), Frozen.of(holed), strip(3, 3, 0, 0), strip(4, 4, 1, 1)])
+    == [[3, 4]]
+}
+
+test "scattered patches are joined however far apart they are" {
+  stored = [strip(1, 1, 0, 0, :scattered), strip(2, 2, 999_999_999, 999_999_999, :scattered)]
+  expect groups(stored, limit: 0, read_cost: 0) == [[1, 2]]
+}
