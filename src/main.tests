@@ -1,5 +1,6 @@
 // These tests run the real main on a simulated machine.
 import server/scenarios { CommandResult, read_file_bytes, run_command, write_file }
+import ./model { Day, Model, Place, Sample }
 import ./patch
 import ./samples { june }
 
@@ -228,5 +229,116 @@ test "consolidation takes fewer reads to show the same map" with scenarios {
     expect run_command("read m --format csv --stats")
       == CommandResult { ..before, stderr: "tiles opened: 2, buried and skipped: 0\n" }
     expect output_of("consolidate m") == "no patches are worth joining\n"
+  })
+}
+
+data Corners { x: (Place, Place), y: (Place, Place) }
+
+fn Corners.edges(self) -> (Int, Int, Int, Int) {
+  (min(@x.0.at, @x.1.at), min(@y.0.at, @y.1.at), max(@x.0.at, @x.1.at), max(@y.0.at, @y.1.at))
+}
+
+type Step =
+  | dense(Day, Corners, has_holes: Bool)
+  | scattered(Day, (Place, Place), more: List<(Place, Place)>)
+  | join(first: u8, second: u8, PaddingLimit)
+  | consolidate(PaddingLimit, ReadCost)
+
+// The real map in the folder m, and its model.
+type Trial { model: Model = Model {}, next_id: Int = 1 }
+
+fn Trial.sample(self, x: Int, y: Int, day: Day) -> Sample {
+  Sample { x, y, cover: (x + 3 * y + 7 * (@next_id - 1)) % 101, day, order: @next_id }
+}
+
+fn Trial.record(edit self, samples: [Sample]) {
+  @model.patches[@next_id] = samples
+  @next_id += 1
+}
+
+fn Trial.submit_dense(edit self, day: Day, corners: Corners, has_holes: Bool) {
+  (left, top, right, bottom) = corners.edges()
+  var samples = List<Sample>(), rows = ""
+  for y in top..=bottom {
+    for x in left..=right {
+      is_hole = has_holes and left < x < right and (x + y) % 3 == 0
+      if not is_hole { samples.push(@sample(x, y, day)) }
+      rows.add(if is_hole { ". " } else { "{@sample(x, y, day).cover} " })
+    }
+
+    rows.add("\n")
+  }
+
+  dense("{left},{top}", day, rows)
+  @model.dense.add(@next_id)
+  @record(samples)
+}
+
+fn Trial.submit_scattered(edit self, day: Day, places: [(Place, Place)]) {
+  samples = Set.of(places).map(((x, y)) => @sample(x.at, y.at, day))
+  scattered(day, samples.map(sample => "{sample.x},{sample.y},{sample.cover}").join("\n"))
+  @record(samples)
+}
+
+// A join has to be refused just when the model says that it breaks a rule.
+fn Trial.join_pair(edit self, first: u8, second: u8, limit: PaddingLimit) {
+  ids = @model.patches.keys()
+  if ids.size < 2 { return }
+  at = Int(first) % ids.size
+  members = [ids[at], ids[(at + 1 + Int(second) % (ids.size - 1)) % ids.size]]
+  var joined = copy @model
+  joined.join(members, @next_id)
+  is_refused = joined.hides_newer(@next_id) or joined.is_too_padded(@next_id, limit)
+  outcome = run_command("join m {members[0]} {members[1]} --max-padding {limit}")
+  expect outcome.exit_code == Int(is_refused)
+  if is_refused { return }
+  @model = joined
+  @next_id += 1
+}
+
+fn Trial.consolidate(edit self, limit: PaddingLimit, read_cost: ReadCost) {
+  command = "consolidate m --max-padding {limit} --read-cost {read_cost}"
+  first_id = @next_id
+  for line in output_of(command).lines() {
+    (members, _) = (line.strip_prefix("joined ") else continue).cut_text(" into")
+    @model.join(members.split(',').map(id => id.trim().to_int() else panic("not an id")), @next_id)
+    @next_id += 1
+  }
+
+  for id in first_id..@next_id {
+    expect not @model.hides_newer(id) and not @model.is_too_padded(id, limit)
+  }
+
+  expect output_of(command) == "no patches are worth joining\n"
+}
+
+fn Trial.expect_same_map(self, corners: Corners) {
+  (left, top, right, bottom) = corners.edges()
+  outcome = run_command("read m --from {left},{top} --to {right},{bottom} --stats")
+  expect outcome.stdout.lines().map(line => line.words().map(word => "{word}"))
+    == @model.grid(left, top, right, bottom)
+  expect outcome.stderr.starts_with(
+    "tiles opened: {@model.showing_tiles(left, top, right, bottom)},"
+  )
+}
+
+test "the map matches a plain model, whatever is submitted and joined" (
+  steps: List<(Step, Corners)>,
+) with scenarios {
+  set_time_limit(120s)
+  with_map(() => {
+    var trial = Trial {}
+    for (step, view) in steps {
+      match step {
+        :dense(day, corners, has_holes) => trial.submit_dense(day, corners, has_holes)
+        :scattered(day, place, more) => trial.submit_scattered(day, more + [place])
+        :join(first, second, limit) => trial.join_pair(first, second, limit)
+        :consolidate(limit, read_cost) => trial.consolidate(limit, read_cost)
+      }
+
+      trial.expect_same_map(view)
+    }
+
+    trial.expect_same_map(Corners { x: (:first, :seventh), y: (:first, :seventh) })
   })
 }
