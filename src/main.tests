@@ -1,5 +1,7 @@
 // These tests run the real main on a simulated machine.
-import server/scenarios { CommandResult, read_file_bytes, run_command, write_file }
+import server/scenarios {
+  CommandResult, check_all_or_nothing, check_concurrent, read_file_bytes, run_command, write_file,
+}
 import ./model { Day, Model, Place, Sample }
 import ./patch
 import ./samples { june }
@@ -340,5 +342,64 @@ test "the map matches a plain model, whatever is submitted and joined" (
     }
 
     trial.expect_same_map(Corners { x: (:first, :seventh), y: (:first, :seventh) })
+  })
+}
+
+// A map with two patches that are worth joining and one that isn't, and two surveys to submit.
+fn with_busy_map(scene: fn()) {
+  with_map(() => {
+    dense("31,0", 10, "1 2\n")
+    dense("90,90", 11, "3\n")
+    dense("32,0", 12, "4 0\n")
+    write_file("rows", "5 6\n")
+    write_file("cells", "31,0,7\n50,50,8\n")
+    scene()
+  })
+}
+
+table Action       | arguments: Str {
+  submit_dense     | "submit-dense m rows --date 2020-06-11 --at 31,0"
+  submit_scattered | "submit-scattered m cells --date 2020-06-11"
+  consolidate      | "consolidate m"
+  join             | "join m 1 3"
+  read             | "read m --format csv"
+}
+
+const state: List<Text> = ["read m --format csv", "patches m"]
+
+test "two commands at once act as if one ran after the other" (first: Action, second: Action)
+    with scenarios {
+  set_time_limit(120s)
+  with_busy_map(() => check_concurrent(first.arguments, second.arguments, reads: state))
+}
+
+test "whatever fails, a survey is added whole or not at all" with scenarios {
+  set_time_limit(120s)
+  action = each(Action.submit_dense, Action.submit_scattered)
+  with_busy_map(() => check_all_or_nothing(action.arguments, reads: state))
+}
+
+test "whatever fails, a consolidation is made whole or not at all" with scenarios {
+  with_busy_map(() => {
+    dense("91,90", 13, "9\n")  // Now there are two groups.
+    check_all_or_nothing("consolidate m", reads: state)
+  })
+}
+
+test "whatever fails, a map is started whole or not at all" with scenarios {
+  with_map(() => check_all_or_nothing("init n --width 5 --height 5", reads: ["patches n"]))
+}
+
+test "the next change removes a patch that a crash left unlisted, and no other file"
+    with scenarios {
+  with_busy_map(() => {
+    for name in ["000004.patch", "000009.patch", "9.patch", "notes"] {
+      write_file("m/patches/{name}", "left")
+    }
+
+    scattered(20, "0,0,1\n")
+    expect output_of("read m --to 0,0") == "     1@2020-06-20\n"
+    expect not has_patch_file(9)
+    expect ["9.patch", "notes"].all(name => read_file_bytes("m/patches/{name}") is not none)
   })
 }
