@@ -1,6 +1,41 @@
 #!/bin/sh
-# Tries the built program, $PROGRAM, on a real disk. It runs in an empty folder.
+# Tries the built program, $PROGRAM, on a real disk and real pipes. It runs in an empty folder.
 set -eu
 
-"$PROGRAM" init map --width 100 --height 100
-"$PROGRAM" patches map | grep -q '100 x 100 cells, 0 patches'
+"$PROGRAM" init map --width 1000 --height 1000
+
+# More patches than a read keeps open, with fewer files allowed than there are patches.
+for x in $(seq 0 299); do
+  awk 'BEGIN { for (y = 0; y < 100; y++) print 5 }' |
+    "$PROGRAM" submit-dense map - --date 2020-06-01 --at "$x,0" > /dev/null
+done
+ulimit -n 200
+"$PROGRAM" read map --format csv > before
+test "$(wc -l < before)" = 30001
+
+# A read that's stalled on its pipe doesn't hold up a consolidation, and still sees the whole map.
+mkfifo pipe
+"$PROGRAM" read map --format csv > pipe &
+reader=$!
+exec 3< pipe
+read -r heading <&3
+"$PROGRAM" consolidate map | grep -q 'into patch 301: 30,000 cells in 0,0 to 299,99, 0 empty'
+test "$(ls map/patches | wc -l)" = 301
+{ echo "$heading"; cat <&3; } | cmp - before
+wait "$reader"
+
+# The next change removes the files that the read was using.
+"$PROGRAM" consolidate map | grep -q 'no patches are worth joining'
+test "$(ls map/patches)" = 000301.patch
+"$PROGRAM" read map --format csv | cmp - before
+
+# A read can be piped into a submission to the same map.
+"$PROGRAM" read map --format csv | cut -d, -f1-3 |
+  "$PROGRAM" submit-scattered map - --date 2020-06-02 | grep -q 'patch 302: 30,000 cells'
+
+# Crews who submit at once each get a patch of their own.
+for x in 1 2 3 4 5 6 7 8; do
+  echo "$x,500,$x" | "$PROGRAM" submit-scattered map - --date 2020-06-03 > /dev/null &
+done
+wait
+test "$("$PROGRAM" read map --from 0,500 --format csv | wc -l)" = 9
