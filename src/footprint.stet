@@ -51,7 +51,11 @@ pub spec fn group_has(
 // Returns the footprint of the patch that the group would be joined into.
 pub fn merge(group: [Frozen<Footprint>]) -> Footprint {
   require not group.is_empty()
-  claim every member in group { member.newest <= result.newest }
+  claim every member in group {
+    member.newest <= result.newest and result.bounds.contains(member.bounds)
+  }
+
+  claim (result.kind is :scattered) == every member in group { member.kind is :scattered }
 
   // Each cell of the group is kept, with its newest survey and no other.
   claim every square: Square, spot: Spot, stamp: Stamp {
