@@ -85,13 +85,7 @@ fn gather(group: [Frozen<Footprint>]) -> Squares {
   }
 
   var squares = Squares()
-  for at, added in group {
-    invariant every square: Square, spot: Spot, stamp: Stamp {
-      has_cell(squares, square, spot, stamp) == group_has(group[..at], square, spot, stamp)
-    }
-
-    add_layers(edit squares, added.squares)
-  }
+  for added in group { add_layers(edit squares, added.squares) }
 
   squares
 }

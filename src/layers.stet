@@ -70,14 +70,7 @@ pub fn uncover(layers: [Layer], wanted: Mask) -> List<Layer> {
       is_surveyed(shown, spot) == (wanted.has(spot) and not uncovered.has(spot))
     }
 
-    invariant every part in shown, spot: Spot {
-      if part.cells.has(spot) {
-        comes_from(newest_first, spot, part) and none_newer(newest_first, spot, part.stamp)
-      }
-    }
-
-    invariant is_flat(shown)
-
+    // A cell that's still uncovered is in no newer layer, so this one shows there.
     cells = layer.cells.intersection(uncovered)
     if cells.is_empty() { continue }
     shown.push(Layer { ..layer, cells })

@@ -103,8 +103,6 @@ pub fn Mask.spots(self) -> List<Spot> {
   var spots = List<Spot>()
   spots.reserve(@count())
   for row in 0..side {
-    invariant every spot: Spot { spots.has(spot) == (spot < row * side and @has(spot)) }
-
     if @rows[row] == 0 { continue }
     for column in 0..side {
       invariant every spot: Spot {

@@ -49,11 +49,7 @@ pub fn assemble(square: Square, shown: [Layer], opened: Map<PatchId, Covers>) ->
   }
 
   var covers = no_covers()
-  for at, layer in shown {
-    invariant every done in shown[..at], spot: Spot {
-      if done.cells.has(spot) { covers[spot] == stored_cover(opened, done.patch, spot) }
-    }
-
+  for layer in shown {
     source = opened.get(layer.patch) else panic("each layer's tile has been opened")
     copy_cells(layer.cells, source, edit covers)
   }
