@@ -17,3 +17,28 @@
 6. Patches aren't joined if the result would be padded beyond the chosen limit.
 7. A survey that was accepted is never lost or altered. A crash leaves all of a change or none of
    it, and a damaged file gives an error and never a wrong value.
+
+## Other rules
+- A map's size is fixed by `init`, at up to 1,000,000,000 cells on a side. A survey or a read that
+  goes outside it is refused.
+- A survey with any mistake is refused whole: a bad cover, a ragged row, a cell given twice, or no
+  values at all. Blank lines, lines that begin with `#` and a heading of `x,y,cover` are skipped.
+- A survey can't be dated later than today in the time zone that's furthest ahead. A patch can't be
+  withdrawn, so a mistyped year would bury every real survey until then.
+- A dot in a dense survey leaves the older value of that cell showing, and so does a join's padding.
+- A joined patch takes the place in the pile of its newest member, and each cell keeps its own date.
+  So a report that comes in later can land between the surveys of a joined patch.
+- Rule 5 is kept to the letter. A join is refused even if the newer value outside the group is itself
+  buried, or already lies under one of the members.
+- A join drops the values that are buried within its group, for good.
+- Scattered patches join into a scattered one, which has no padding. A group with any dense member
+  joins into one rectangle. All of that rectangle's empty cells count as padding, even in tiles that
+  are wholly empty and so aren't written.
+- Consolidation is a greedy search, and may miss a group that `join` accepts. Running it again with
+  the same options joins nothing more.
+- Changes to a map take turns. A read doesn't wait for a change, and sees the map as it was when the
+  read began. Joined files that a read may still need are removed by a later change.
+- A submission that's killed, or can't print its patch number, may still have been saved. Sending it
+  again adds a second patch with the same values.
+- A read that meets a damaged file may have printed some rows before it fails. Damage to a buried
+  tile isn't noticed, since that tile is never opened.
