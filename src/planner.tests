@@ -48,3 +48,10 @@ test "scattered patches are joined however far apart they are" {
   stored = [strip(1, 1, 0, 0, :scattered), strip(2, 2, 999_999_999, 999_999_999, :scattered)]
   expect groups(stored, limit: 0, read_cost: 0) == [[1, 2]]
 }
+
+test "a cell that two members share only fills one slot" {
+  // All three would fill 20 of 30 slots.
+  stored = [strip(1, 1, 0, 9), strip(2, 2, 1, 10), strip(3, 3, 21, 29)]
+  expect groups(stored, limit: 33) == [[1, 2]]
+  expect groups(stored, limit: 34) == [[1, 2, 3]]
+}
