@@ -2,7 +2,7 @@
 import server/scenarios {
   CommandResult, check_all_or_nothing, check_concurrent, read_file_bytes, run_command, write_file,
 }
-import ./model { Day, Model, Place, Sample }
+import ./model { Day, Model, Place, Rectangle, Sample }
 import ./patch
 import ./samples { june }
 
@@ -236,113 +236,148 @@ test "consolidation takes fewer reads to show the same map" with scenarios {
 
 data Corners { x: (Place, Place), y: (Place, Place) }
 
-fn Corners.edges(self) -> (Int, Int, Int, Int) {
-  (min(@x.0.at, @x.1.at), min(@y.0.at, @y.1.at), max(@x.0.at, @x.1.at), max(@y.0.at, @y.1.at))
+const all_places = Corners { x: (:first, :seventh), y: (:first, :seventh) }
+
+fn Corners.area(self) -> Rectangle { Rectangle.around([(@x.0.at, @y.0.at), (@x.1.at, @y.1.at)]) }
+
+// Which cells of a dense survey weren't surveyed.
+type Dots = nowhere | speckled | left_edge | right_edge | all_edges | every_other_tile
+
+fn Dots.has(self, x: Int, y: Int, area: Rectangle) -> Bool {
+  match self {
+    :nowhere => false
+    :speckled => area.left < x < area.right and (x + y) % 3 == 0
+    :left_edge => x == area.left
+    :right_edge => x == area.right
+    :all_edges => x == area.left or x == area.right or y == area.top or y == area.bottom
+    :every_other_tile => (x / 32 + y / 32) % 2 == 0
+  }
 }
 
 type Step =
-  | dense(Day, Corners, has_holes: Bool)
+  | dense(Day, Corners, Dots)
   | scattered(Day, (Place, Place), more: List<(Place, Place)>)
-  | join(first: u8, second: u8, PaddingLimit)
+  | join(first: u8, second: u8, more: List<u8>, PaddingLimit)
   | consolidate(PaddingLimit, ReadCost)
 
 // The real map in the folder m, and its model.
-type Trial { model: Model = Model {}, next_id: Int = 1 }
+type Trial { model: Model = Model {} }
 
 fn Trial.sample(self, x: Int, y: Int, day: Day) -> Sample {
-  Sample { x, y, cover: (x + 3 * y + 7 * (@next_id - 1)) % 101, day, order: @next_id }
+  order = @model.next_id
+  Sample { x, y, cover: (x + 3 * y + 7 * (order - 1)) % 101, day, order }
 }
 
-fn Trial.record(edit self, samples: [Sample]) {
-  @model.patches[@next_id] = samples
-  @next_id += 1
-}
-
-fn Trial.submit_dense(edit self, day: Day, corners: Corners, has_holes: Bool) {
-  (left, top, right, bottom) = corners.edges()
+fn Trial.submit_dense(edit self, day: Day, area: Rectangle, dots: Dots) {
   var samples = List<Sample>(), rows = ""
-  for y in top..=bottom {
-    for x in left..=right {
-      is_hole = has_holes and left < x < right and (x + y) % 3 == 0
-      if not is_hole { samples.push(@sample(x, y, day)) }
-      rows.add(if is_hole { ". " } else { "{@sample(x, y, day).cover} " })
+  for y in area.top..=area.bottom {
+    for x in area.left..=area.right {
+      is_dot = dots.has(x, y, area)
+      if not is_dot { samples.push(@sample(x, y, day)) }
+      rows.add(if is_dot { ". " } else { "{@sample(x, y, day).cover} " })
     }
 
     rows.add("\n")
   }
 
-  dense("{left},{top}", day, rows)
-  @model.dense.add(@next_id)
-  @record(samples)
+  command = "submit-dense m - --date {june(day)} --at {area.left},{area.top}"
+  if samples.is_empty() {
+    expect run_command(command, rows) == failure(1, "the survey has no values")
+    return
+  }
+
+  _ = output_of(command, rows)
+  @model.add(model.Patch { is_dense: true, bounds: area, samples })
 }
 
 fn Trial.submit_scattered(edit self, day: Day, places: [(Place, Place)]) {
-  samples = Set.of(places).map(((x, y)) => @sample(x.at, y.at, day))
+  cells = Set.of(places).map(((x, y)) => (x.at, y.at))
+  samples = cells.map(((x, y)) => @sample(x, y, day))
   scattered(day, samples.map(sample => "{sample.x},{sample.y},{sample.cover}").join("\n"))
-  @record(samples)
+  @model.add(model.Patch { is_dense: false, bounds: Rectangle.around(cells), samples })
 }
 
-// A join has to be refused just when the model says that it breaks a rule.
-fn Trial.join_pair(edit self, first: u8, second: u8, limit: PaddingLimit) {
-  ids = @model.patches.keys()
-  if ids.size < 2 { return }
-  at = Int(first) % ids.size
-  members = [ids[at], ids[(at + 1 + Int(second) % (ids.size - 1)) % ids.size]]
+// Each pick chooses one of the patches that are left. The join has to be refused just when the
+// model says that it breaks a rule.
+fn Trial.join(edit self, picks: [u8], limit: PaddingLimit) {
+  var left = @model.patches.keys().sorted()
+  if left.size < 2 { return }
+  members = picks.first_items(left.size).map(pick => left.remove(Int(pick) % left.size))
   var joined = copy @model
-  joined.join(members, @next_id)
-  is_refused = joined.hides_newer(@next_id) or joined.is_too_padded(@next_id, limit)
-  outcome = run_command("join m {members[0]} {members[1]} --max-padding {limit}")
-  expect outcome.exit_code == Int(is_refused)
-  if is_refused { return }
-  @model = joined
-  @next_id += 1
+  line = joined.join(members)
+  objections = joined.objections(@model.next_id, limit)
+  outcome = run_command("join m {members.map(id => "{id}").join(" ")} --max-padding {limit}")
+  if objections.is_empty() {
+    expect outcome == CommandResult { stdout: "{line}\n" }
+    @model = joined
+  } else {
+    expect objections.map(reason => failure(1, reason)).has(outcome)
+  }
 }
 
 fn Trial.consolidate(edit self, limit: PaddingLimit, read_cost: ReadCost) {
   command = "consolidate m --max-padding {limit} --read-cost {read_cost}"
-  first_id = @next_id
+  first_id = @model.next_id
   for line in output_of(command).lines() {
-    (members, _) = (line.strip_prefix("joined ") else continue).cut_text(" into")
-    @model.join(members.split(',').map(id => id.trim().to_int() else panic("not an id")), @next_id)
-    @next_id += 1
+    if line == "no patches are worth joining" { continue }
+    (names, _) = line.trim_prefix("joined ").cut_text(" into")
+    members = names.split(',').map(id => id.trim().to_int() else panic("not an id"))
+    expect @model.join(members) == line
   }
 
-  for id in first_id..@next_id {
-    expect not @model.hides_newer(id) and not @model.is_too_padded(id, limit)
-  }
+  for id in first_id..@model.next_id { expect @model.objections(id, limit) == [] }
 
   expect output_of(command) == "no patches are worth joining\n"
 }
 
-fn Trial.expect_same_map(self, corners: Corners) {
-  (left, top, right, bottom) = corners.edges()
-  outcome = run_command("read m --from {left},{top} --to {right},{bottom} --stats")
-  expect outcome.stdout.lines().map(line => line.words().map(word => "{word}"))
-    == @model.grid(left, top, right, bottom)
-  expect outcome.stderr.starts_with(
-    "tiles opened: {@model.showing_tiles(left, top, right, bottom)},"
-  )
+fn Trial.expect_same_map(self, area: Rectangle) {
+  outcome =
+    run_command("read m --from {area.left},{area.top} --to {area.right},{area.bottom} --stats")
+  expect outcome.stdout.lines().map(line => line.words().map(word => "{word}")) == @model.grid(area)
+  expect (outcome.exit_code, outcome.stderr) == (0, @model.stats(area))
+}
+
+// Takes each step on both maps, and then compares the area that comes with it.
+fn compare_with_model(steps: [(Step, Corners)]) {
+  with_map(() => {
+    var trial = Trial {}
+    for (step, view) in steps {
+      match step {
+        :dense(day, corners, dots) => trial.submit_dense(day, corners.area(), dots)
+        :scattered(day, place, more) => trial.submit_scattered(day, more + [place])
+        :join(first, second, more, limit) => trial.join([first, second] + more, limit)
+        :consolidate(limit, read_cost) => trial.consolidate(limit, read_cost)
+      }
+
+      trial.expect_same_map(view.area())
+    }
+
+    trial.expect_same_map(all_places.area())
+  })
 }
 
 test "the map matches a plain model, whatever is submitted and joined" (
   steps: List<(Step, Corners)>,
 ) with scenarios {
   set_time_limit(120s)
-  with_map(() => {
-    var trial = Trial {}
-    for (step, view) in steps {
-      match step {
-        :dense(day, corners, has_holes) => trial.submit_dense(day, corners, has_holes)
-        :scattered(day, place, more) => trial.submit_scattered(day, more + [place])
-        :join(first, second, limit) => trial.join_pair(first, second, limit)
-        :consolidate(limit, read_cost) => trial.consolidate(limit, read_cost)
-      }
+  compare_with_model(steps)
+}
 
-      trial.expect_same_map(view)
-    }
+test "the model agrees on each kind of dots, before and after a join of three" with scenarios {
+  set_time_limit(120s)
 
-    trial.expect_same_map(Corners { x: (:first, :seventh), y: (:first, :seventh) })
-  })
+  // The first and the last column each have tiles to themselves.
+  survey = Corners { x: (:third, :sixth), y: (:second, :fifth) }
+  steps: List<Step> = [
+    :dense(1, Corners { x: (:first, :seventh), y: (:third, :fourth) }, :nowhere),
+    :dense(3, survey, each(Dots.all)),
+    :scattered(2, (:third, :third), [(:sixth, :fourth)]),
+    :scattered(4, (:fourth, :fourth), []),
+    :join(1, 1, [1], each(0, 100)),
+    :consolidate(100, 1024),
+  ]
+
+  compare_with_model(steps.map(step => (step, survey)))
 }
 
 // A map with two patches that are worth joining and one that isn't, and two surveys to submit.

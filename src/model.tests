@@ -15,14 +15,40 @@ pub type Day = Int where 1 <= it <= 4
 
 pub data Sample { x: Int, y: Int, cover: Int, day: Int, order: Int }
 
-// Every sample that was ever submitted, and the patch that it's in now.
-pub data Model { patches: Map<Int, List<Sample>> = Map(), dense: Set<Int> = Set() }
+pub data Rectangle { left: Int, top: Int, right: Int, bottom: Int }
 
-pub fn is_newer(a: Sample, b: Sample) -> Bool {
+pub fn Rectangle.around(cells: [(Int, Int)]) -> Rectangle {
+  xs = cells.map(((x, _)) => x).sorted()
+  ys = cells.map(((_, y)) => y).sorted()
+  Rectangle { left: xs[0], top: ys[0], right: xs[xs.size - 1], bottom: ys[ys.size - 1] }
+}
+
+fn Rectangle.has(self, sample: Sample) -> Bool {
+  @left <= sample.x <= @right and @top <= sample.y <= @bottom
+}
+
+fn Rectangle.words(self) -> Text { "{@left},{@top} to {@right},{@bottom}" }
+
+// A dense survey's bounds take in its dots. A joined patch keeps even the samples that it buries.
+pub data Patch { is_dense: Bool, bounds: Rectangle, samples: List<Sample> }
+
+fn Patch.cell_count(self) -> Int { newest_by_cell(@samples).size }
+
+fn Patch.slot_count(self) -> Int {
+  if not @is_dense { return @cell_count() }
+  (@bounds.right - @bounds.left + 1) * (@bounds.bottom - @bounds.top + 1)
+}
+
+fn Patch.empty_count(self) -> Int { @slot_count() - @cell_count() }
+
+// Every sample that was ever submitted, and the patch that it's in now.
+pub data Model { patches: Map<Int, Patch> = Map(), next_id: Int = 1 }
+
+fn is_newer(a: Sample, b: Sample) -> Bool {
   a.day > b.day or (a.day == b.day and a.order > b.order)
 }
 
-pub fn newest_by_cell(samples: [Sample]) -> Map<(Int, Int), Sample> {
+fn newest_by_cell(samples: [Sample]) -> Map<(Int, Int), Sample> {
   var newest = Map<(Int, Int), Sample>()
   for sample in samples {
     edit kept = newest.get_or_insert((sample.x, sample.y), sample)
@@ -32,58 +58,78 @@ pub fn newest_by_cell(samples: [Sample]) -> Map<(Int, Int), Sample> {
   newest
 }
 
-pub fn Model.samples(self) -> List<Sample> { @patches.values().flat_map(samples => samples) }
+fn Model.samples(self) -> List<Sample> { @patches.values().flat_map(patch => patch.samples) }
+
+pub fn Model.add(edit self, take patch: Patch) {
+  @patches[@next_id] = patch
+  @next_id += 1
+}
 
 // Returns the words of each row, as a read of this area should print them.
-pub fn Model.grid(self, left: Int, top: Int, right: Int, bottom: Int) -> List<List<Text>> {
+pub fn Model.grid(self, area: Rectangle) -> List<List<Text>> {
   newest = newest_by_cell(@samples())
-  List.filled_by(bottom - top + 1, row => List.filled_by(right - left + 1, column => {
-    sample = newest.get((left + column, top + row)) else return "."
-    "{sample.cover}@2020-06-0{sample.day}"
-  }))
-}
-
-// Counts the tiles that have the newest sample of some cell in this area.
-pub fn Model.showing_tiles(self, left: Int, top: Int, right: Int, bottom: Int) -> Int {
-  newest = newest_by_cell(@samples())
-  var tiles = Set<(Int, Int, Int)>()
-  for id, samples in @patches {
-    for sample in samples {
-      is_inside = left <= sample.x <= right and top <= sample.y <= bottom
-      if is_inside and newest.get((sample.x, sample.y)) == sample {
-        tiles.add((id, sample.x / 32, sample.y / 32))
-      }
-    }
-  }
-
-  tiles.size
-}
-
-pub fn Model.join(edit self, members: [Int], id: Int) {
-  @patches[id] =
-    members.flat_map(member => @patches.swap_remove(member) else panic("no such patch"))
-  if members.any(member => @dense.has(member)) { @dense.add(id) }
-}
-
-// Says whether the patch lies over a newer value in some other patch.
-pub fn Model.hides_newer(self, id: Int) -> Bool {
-  own = @patches.get(id) else panic("no such patch")
-  shown = newest_by_cell(own)
-  @patches.any((_, others) => {
-    is_below = own.any(sample => others.all(other => is_newer(sample, other)))
-    is_below
-      and others.any(other => shown.get((other.x, other.y)) is some(mine) and is_newer(other, mine))
+  List.filled_by(area.bottom - area.top + 1, row => {
+    List.filled_by(area.right - area.left + 1, column => {
+      sample = newest.get((area.left + column, area.top + row)) else return "."
+      "{sample.cover}@2020-06-0{sample.day}"
+    })
   })
 }
 
-// The tests' dense surveys have values at their corners, so a patch's bounds are its samples'.
-pub fn Model.is_too_padded(self, id: Int, limit: Int) -> Bool {
-  own = @patches.get(id) else panic("no such patch")
-  area = span(own.map(sample => sample.x)) * span(own.map(sample => sample.y))
-  @dense.has(id) and 100 * (area - newest_by_cell(own).size) > limit * area
+// Returns what `--stats` should say. Of the tiles with a cell in the area, only those that have the
+// newest sample of such a cell are opened.
+pub fn Model.stats(self, area: Rectangle) -> Text {
+  newest = newest_by_cell(@samples())
+  var tiles = Set<(Int, Int, Int)>(), opened = Set<(Int, Int, Int)>()
+  for id, patch in @patches {
+    for sample in patch.samples {
+      if not area.has(sample) { continue }
+      tile = (id, sample.x / 32, sample.y / 32)
+      tiles.add(tile)
+      if newest.get((sample.x, sample.y)) == sample { opened.add(tile) }
+    }
+  }
+
+  "tiles opened: {opened.size}, buried and skipped: {tiles.size - opened.size}\n"
 }
 
-fn span(places: [Int]) -> Int {
-  sorted = places.sorted()
-  sorted[sorted.size - 1] - sorted[0] + 1
+// Joins the patches whether or not that's allowed, and returns the line that reports it.
+pub fn Model.join(edit self, ids: [Int]) -> Text {
+  members = ids.map(id => @patches.swap_remove(id) else panic("no such patch"))
+  corners = members.flat_map(member => {
+    [(member.bounds.left, member.bounds.top), (member.bounds.right, member.bounds.bottom)]
+  })
+
+  joined = Patch {
+    is_dense: members.any(member => member.is_dense),
+    bounds: Rectangle.around(corners),
+    samples: members.flat_map(member => member.samples),
+  }
+
+  names = ids.sorted().map(id => "{id}").join(", ")
+  cells = "{joined.cell_count().with_noun("cell")} in {joined.bounds.words()}"
+  @add(joined)
+  "joined {names} into patch {@next_id - 1}: {cells}, {joined.empty_count().with_commas()} empty"
+}
+
+// Returns each reason that could be given for refusing the join that made this patch.
+pub fn Model.objections(self, id: Int, limit: Int) -> List<Text> {
+  joined = @patches.get(id) else panic("no such patch")
+  (empty, slots) = (joined.empty_count(), joined.slot_count())
+  if 100 * i128(empty) > limit * i128(slots) {
+    return ["{empty} of the joined patch's {slots} cells would be empty, which is over {limit}%"]
+  }
+
+  @patches.filter_map((other_id, other) => {
+    if not hides_newer(joined.samples, other.samples) { return none }
+    "the joined patch would cover a newer value in patch {other_id}"
+  })
+}
+
+// Says whether one patch lies over a newer value in another.
+fn hides_newer(own: [Sample], others: [Sample]) -> Bool {
+  shown = newest_by_cell(own)
+  is_below = own.any(sample => others.all(other => is_newer(sample, other)))
+  is_below
+    and others.any(other => shown.get((other.x, other.y)) is some(mine) and is_newer(other, mine))
 }
