@@ -2,14 +2,16 @@
 import server/scenarios {
   CommandResult, check_all_or_nothing, check_concurrent, read_file_bytes, run_command, write_file,
 }
-import ./model { Day, Model, Place, Rectangle, Sample }
+import ./model { Day, Model, Place, Rectangle, Region, Sample }
 import ./patch
 import ./samples { june }
 
 // Runs a test's commands beside an empty map, in the folder m.
-fn with_map(scene: fn()) {
+fn with_map(scene: fn()) { with_map_of(100, scene) }
+
+fn with_map_of(side: Int, scene: fn()) {
   scenarios.run(main, autostart: false, () => {
-    expect run_command("init m --width 100 --height 100") == CommandResult {}
+    expect run_command("init m --width {side} --height {side}") == CommandResult {}
     scene()
   })
 }
@@ -238,7 +240,11 @@ data Corners { x: (Place, Place), y: (Place, Place) }
 
 const all_places = Corners { x: (:first, :seventh), y: (:first, :seventh) }
 
-fn Corners.area(self) -> Rectangle { Rectangle.around([(@x.0.at, @y.0.at), (@x.1.at, @y.1.at)]) }
+fn cell_at(region: Region, x: Place, y: Place) -> (Int, Int) { (region.x + x.at, region.y + y.at) }
+
+fn Corners.area(self, region: Region) -> Rectangle {
+  Rectangle.around([cell_at(region, @x.0, @y.0), cell_at(region, @x.1, @y.1)])
+}
 
 // Which cells of a dense survey weren't surveyed.
 type Dots = nowhere | speckled | left_edge | right_edge | all_edges | every_other_tile
@@ -259,13 +265,15 @@ type Step =
   | scattered(Day, (Place, Place), more: List<(Place, Place)>)
   | join(first: u8, second: u8, more: List<u8>, PaddingLimit)
   | consolidate(PaddingLimit, ReadCost)
+  | move_to(Region)
 
-// The real map in the folder m, and its model.
-type Trial { model: Model = Model {} }
+// The real map in the folder m, its model, and the region where the crews are working.
+type Trial { model: Model = Model {}, region: Region }
 
 fn Trial.sample(self, x: Int, y: Int, day: Day) -> Sample {
   order = @model.next_id
-  Sample { x, y, cover: (x + 3 * y + 7 * (order - 1)) % 101, day, order }
+  hundredths = if (x + y + order) % 7 == 0 { 0 } else { (x + 75 * y + 1250 * order) % 10_001 }
+  Sample { x, y, hundredths, day, order }
 }
 
 fn Trial.submit_dense(edit self, day: Day, area: Rectangle, dots: Dots) {
@@ -274,7 +282,7 @@ fn Trial.submit_dense(edit self, day: Day, area: Rectangle, dots: Dots) {
     for x in area.left..=area.right {
       is_dot = dots.has(x, y, area)
       if not is_dot { samples.push(@sample(x, y, day)) }
-      rows.add(if is_dot { ". " } else { "{@sample(x, y, day).cover} " })
+      rows.add(if is_dot { ". " } else { "{@sample(x, y, day).cover()} " })
     }
 
     rows.add("\n")
@@ -291,9 +299,9 @@ fn Trial.submit_dense(edit self, day: Day, area: Rectangle, dots: Dots) {
 }
 
 fn Trial.submit_scattered(edit self, day: Day, places: [(Place, Place)]) {
-  cells = Set.of(places).map(((x, y)) => (x.at, y.at))
+  cells = Set.of(places).map(((x, y)) => cell_at(@region, x, y))
   samples = cells.map(((x, y)) => @sample(x, y, day))
-  scattered(day, samples.map(sample => "{sample.x},{sample.y},{sample.cover}").join("\n"))
+  scattered(day, samples.map(sample => "{sample.x},{sample.y},{sample.cover()}").join("\n"))
   @model.add(model.Patch { is_dense: false, bounds: Rectangle.around(cells), samples })
 }
 
@@ -330,37 +338,61 @@ fn Trial.consolidate(edit self, limit: PaddingLimit, read_cost: ReadCost) {
   expect output_of(command) == "no patches are worth joining\n"
 }
 
-fn Trial.expect_same_map(self, area: Rectangle) {
-  outcome =
-    run_command("read m --from {area.left},{area.top} --to {area.right},{area.bottom} --stats")
-  expect outcome.stdout.lines().map(line => line.words().map(word => "{word}")) == @model.grid(area)
+// Reads an area, and checks which tiles that took.
+fn Trial.read(self, area: Rectangle, format: Str) -> Text {
+  corners = "--from {area.left},{area.top} --to {area.right},{area.bottom}"
+  outcome = run_command("read m {corners} --format {format} --stats")
   expect (outcome.exit_code, outcome.stderr) == (0, @model.stats(area))
+  outcome.stdout
 }
 
+fn Trial.expect_same_map(self, view: Corners) {
+  area = view.area(@region)
+  expect @read(area, "grid").lines().map(line => words_of(line)) == @model.grid(area)
+  expect @read(area, "csv") == @model.csv(area)
+}
+
+fn Trial.expect_same_everywhere(self) {
+  @expect_same_map(all_places)
+  land = Rectangle { left: 0, top: 0, right: 999_999_999, bottom: 999_999_999 }
+  expect output_of("read m --format csv") == @model.csv(land)
+
+  // This cuts through the first region and the last, and takes in all that's between.
+  middle = Rectangle.around([cell_at(:near, :third, :fifth), cell_at(:far, :fifth, :third)])
+  expect @read(middle, "csv") == @model.csv(middle)
+
+  rows = output_of("patches m").lines().map(line => words_of(line).join(" "))
+  expect rows[min(2, rows.size)..] == @model.listing()
+}
+
+fn words_of(line: Str) -> List<Text> { line.words().map(word => "{word}") }
+
 // Takes each step on both maps, and then compares the area that comes with it.
-fn compare_with_model(steps: [(Step, Corners)]) {
-  with_map(() => {
-    var trial = Trial {}
+fn compare_with_model(start: Region, steps: [(Step, Corners)]) {
+  with_map_of(1_000_000_000, () => {
+    var trial = Trial { region: start }
     for (step, view) in steps {
       match step {
-        :dense(day, corners, dots) => trial.submit_dense(day, corners.area(), dots)
+        :dense(day, corners, dots) => trial.submit_dense(day, corners.area(trial.region), dots)
         :scattered(day, place, more) => trial.submit_scattered(day, more + [place])
         :join(first, second, more, limit) => trial.join([first, second] + more, limit)
         :consolidate(limit, read_cost) => trial.consolidate(limit, read_cost)
+        :move_to(region) => trial.region = region
       }
 
-      trial.expect_same_map(view.area())
+      trial.expect_same_map(view)
     }
 
-    trial.expect_same_map(all_places.area())
+    trial.expect_same_everywhere()
   })
 }
 
 test "the map matches a plain model, whatever is submitted and joined" (
+  start: Region,
   steps: List<(Step, Corners)>,
 ) with scenarios {
   set_time_limit(120s)
-  compare_with_model(steps)
+  compare_with_model(start, steps)
 }
 
 test "the model agrees on each kind of dots, before and after a join of three" with scenarios {
@@ -377,7 +409,20 @@ test "the model agrees on each kind of dots, before and after a join of three" w
     :consolidate(100, 1024),
   ]
 
-  compare_with_model(steps.map(step => (step, survey)))
+  compare_with_model(:near, steps.map(step => (step, survey)))
+}
+
+test "the model agrees on joins that span the largest map" with scenarios {
+  set_time_limit(120s)
+  survey = Corners { x: (:fifth, :seventh), y: (:sixth, :seventh) }
+  surveys: List<Step> = [:dense(2, survey, :left_edge), :scattered(1, (:fifth, :seventh), [])]
+  steps = Region.all.flat_map(region => [Step.move_to(region)] + surveys) + [
+    :join(1, 2, [3], 0),              // the scattered surveys
+    :join(0, 0, [0], each(99, 100)),  // the dense ones
+    :consolidate(100, 1024),
+  ]
+
+  compare_with_model(:near, steps.map(step => (step, survey)))
 }
 
 // A map with two patches that are worth joining and one that isn't, and two surveys to submit.

@@ -11,9 +11,25 @@ pub table Place | at: Int {
   seventh       | 69
 }
 
+// What's added to a place, on a map of the largest size. Inland, the places are on both sides of
+// 2^16 and 2^24. In the far corner they reach the map's last cell, and tiles cut them differently.
+pub table Region | x: Int      | y: Int {
+  near           | 0           | 0
+  inland         | 65_504      | 16_777_184
+  far            | 999_999_930 | 999_999_930
+}
+
 pub type Day = Int where 1 <= it <= 4
 
-pub data Sample { x: Int, y: Int, cover: Int, day: Int, order: Int }
+pub data Sample { x: Int, y: Int, hundredths: Int, day: Int, order: Int }
+
+pub fn Sample.cover(self) -> Text {
+  (whole, part) = (@hundredths / 100, @hundredths % 100)
+  if part == 0 { return "{whole}" }
+  if part % 10 == 0 { "{whole}.{part / 10}" } else { "{whole}.{part.zero_pad(2)}" }
+}
+
+fn Sample.date(self) -> Text { "2020-06-0{@day}" }
 
 pub data Rectangle { left: Int, top: Int, right: Int, bottom: Int }
 
@@ -71,9 +87,34 @@ pub fn Model.grid(self, area: Rectangle) -> List<List<Text>> {
   List.filled_by(area.bottom - area.top + 1, row => {
     List.filled_by(area.right - area.left + 1, column => {
       sample = newest.get((area.left + column, area.top + row)) else return "."
-      "{sample.cover}@2020-06-0{sample.day}"
+      "{sample.cover()}@{sample.date()}"
     })
   })
+}
+
+// Returns what a read of this area should print as CSV.
+pub fn Model.csv(self, area: Rectangle) -> Text {
+  shown = newest_by_cell(@samples()).values().filter(sample => area.has(sample))
+  in_order = shown.sorted_by(sample => (sample.y, sample.x))
+  lines = in_order.map(sample => "{sample.x},{sample.y},{sample.cover()},{sample.date()}\n")
+  "x,y,cover,date\n" + lines.join("")
+}
+
+// Returns the rows that `patches` should print, with one space between their words.
+pub fn Model.listing(self) -> List<Text> {
+  rows = @patches.map((id, patch) => {
+    kept = newest_by_cell(patch.samples).values().sorted_by(sample => (sample.day, sample.order))
+    (oldest, newest) = (kept[0], kept[kept.size - 1])
+    kind = if patch.is_dense { "dense" } else { "scattered" }
+    tiles = Set.of(kept.map(sample => (sample.x / 32, sample.y / 32)))
+    dates = Set.of([oldest.date(), newest.date()]).keys().join(" to ")
+    (
+      (newest.day, newest.order),
+      "{id} {kind} {patch.bounds.words()} {kept.size} {tiles.size} {dates}",
+    )
+  })
+
+  rows.sorted().reversed().map(((_, row)) => row)
 }
 
 // Returns what `--stats` should say. Of the tiles with a cell in the area, only those that have the
