@@ -1,16 +1,64 @@
 // Which cells a patch has, and from which surveys. That's all it takes to judge a join.
 import ./grid { Area, Spot, Square }
-import ./layers { Layer, PatchId, Stamp, cells_of, is_surveyed, none_newer, uncover }
+import ./layers {
+  Layer, PatchId, Stamp, cells_of, count_cells, is_surveyed, none_newer, surveyed_count, uncover,
+}
 import ./mask { Mask }
 import ./patch { Kind }
 
-pub data Footprint {
-  patches: List<PatchId>,  // more than one, for a join that hasn't been written yet
+pub type Footprint {
+  pub readonly patches: List<PatchId>,  // more than one, for a join that hasn't been written yet
+  pub readonly kind: Kind,
+  pub readonly bounds: Area,
+  pub readonly cell_count: Size,
+  pub readonly newest: Stamp,  // gives its place in the pile
+  pub readonly squares: Squares,
+}
+  // Together, these say that the padding is just the rest of the rectangle.
+  claim @cell_count == @squares.values().sum(layers => surveyed_count(layers))
+  claim lies_within(@squares, @bounds)
+
+// Returns the footprint of a stored patch, or none if it has a cell outside its bounds.
+pub fn Footprint.of_patch(
+  id: PatchId,
   kind: Kind,
   bounds: Area,
-  cell_count: Size,
-  newest: Stamp,  // gives its place in the pile
-  squares: Map<Square, List<Layer>>,
+  newest: Stamp,
+  take squares: Squares,
+) -> Footprint? {
+  claim (result is not none) == lies_within(squares, bounds)
+  claim if result is some(stored) {
+    stored.patches == [id]
+      and (stored.kind, stored.bounds, stored.newest) == (kind, bounds, newest)
+      and identical(stored.squares, squares)
+  }
+
+  if not is_within(squares, bounds) { return none }
+  Footprint { patches: [id], kind, bounds, cell_count: count_all(squares), newest, squares }
+}
+
+spec fn lies_within(squares: Squares, bounds: Area) -> Bool {
+  every square: Square, spot: Spot, stamp: Stamp {
+    if has_cell(squares, square, spot, stamp) { bounds.has(square.x(spot), square.y(spot)) }
+  }
+}
+
+fn is_within(squares: Squares, bounds: Area) -> Bool {
+  claim result == lies_within(squares, bounds)
+
+  prove every square, layers in squares, layer in layers, spot: Spot {
+    if layer.cells.has(spot) { has_cell(squares, square, spot, layer.stamp) }
+  }
+
+  squares.all((square, layers) => cells_of(layers).without(Mask.of_area(square, bounds)).is_empty())
+}
+
+fn count_all(squares: Squares) -> Size {
+  claim result == squares.values().sum(layers => surveyed_count(layers))
+
+  var cell_count: Size = 0
+  for _, layers in squares { cell_count += count_cells(layers) }
+  cell_count
 }
 
 pub fn Footprint.is_join(self) -> Bool { @patches.size > 1 }
@@ -55,6 +103,12 @@ pub fn merge(group: [Frozen<Footprint>]) -> Footprint {
     member.newest <= result.newest and result.bounds.contains(member.bounds)
   }
 
+  // It's no higher in the pile, and no larger, than its members make it.
+  claim any member in group { member.newest == result.newest }
+  claim every area: Area {
+    if every member in group { area.contains(member.bounds) } { area.contains(result.bounds) }
+  }
+
   claim (result.kind is :scattered) == every member in group { member.kind is :scattered }
 
   // Each cell of the group is kept, with its newest survey and no other.
@@ -73,10 +127,8 @@ pub fn merge(group: [Frozen<Footprint>]) -> Footprint {
   }
 
   squares = drop_buried(gather(group))
-  var cell_count: Size = 0
-  for _, layers in squares { cell_count += cells_of(layers).count() }
   patches = group.flat_map(member => member.patches)
-  Footprint { patches, kind, bounds, cell_count, newest, squares }
+  Footprint { patches, kind, bounds, cell_count: count_all(squares), newest, squares }
 }
 
 fn gather(group: [Frozen<Footprint>]) -> Squares {

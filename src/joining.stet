@@ -22,14 +22,8 @@ fn load_footprint(edit reader: Reader, stored: Patch) -> Footprint {
     for listed in reader.list_tiles(stored, band) { squares[listed.square] = listed.layers }
   }
 
-  Footprint {
-    patches: [stored.id],
-    kind: stored.kind,
-    bounds: stored.bounds,
-    cell_count: stored.cell_count,
-    newest: stored.newest,
-    squares,
-  }
+  Footprint.of_patch(stored.id, stored.kind, stored.bounds, stored.newest, squares)
+    else fail Damaged { file: patch_reader.file_name(stored.id) }
 }
 
 // Writes the joined patch, and lists it in place of its members.

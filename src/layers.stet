@@ -1,7 +1,7 @@
 // Works out which survey shows in each cell of a square, without looking at any value.
 import bytes { Bytes }
 import time
-import ./grid { Spot }
+import ./grid { Spot, spot_count }
 import ./mask { Mask }
 
 pub type PatchId = Int where it >= 1
@@ -32,6 +32,11 @@ pub spec fn comes_from(layers: [Layer], spot: Spot, shown: Layer) -> Bool {
 
 pub spec fn is_surveyed(layers: [Layer], spot: Spot) -> Bool {
   any layer in layers { layer.cells.has(spot) }
+}
+
+// Counts each surveyed cell once, however many of the layers have it.
+pub spec fn surveyed_count(layers: [Layer]) -> Int {
+  range_list(0, spot_count).count(spot => is_surveyed(layers, spot))
 }
 
 // Says that no cell has two surveys.
@@ -87,4 +92,10 @@ pub fn cells_of(layers: [Layer]) -> Mask {
   var cells = Mask.empty()
   for layer in layers { cells = cells.union(layer.cells) }
   cells
+}
+
+pub fn count_cells(layers: [Layer]) -> Int {
+  claim result == surveyed_count(layers)
+
+  cells_of(layers).count()
 }

@@ -1,6 +1,6 @@
 // A set of the cells in one square, with a bit for each.
 import bytes { Bytes }
-import ./grid { Area, Offset, Spot, Square, side }
+import ./grid { Area, Offset, Spot, Square, side, spot_count }
 
 pub type Mask { rows: [u32; side] = [0; side] }
 
@@ -64,7 +64,38 @@ pub fn Mask.is_empty(self) -> Bool {
   @rows.all(bits => bits == 0)
 }
 
-pub fn Mask.count(self) -> Int { @rows.sum(bits => Int(bits.count_ones())) }
+pub fn Mask.count(self) -> Int {
+  claim result == range_list(0, spot_count).count(spot => @has(spot))
+
+  var count = 0
+  for row in 0..side {
+    invariant count == count_before(self, row * side)
+
+    proof counts_a_row(self, row, side)
+
+    count += @rows[row].count_ones()
+  }
+
+  count
+}
+
+// Counts the cells one at a time, up to the spot `end`.
+spec fn count_before(mask: Mask, end: Int) -> Int {
+  require 0 <= end <= spot_count
+  claim result == range_list(0, end).count(spot => spot < spot_count and mask.has(spot))
+
+  if end == 0 { 0 } else { count_before(mask, end - 1) + Int(mask.has(end - 1)) }
+}
+
+// Each bit of a row that's set, up to the column `end`, is one more cell.
+proof fn counts_a_row(mask: Mask, row: Offset, end: Int) {
+  require 0 <= end <= side
+  decreases end
+  claim count_before(mask, row * side + end)
+    == count_before(mask, row * side) + count_ones(u64(mask.rows[row]), end)
+
+  if end > 0 { counts_a_row(mask, row, end - 1) }
+}
 
 pub fn Mask.union(self, other: Mask) -> Mask {
   claim every spot: Spot { result.has(spot) == (@has(spot) or other.has(spot)) }

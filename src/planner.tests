@@ -39,7 +39,8 @@ test "two regions that were surveyed by turns are each joined" {
 }
 
 test "a patch that can't be joined keeps apart those that it lies between" {
-  holed = Footprint { ..strip(2, 2, 5, 5), bounds: Area { left: 5, top: 0, right: 999, bottom: 0 } }
+  (cell, bounds) = (strip(2, 2, 5, 5), Area { left: 5, top: 0, right: 999, bottom: 0 })
+  holed = Footprint.of_patch(2, :dense, bounds, cell.newest, cell.squares) else panic("it fits")
   expect groups([strip(1, 1, 0, 9), Frozen.of(holed), strip(3, 3, 0, 0), strip(4, 4, 1, 1)])
     == [[3, 4]]
 }

@@ -38,12 +38,5 @@ pub fn strip(
     squares[square] = [Layer { patch: id, stamp, cells: Mask.of_area(square, bounds) }]
   }
 
-  Frozen.of(Footprint {
-    patches: [id],
-    kind,
-    bounds,
-    cell_count: bounds.cell_count(),
-    newest: stamp,
-    squares,
-  })
+  Frozen.of(Footprint.of_patch(id, kind, bounds, stamp, squares) else panic("it's in its bounds"))
 }
