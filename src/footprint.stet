@@ -96,9 +96,22 @@ pub spec fn group_has(
   any member in group { has_cell(member.squares, square, spot, stamp) }
 }
 
+// Says that this survey is the group's newest of the cell.
+pub spec fn group_shows(
+  group: [Frozen<Footprint>],
+  square: Square,
+  spot: Spot,
+  stamp: Stamp,
+) -> Bool {
+  group_has(group, square, spot, stamp) and every other: Stamp {
+    if group_has(group, square, spot, other) { other <= stamp }
+  }
+}
+
 // Returns the footprint of the patch that the group would be joined into.
 pub fn merge(group: [Frozen<Footprint>]) -> Footprint {
   require not group.is_empty()
+  claim result.patches == group.flat_map(member => member.patches)
   claim every member in group {
     member.newest <= result.newest and result.bounds.contains(member.bounds)
   }
@@ -113,10 +126,13 @@ pub fn merge(group: [Frozen<Footprint>]) -> Footprint {
 
   // Each cell of the group is kept, with its newest survey and no other.
   claim every square: Square, spot: Spot, stamp: Stamp {
-    has_cell(result.squares, square, spot, stamp)
-      == (group_has(group, square, spot, stamp) and every other: Stamp {
-        if group_has(group, square, spot, other) { other <= stamp }
-      })
+    has_cell(result.squares, square, spot, stamp) == group_shows(group, square, spot, stamp)
+  }
+
+  claim every square: Square, spot: Spot, stamp: Stamp {
+    if group_has(group, square, spot, stamp) {
+      any kept: Stamp { has_cell(result.squares, square, spot, kept) }
+    }
   }
 
   var kind = group[0].kind, bounds = group[0].bounds, newest = group[0].newest
@@ -165,8 +181,20 @@ fn drop_buried(squares: Squares) -> Squares {
     has_cell(result, square, spot, stamp) == shows(squares, square, spot, stamp)
   }
 
+  claim every square: Square, spot: Spot, stamp: Stamp {
+    if has_cell(squares, square, spot, stamp) {
+      any kept: Stamp { has_cell(result, square, spot, kept) }
+    }
+  }
+
   var shown = Squares()
   for place, layers in squares {
+    invariant every square: Square, spot: Spot, stamp: Stamp {
+      if not _rest.has(square) and has_cell(squares, square, spot, stamp) {
+        shown.get(square) is some(kept) and is_surveyed(kept, spot)
+      }
+    }
+
     invariant every square: Square, spot: Spot, stamp: Stamp {
       has_cell(shown, square, spot, stamp)
         == (not _rest.has(square) and shows(squares, square, spot, stamp))

@@ -1,3 +1,4 @@
+import ./grid { Coordinate }
 import ./samples { strip }
 
 fn join_in(stored: [Frozen<Footprint>], patches: [PatchId], limit: PaddingLimit = 100) -> Pile {
@@ -41,4 +42,12 @@ test "scattered patches need no padding, until a dense one joins them" {
 
 test "one patch isn't a group" {
   expect join_in([strip(1, 1, 0, 0)], [1, 1]) fails Refusal.too_few
+}
+
+test "a join takes just the chosen patches, and an earlier join whole" {
+  stored = [1, 2, 3, 4, 5].map(id => strip(PatchId(id), id, Coordinate(id), Coordinate(id)))
+  var joined = join_in(stored, [1, 3])
+  joined.join(Set.of([3, 4]))
+  expect joined.footprints.map(each => each.patches) == [[2], [1, 3, 4], [5]]
+  expect [joined.footprints[0], joined.footprints[2]] == [stored[1], stored[4]]
 }

@@ -5,7 +5,7 @@ import ./grid { Area, Square }
 import ./layers { PatchId, cells_of }
 import ./mask { Mask }
 import ./patch { Kind }
-import ./pile { PaddingLimit, Pile, is_within_limit }
+import ./pile { PaddingLimit, Pile, holds_the_same, is_within_limit, shows_the_same }
 
 // How many empty cells it's worth storing to save one read.
 pub type ReadCost = u32
@@ -18,6 +18,10 @@ type Strategy =
 
 // Makes joins until it finds no more that are worth making.
 pub fn consolidate(edit pile: Pile, read_cost: ReadCost) {
+  claim pile.limit == old pile.limit
+  claim holds_the_same(pile.footprints, old pile.footprints)
+  claim shows_the_same(pile.footprints, old pile.footprints)
+
   terms = Terms {
     limit: pile.limit,
     read_cost,
