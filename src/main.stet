@@ -117,6 +117,9 @@ fn submit<E>(folder: Path, date: time.Date, read_survey: fn(Area) -> Survey fail
 }
 
 fn read_area(folder: Path, options: Read) {
+  // So that function's claims, about which tiles it opens, cover the whole of a read.
+  claim never uses patch_reader.Reader.open_tile except [Scan.read_square]
+
   store.view(folder, current => {
     area = chosen_area(options, current.area())
     var tiles = Scan(store.patches_folder(folder), current.patches, area)

@@ -15,6 +15,10 @@ pub Damaged is Shown {
 // What a page says of a tile that hasn't been opened.
 pub data ListedTile { square: Square, layers: List<Layer>, values: Block }
 
+pub spec fn is_from(listed: ListedTile, id: PatchId) -> Bool {
+  every layer in listed.layers { layer.patch == id }
+}
+
 // A map may have more patches than a process may have open files.
 const most_open_files = 128
 
@@ -40,6 +44,12 @@ pub fn Reader.bands(edit self, source: Patch) -> List<BandEntry> {
 }
 
 pub fn Reader.list_tiles(edit self, source: Patch, entry: BandEntry) -> List<ListedTile> {
+  claim if succeeds {
+    every listed in result {
+      listed.square.band == entry.band and is_from(listed, source.id)
+    }
+  }
+
   page = bytes.try_decode<Page>(@read_block(source.id, entry.page)) else fail damaged(source.id)
   page.tiles.map(listed => ListedTile {
     square: Square { band: entry.band, column: listed.column },

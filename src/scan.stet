@@ -1,10 +1,11 @@
 // Reads what some patches show in an area, a square at a time. It only holds one band's pages.
-import ./grid { Area, SquareIndex, side }
-import ./layers { PatchId, cells_of, uncover }
+import ./cover { Cover }
+import ./grid { Area, Spot, Square, SquareIndex, side }
+import ./layers { Layer, PatchId, cells_of, comes_from, is_surveyed, none_newer, uncover }
 import ./mask { Mask }
 import ./patch { BandEntry, Patch }
-import ./patch_reader { ListedTile, Reader }
-import ./tile { Covers, Tile, assemble, tiles_to_open }
+import ./patch_reader { ListedTile, Reader, is_from }
+import ./tile { Covers, Tile, assemble, is_newest, tiles_to_open }
 
 pub type Scan {
   reader: Reader,
@@ -14,6 +15,20 @@ pub type Scan {
   tiles: Deque<PendingTile>,  // of the current band, by column
   pub readonly opened_count: Size = 0,
   pub readonly buried_count: Size = 0,  // tiles that have cells in the area, and weren't opened
+}
+  claim is_in_order(@tiles.items())
+  claim every pending in @tiles.items() { has_its_source(pending, @patches) }
+
+spec fn has_its_source(pending: PendingTile, patches: [Patch]) -> Bool {
+  pending.source < patches.size and is_from(pending.listed, patches[pending.source].id)
+}
+
+// Says that the tiles are of one band, and go from left to right.
+spec fn is_in_order(tiles: [PendingTile]) -> Bool {
+  every j in 0..tiles.size, i in 0..j {
+    tiles[i].listed.square.band == tiles[j].listed.square.band
+      and tiles[i].listed.square.column <= tiles[j].listed.square.column
+  }
 }
 
 // `source` is a position in `patches`.
@@ -47,7 +62,15 @@ pub fn Scan.next(edit self) -> Tile? {
 fn Scan.list_band(edit self, band: SquareIndex) {
   var found = List<PendingTile>()
   while @pages.first() is some(page) and page.entry.band == band {
+    invariant every pending in found {
+      pending.listed.square.band == band and has_its_source(pending, @patches)
+    }
+
     for listed in @reader.list_tiles(@patches[page.source], page.entry) {
+      invariant every pending in found {
+        pending.listed.square.band == band and has_its_source(pending, @patches)
+      }
+
       if @area.left / side <= listed.square.column <= @area.right / side {
         found.push(PendingTile { source: page.source, listed })
       }
@@ -60,18 +83,71 @@ fn Scan.list_band(edit self, band: SquareIndex) {
   @tiles = Deque.of(found)
 }
 
+spec fn layers_in(tiles: [PendingTile], square: Square) -> [Layer] {
+  tiles
+    .filter(pending => pending.listed.square == square)
+    .flat_map(pending => pending.listed.layers)
+}
+
+// Says that the patch's tile for this square was opened, and had this cover for the cell.
+spec fn was_read(id: PatchId, square: Square, spot: Spot, cover: Cover?) -> Bool {
+  any Reader.open_tile(_, source, listed) returned covers {
+    source.id == id and listed.square == square and covers[spot] == cover
+  }
+}
+
+// Takes all the tiles of the next square, and returns what they show in the area.
 fn Scan.read_square(edit self) -> Tile {
-  square = @tiles[0].listed.square
-  var pile = List<PendingTile>()
-  while @tiles.first() is some(pending) and pending.listed.square == square {
-    pile.push(@tiles.pop_front() else panic("there's a first tile"))
+  require not @tiles.is_empty()
+  spec place = (old @tiles).items()[0].listed.square
+  spec stack = layers_in((old @tiles).items(), place)
+  spec area = old @area
+
+  claim if succeeds {
+    result.square == place
+      and identical(
+        @tiles.items(),
+        (old @tiles).items().filter(pending => pending.listed.square != place),
+      )
   }
 
+  // A cell has a reading just if it's in the area and was surveyed.
+  claim if succeeds {
+    every spot: Spot {
+      is_surveyed(result.layers, spot)
+        == (area.has(place.x(spot), place.y(spot)) and is_surveyed(stack, spot))
+    }
+  }
+
+  // That's from its newest survey, with the cover that was read from that survey's patch.
+  claim if succeeds {
+    every shown in result.layers, spot: Spot {
+      if shown.cells.has(spot) {
+        comes_from(stack, spot, shown)
+          and none_newer(stack, spot, shown.stamp)
+          and was_read(shown.patch, place, spot, result.covers[spot])
+      }
+    }
+  }
+
+  // A tile is only opened if it has the newest survey of a cell in the area.
+  claim before Reader.open_tile(_, source, listed) {
+    listed.square == place and any layer in stack, spot: Spot {
+      layer.patch == source.id
+        and area.has(place.x(spot), place.y(spot))
+        and is_newest(stack, layer, spot)
+    }
+  }
+
+  square = @tiles[0].listed.square
+  pile = take_square(edit @tiles, square)
   wanted = Mask.of_area(square, @area)
   shown = uncover(pile.flat_map(pending => pending.listed.layers), wanted)
   needed = tiles_to_open(shown)
   var opened = Map<PatchId, Covers>()
   for pending in pile {
+    invariant every id, covers in opened, spot: Spot { was_read(id, square, spot, covers[spot]) }
+
     source = @patches[pending.source]
     if needed.has(source.id) {
       opened[source.id] = @reader.open_tile(source, pending.listed)
@@ -82,4 +158,38 @@ fn Scan.read_square(edit self) -> Tile {
   }
 
   assemble(square, shown, opened)
+}
+
+fn take_square(edit tiles: Deque<PendingTile>, square: Square) -> List<PendingTile> {
+  proved require is_in_order(tiles.items())
+    and tiles.size > 0
+    and tiles.items()[0].listed.square == square
+  claim identical(result, (old tiles).items().filter(pending => pending.listed.square == square))
+  claim identical(
+    tiles.items(),
+    (old tiles).items().filter(pending => pending.listed.square != square),
+  )
+  claim is_in_order(tiles.items())
+
+  var pile = List<PendingTile>()
+  while tiles.first() is some(pending) and pending.listed.square == square {
+    invariant identical(pile + tiles.items(), (old tiles).items())
+    invariant every taken in pile { taken.listed.square == square }
+
+    pile.push(tiles.pop_front() else panic("there's a first tile"))
+  }
+
+  prove every left in tiles.items() { left.listed.square != square }
+  proof filters_a_run(pile, tiles.items(), square)
+  pile
+}
+
+proof fn filters_a_run(run: [PendingTile], rest: [PendingTile], square: Square) {
+  require every pending in run { pending.listed.square == square }
+  require every pending in rest { pending.listed.square != square }
+  claim identical((run + rest).filter(pending => pending.listed.square == square), run)
+  claim identical((run + rest).filter(pending => pending.listed.square != square), rest)
+
+  prove run.filter(pending => pending.listed.square != square).size == 0
+  prove identical(rest.filter(pending => pending.listed.square != square), rest)
 }

@@ -42,6 +42,7 @@ pub fn tiles_to_open(shown: [Layer]) -> Set<PatchId> {
 pub fn assemble(square: Square, shown: [Layer], opened: Map<PatchId, Covers>) -> Tile {
   proved require is_flat(shown)
   claim result.square == square and result.layers == shown
+  claim every layer in shown { opened.has(layer.patch) }
   claim every layer in shown, spot: Spot {
     if layer.cells.has(spot) {
       result.covers[spot] == stored_cover(opened, layer.patch, spot)
@@ -72,11 +73,11 @@ fn copy_cells(cells: Mask, source: Covers, edit covers: Covers) {
   }
 }
 
-spec fn stored_cover(opened: Map<PatchId, Covers>, patch: PatchId, spot: Spot) -> Cover? {
+pub spec fn stored_cover(opened: Map<PatchId, Covers>, patch: PatchId, spot: Spot) -> Cover? {
   if opened.get(patch) is some(covers) { covers[spot] } else { none }
 }
 
-spec fn is_newest(layers: [Layer], layer: Layer, spot: Spot) -> Bool {
+pub spec fn is_newest(layers: [Layer], layer: Layer, spot: Spot) -> Bool {
   layer.cells.has(spot) and none_newer(layers, spot, layer.stamp)
 }
 
