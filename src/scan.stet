@@ -16,11 +16,17 @@ pub type Scan {
   pub readonly opened_count: Size = 0,
   pub readonly buried_count: Size = 0,  // tiles that have cells in the area, and weren't opened
 }
+  claim is_by_band(@pages.items())
   claim is_in_order(@tiles.items())
   claim every pending in @tiles.items() { has_its_source(pending, @patches) }
+  claim every method { @area == old @area and @patches == old @patches }
 
 spec fn has_its_source(pending: PendingTile, patches: [Patch]) -> Bool {
   pending.source < patches.size and is_from(pending.listed, patches[pending.source].id)
+}
+
+spec fn is_by_band(pages: [PendingPage]) -> Bool {
+  every j in 0..pages.size, i in 0..j { pages[i].entry.band <= pages[j].entry.band }
 }
 
 // Says that the tiles are of one band, and go from left to right.
@@ -36,22 +42,76 @@ data PendingPage { source: Size, entry: BandEntry }
 data PendingTile { source: Size, listed: ListedTile }
 
 pub fn Scan.new(folder: Path, patches: [Patch], area: Area) -> Scan {
-  var reader = Reader(folder), found = List<PendingPage>()
-  for source, candidate in patches {
-    if candidate.bounds.overlap(area) is none { continue }
-    for entry in reader.bands(candidate) {
-      if area.top / side <= entry.band <= area.bottom / side {
-        found.push(PendingPage { source, entry })
+  claim if succeeds {
+    result.patches == patches and result.area == area and result.tiles.is_empty()
+  }
+
+  // No page that may have a cell of the area is left out.
+  claim if succeeds {
+    every source, candidate in patches {
+      if candidate.bounds.overlap(area) is not none {
+        has_pages(result.pages.items(), source, candidate, area)
       }
     }
+  }
+
+  var reader = Reader(folder), found = List<PendingPage>()
+  for source, candidate in patches {
+    invariant every done in 0..source {
+      if patches[done].bounds.overlap(area) is not none {
+        has_pages(found, done, patches[done], area)
+      }
+    }
+
+    if candidate.bounds.overlap(area) is none { continue }
+    add_pages(edit found, source, reader.bands(candidate), area)
   }
 
   found.sort_by_int(page => page.entry.band)
   Scan { reader, patches, area, pages: Deque.of(found), tiles: Deque() }
 }
 
+spec fn has_pages(pages: [PendingPage], source: Int, candidate: Patch, area: Area) -> Bool {
+  any Reader.bands(_, asked) returned entries {
+    asked == candidate and every entry in entries {
+      if crosses(entry.band, area.top, area.bottom) {
+        any page in pages { page.source == source and page.entry == entry }
+      }
+    }
+  }
+}
+
+fn add_pages(edit found: List<PendingPage>, source: Size, entries: [BandEntry], area: Area) {
+  claim every page in old found { found.has(page) }
+  claim every entry in entries {
+    if crosses(entry.band, area.top, area.bottom) {
+      any page in found { page.source == source and page.entry == entry }
+    }
+  }
+
+  for entry in entries {
+    if area.top / side <= entry.band <= area.bottom / side {
+      found.push(PendingPage { source, entry })
+    }
+  }
+}
+
 // Returns the next square that has a surveyed cell in the area, or none at the end.
 pub fn Scan.next(edit self) -> Tile? {
+  // It returns the first square that shows anything, and only ends when nothing is left.
+  claim before Scan.read_square(_) {
+    every Scan.read_square(_) returned shown { shown.layers.is_empty() }
+  }
+
+  claim if succeeds {
+    match result {
+      some(shown) => last Scan.read_square(_) returned read and identical(read, shown)
+      none => @pages.is_empty()
+        and @tiles.is_empty()
+        and every Scan.read_square(_) returned shown { shown.layers.is_empty() }
+    }
+  }
+
   loop {
     while @tiles.is_empty() { @list_band((try @pages.first()).entry.band) }
     shown = @read_square()
@@ -59,28 +119,76 @@ pub fn Scan.next(edit self) -> Tile? {
   }
 }
 
+// Takes all the pages of the next band, and queues their tiles that may have a cell of the area.
 fn Scan.list_band(edit self, band: SquareIndex) {
+  proved require @tiles.is_empty() and @pages.first() is some(first) and first.entry.band == band
+  claim if succeeds {
+    every page in (old @pages).items() {
+      if page.entry.band == band {
+        has_tiles(@tiles.items(), page, @patches, @area)
+      } else {
+        @pages.items().has(page)
+      }
+    }
+  }
+
+  claim if succeeds {
+    every page in @pages.items() { page.entry.band > band }
+  }
+
   var found = List<PendingTile>()
+  spec var taken = 0
   while @pages.first() is some(page) and page.entry.band == band {
+    invariant 0 <= taken <= (old @pages).size and @pages.items() == (old @pages).items()[taken..]
+    invariant every done in (old @pages).items()[..taken] {
+      done.entry.band == band and has_tiles(found, done, @patches, @area)
+    }
+
     invariant every pending in found {
       pending.listed.square.band == band and has_its_source(pending, @patches)
     }
 
-    for listed in @reader.list_tiles(@patches[page.source], page.entry) {
-      invariant every pending in found {
-        pending.listed.square.band == band and has_its_source(pending, @patches)
-      }
-
-      if @area.left / side <= listed.square.column <= @area.right / side {
-        found.push(PendingTile { source: page.source, listed })
-      }
-    }
-
+    add_tiles(edit found, page.source, @reader.list_tiles(@patches[page.source], page.entry), @area)
     _ = @pages.pop_front()
+    spec taken += 1
   }
 
   found.sort_by_int(pending => pending.listed.square.column)
   @tiles = Deque.of(found)
+}
+
+spec fn has_tiles(tiles: [PendingTile], page: PendingPage, patches: [Patch], area: Area) -> Bool {
+  any Reader.list_tiles(_, source, entry) returned all {
+    patches.get(page.source) == source and entry == page.entry and every listed in all {
+      if crosses(listed.square.column, area.left, area.right) {
+        any pending in tiles { pending.source == page.source and pending.listed == listed }
+      }
+    }
+  }
+}
+
+fn add_tiles(edit found: List<PendingTile>, source: Size, take all: List<ListedTile>, area: Area) {
+  claim every pending in old found { found.has(pending) }
+  claim every pending in found {
+    (old found).has(pending) or (pending.source == source and all.has(pending.listed))
+  }
+
+  claim every listed in all {
+    if crosses(listed.square.column, area.left, area.right) {
+      any pending in found { pending.source == source and pending.listed == listed }
+    }
+  }
+
+  for listed in take all {
+    if area.left / side <= listed.square.column <= area.right / side {
+      found.push(PendingTile { source, listed })
+    }
+  }
+}
+
+// Says that this row or column of squares has a cell from `first` to `last`.
+spec fn crosses(index: Int, first: Int, last: Int) -> Bool {
+  index * side <= last and first < index * side + side
 }
 
 spec fn layers_in(tiles: [PendingTile], square: Square) -> [Layer] {
