@@ -1,7 +1,8 @@
 // Which cells a patch has, and from which surveys. That's all it takes to judge a join.
 import ./grid { Area, Spot, Square }
 import ./layers {
-  Layer, PatchId, Stamp, cells_of, count_cells, is_surveyed, none_newer, surveyed_count, uncover,
+  Layer, PatchId, Stamp, cells_of, count_cells, has_survey, is_surveyed, none_newer, surveyed_count,
+  uncover,
 }
 import ./mask { Mask }
 import ./patch { Kind }
@@ -83,8 +84,7 @@ pub type Squares = Map<Square, List<Layer>>
 
 // Says that this survey has the cell.
 pub spec fn has_cell(squares: Squares, square: Square, spot: Spot, stamp: Stamp) -> Bool {
-  squares.get(square) is some(layers)
-    and any layer in layers { layer.stamp == stamp and layer.cells.has(spot) }
+  squares.get(square) is some(layers) and has_survey(layers, spot, stamp)
 }
 
 pub spec fn group_has(

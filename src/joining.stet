@@ -1,14 +1,13 @@
 // Carries out the joins that a Pile has allowed.
 import ./catalog { Catalog }
 import ./footprint { Footprint, Squares }
-import ./grid
+import ./join_check { is_sound }
 import ./layers { PatchId }
 import ./patch { Patch }
 import ./patch_reader { Damaged, Reader }
 import ./patch_writer
 import ./pile { PaddingLimit, Pile }
 import ./scan { Scan }
-import ./tile { Tile }
 
 // Reads every patch's pages, and none of its tiles.
 pub fn load_pile(folder: Path, current: Catalog, limit: PaddingLimit) -> Pile {
@@ -28,9 +27,9 @@ fn load_footprint(edit reader: Reader, stored: Patch) -> Footprint {
 
 // Writes the joined patch, and lists it in place of its members.
 pub fn carry_out(folder: Path, edit current: Catalog, planned: Footprint) -> PatchId {
-  // The members' files will be removed, so the new one is first read back and compared with them.
+  // The members' files will be removed, so the new one is first read back and checked.
   claim before Catalog.replace(_, members, joined) {
-    last shows_the_same(_, members, joined) returned true
+    last is_sound(_, plan, members, joined) returned true and identical(plan, planned)
   }
 
   ids = Set.of(planned.patches)
@@ -47,28 +46,10 @@ pub fn carry_out(folder: Path, edit current: Catalog, planned: Footprint) -> Pat
     },
   )
 
-  if not shows_the_same(folder, members, joined) {
+  if not is_sound(folder, planned, members, joined) {
     fail Damaged { file: patch_reader.file_name(id) }
   }
 
   current.replace(members, joined)
   id
-}
-
-fn shows_the_same(folder: Path, members: [Patch], joined: Patch) -> Bool {
-  var before = Scan(folder, members, grid.everywhere)
-  var after = Scan(folder, [joined], grid.everywhere)
-  while before.next() is some(expected) {
-    found = after.next() else return false
-    if not is_same_tile(expected, found) { return false }
-  }
-
-  after.next() is none
-}
-
-fn is_same_tile(a: Tile, b: Tile) -> Bool {
-  a.square == b.square
-    and a.covers == b.covers
-    and a.layers.map(layer => (layer.stamp, layer.cells))
-      == b.layers.map(layer => (layer.stamp, layer.cells))
 }

@@ -34,6 +34,11 @@ pub spec fn is_surveyed(layers: [Layer], spot: Spot) -> Bool {
   any layer in layers { layer.cells.has(spot) }
 }
 
+// Says that this survey has the cell.
+pub spec fn has_survey(layers: [Layer], spot: Spot, stamp: Stamp) -> Bool {
+  any layer in layers { layer.stamp == stamp and layer.cells.has(spot) }
+}
+
 // Counts each surveyed cell once, however many of the layers have it.
 pub spec fn surveyed_count(layers: [Layer]) -> Int {
   range_list(0, spot_count).count(spot => is_surveyed(layers, spot))

@@ -219,6 +219,16 @@ test "a damaged patch isn't joined, and its partner is kept" with scenarios {
   })
 }
 
+test "a join doesn't open a tile that it buries" with scenarios {
+  with_map(() => {
+    dense("0,0", 1, "1\n")
+    dense("0,0", 2, "2 3\n")
+    damage_first_tile("m/patches/000001.patch")
+    _ = output_of("join m 1 2")
+    expect output_of("read m --to 1,0") == "     2@2020-06-02     3@2020-06-02\n"
+  })
+}
+
 test "consolidation takes fewer reads to show the same map" with scenarios {
   with_map(() => {
     dense("0,0", 1, "1 1\n")

@@ -15,6 +15,8 @@ pub Damaged is Shown {
 // What a page says of a tile that hasn't been opened.
 pub data ListedTile { square: Square, layers: List<Layer>, values: Block }
 
+pub type Index = Map<Square, ListedTile>
+
 pub spec fn is_from(listed: ListedTile, id: PatchId) -> Bool {
   every layer in listed.layers { layer.patch == id }
 }
@@ -60,6 +62,18 @@ pub fn Reader.list_tiles(edit self, source: Patch, entry: BandEntry) -> List<Lis
     }),
     values: listed.values,
   })
+}
+
+// Reads all of a patch's pages, and none of its tiles.
+pub fn Reader.index(edit self, source: Patch) -> Index {
+  var index = Index()
+  for band in @bands(source) {
+    for listed in @list_tiles(source, band) {
+      if index.put(listed.square, listed) is not none { fail damaged(source.id) }
+    }
+  }
+
+  index
 }
 
 pub fn Reader.open_tile(edit self, source: Patch, listed: ListedTile) -> Covers {
