@@ -4,26 +4,55 @@ import ./grid { Area, Extent }
 import ./layers { PatchId }
 import ./patch { Patch }
 
-pub data Catalog { width: Extent, height: Extent, next_id: PatchId = 1, patches: List<Patch> = [] }
+pub type Catalog {
+  pub readonly width: Extent,
+  pub readonly height: Extent,
+  pub readonly next_id: PatchId = 1,
+  pub readonly patches: List<Patch> = [],
+}
+  // So a new patch's file never takes the name of one that's listed.
+  claim every listed in @patches { listed.id < @next_id }
 
 pub Catalog is Bytes { is_saved = true }
+
+pub fn Catalog.new(width: Extent, height: Extent) -> Catalog { Catalog { width, height } }
 
 pub fn Catalog.area(self) -> Area {
   Area { left: 0, top: 0, right: @width - 1, bottom: @height - 1 }
 }
 
 pub fn Catalog.new_id(edit self) -> PatchId {
+  claim result == old @next_id and @next_id == result + 1 and @patches == old @patches
+
   @next_id += 1
   @next_id - 1
 }
 
+pub fn Catalog.add(edit self, added: Patch) {
+  require added.id < @next_id
+  claim @patches == old @patches + [added]
+
+  @patches.push(added)
+}
+
 pub fn Catalog.replace(edit self, members: [Patch], joined: Patch) {
+  require joined.id < @next_id
+  claim every listed: Patch {
+    @patches.has(listed)
+      == (listed == joined
+        or ((old @patches).has(listed) and not members.any(member => member.id == listed.id)))
+  }
+
   ids = Set.of(members.map(member => member.id))
   @patches.retain(listed => not ids.has(listed.id))
   @patches.push(joined)
 }
 
-pub fn Catalog.lists(self, id: Int) -> Bool { @patches.any(listed => listed.id == id) }
+pub fn Catalog.lists(self, id: Int) -> Bool {
+  claim result == any listed in @patches { listed.id == id }
+
+  @patches.any(listed => listed.id == id)
+}
 
 pub fn Catalog.newest_first(self) -> List<Patch> {
   @patches.sorted_by(listed => listed.newest).reversed()

@@ -32,6 +32,18 @@ pub fn carry_out(folder: Path, edit current: Catalog, planned: Footprint) -> Pat
     last is_sound(_, plan, members, joined) returned true and identical(plan, planned)
   }
 
+  // The joined patch takes the place of the plan's patches, and of no other.
+  claim if succeeds {
+    last is_sound(_, _, members, joined) returned true
+      and joined.id == result
+      and every listed: Patch {
+        members.has(listed)
+            == ((old current.patches).has(listed) and planned.patches.has(listed.id))
+          and current.patches.has(listed)
+            == (listed == joined or ((old current.patches).has(listed) and not members.has(listed)))
+      }
+  }
+
   ids = Set.of(planned.patches)
   members = current.patches.filter(stored => ids.has(stored.id))
   id = current.new_id()

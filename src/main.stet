@@ -3,9 +3,11 @@ import cli
 import io
 import system
 import time
+import ./catalog { Catalog }
 import ./grid { Area, Cell, Extent }
 import ./layers { PatchId }
 import ./map_text { Format }
+import ./patch { Patch }
 import ./patch_reader { Damaged }
 import ./pile { PaddingLimit, Pile }
 import ./planner { ReadCost }
@@ -87,6 +89,16 @@ BadRequest is Shown {
 }
 
 fn run(command: Command) {
+  // No patch is listed in place of others if it's padded beyond the limit on the command line.
+  claim before Catalog.replace(_, _, joined) {
+    match command {
+      :consolidate(_, options) =>
+        not options.dry_run and is_padded_within(joined, options.max_padding)
+      :join(_, _, options) => not options.dry_run and is_padded_within(joined, options.max_padding)
+      else => false
+    }
+  }
+
   match command {
     :init(map, options) => store.create(map.path(), options.width, options.height)
     :submit_dense(map, file, options) => submit(map.path(), options.date, land => {
@@ -104,6 +116,11 @@ fn run(command: Command) {
     :join(map, patches, options) =>
       join(map.path(), options, (edit pile) => pile.join(Set.of(patches)))
   }
+}
+
+spec fn is_padded_within(joined: Patch, limit: Int) -> Bool {
+  slots = joined.bounds.width() * joined.bounds.height()
+  joined.kind is :scattered or 100 * (slots - joined.cell_count) <= limit * slots
 }
 
 fn submit<E>(folder: Path, date: time.Date, read_survey: fn(Area) -> Survey fails E) {

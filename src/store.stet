@@ -8,6 +8,7 @@ import time
 import ./catalog { Catalog }
 import ./footprint { Footprint }
 import ./grid { Extent }
+import ./join_check
 import ./joining
 import ./layers { PatchId, Stamp }
 import ./patch { Patch }
@@ -33,7 +34,7 @@ pub fn create(folder: Path, width: Extent, height: Extent) {
 
   // If a catalog has been lost, a new one would have its patches swept away.
   if io.exists("{folder}/catalog") or not stored_ids(folder).is_empty() { fail FolderError.has_map }
-  save_catalog(folder, Catalog { width, height })
+  save_catalog(folder, Catalog(width, height))
 }
 
 // Passes on the catalog as it is now. Its patches stay readable until `look` returns.
@@ -44,6 +45,19 @@ pub fn view<T: Owned, E>(folder: Path, look: fn(Catalog) -> T fails E) -> T {
 
 // Seals a survey as a new patch.
 pub fn submit(folder: Path, submitted: Survey, date: time.Date) -> Patch {
+  claim before patch_writer.write(_, id) { last load_catalog(_) returned was and not was.lists(id) }
+
+  // It only succeeds once the catalog has been saved with the new patch and all the old ones.
+  claim before save_catalog(_, saved) {
+    last load_catalog(_) returned was
+      and last patch_writer.write(_) returned added
+      and saved.patches == was.patches + [added]
+  }
+
+  claim if succeeds {
+    last save_catalog(_, saved) returned _ and saved.patches.has(result)
+  }
+
   change(folder, (edit current) => {
     id = current.new_id()
     added = patch_writer.write(
@@ -54,7 +68,7 @@ pub fn submit(folder: Path, submitted: Survey, date: time.Date) -> Patch {
       add => { submitted.each_tile(Stamp { date, survey: id }, add) },
     )
 
-    current.patches.push(added)
+    current.add(added)
     added
   })
 }
@@ -64,12 +78,42 @@ pub data Join { footprint: Frozen<Footprint>, id: PatchId? }
 
 // Makes all of the joins that `choose` makes in the pile, or none of them.
 pub fn join<E>(folder: Path, limit: PaddingLimit, choose: fn(edit Pile) fails E) -> List<Join> {
+  claim before patch_writer.write(_, id) { last load_catalog(_) returned was and not was.lists(id) }
+
+  // A patch only leaves the catalog as a member of a join whose file has passed its check.
+  claim before save_catalog(_, saved) {
+    last load_catalog(_) returned was and keeps_or_joins(was, saved)
+  }
+
+  // Only joins that the pile has allowed are carried out.
+  claim before joining.carry_out(_, _, planned) {
+    last Pile.joins(_) returned allowed and any each in allowed { identical(each.value, planned) }
+  }
+
   change(folder, (edit current) => {
-    plan(folder, current, limit, choose).map(planned => Join {
-      footprint: planned,
-      id: joining.carry_out(patches_folder(folder), edit current, planned),
-    })
+    carry_out_all(folder, edit current, plan(folder, current, limit, choose))
   })
+}
+
+fn carry_out_all(folder: Path, edit current: Catalog, plans: [Frozen<Footprint>]) -> List<Join> {
+  claim if succeeds { keeps_or_joins(old current, current) }
+
+  var made = List<Join>()
+  for planned in plans {
+    invariant keeps_or_joins(old current, current)
+
+    id = joining.carry_out(patches_folder(folder), edit current, planned)
+    made.push(Join { footprint: planned, id })
+  }
+
+  made
+}
+
+spec fn keeps_or_joins(was: Catalog, now: Catalog) -> Bool {
+  every listed in was.patches {
+    now.patches.has(listed)
+      or any join_check.is_sound(_, _, members, _) returned true { members.has(listed) }
+  }
 }
 
 // Returns what `join` would do.
@@ -100,6 +144,8 @@ fn change<T: Owned, E>(folder: Path, work: fn(edit Catalog) -> T fails E) -> T {
 }
 
 fn commit(folder: Path, current: Catalog) {
+  claim before save_catalog(_, saved) { saved == current }
+
   // A patch's file is only removed once a catalog that doesn't list it is safely on disk.
   claim before remove_patch(_, id) {
     last save_catalog(_, saved) returned _ and not saved.lists(id)
