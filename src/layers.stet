@@ -13,6 +13,11 @@ pub data Stamp { date: time.Date, survey: PatchId }
 pub Stamp is Ordered
 pub Stamp is Bytes
 
+// Every other claim takes "newer" from this order, so this spells it out.
+pub proof fn newer_means_surveyed_later(a: Stamp, b: Stamp) {
+  claim (a > b) == (a.date > b.date or (a.date == b.date and a.survey > b.survey))
+}
+
 // The cells that one survey has in one square. `patch` is the patch whose tile holds their values.
 pub data Layer { patch: PatchId, stamp: Stamp, cells: Mask }
 

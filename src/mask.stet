@@ -17,6 +17,8 @@ pub fn Mask.full() -> Mask {
 }
 
 pub fn Mask.of(spots: [Spot]) -> Mask {
+  claim every spot: Spot { result.has(spot) == spots.has(spot) }
+
   var mask = Mask.empty()
   for spot in spots { mask.add(spot) }
   mask
@@ -130,6 +132,7 @@ pub fn Mask.overlaps(self, other: Mask) -> Bool {
 // Returns the cells in order, row by row.
 pub fn Mask.spots(self) -> List<Spot> {
   claim every spot: Spot { result.has(spot) == @has(spot) }
+  claim every j in 0..result.size, i in 0..j { result[i] < result[j] }
 
   var spots = List<Spot>()
   spots.reserve(@count())
@@ -159,6 +162,8 @@ pub Shape is Bytes
 const most_listed = 64
 
 pub fn Mask.shape(self) -> Shape {
+  claim every spot: Spot { result.mask().has(spot) == @has(spot) }
+
   top = @rows.find_where(bits => bits != 0) else return :spots([])
   bottom = @rows.find_last_where(bits => bits != 0) else panic("the top row has a cell")
   left = Offset(@rows[top].trailing_zeros())

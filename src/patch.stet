@@ -9,7 +9,7 @@
 import bytes { Bytes }
 import crc
 import ./cover { Cover }
-import ./grid { Area, Square, SquareIndex }
+import ./grid { Area, Spot, Square, SquareIndex }
 import ./layers { PatchId, Stamp }
 import ./mask { Mask, Shape }
 import ./tile { Covers, no_covers }
@@ -58,19 +58,58 @@ pub fn slots_of(kind: Kind, bounds: Area, square: Square, surveyed: Mask) -> Mas
 // This is no Cover, so padding can't be taken for a value.
 const empty_slot: u16 = 0xFFFF
 
+// Says that the bytes have a slot for each of these cells in turn, with its cover or with none.
+spec fn spells(encoded: [u8], spots: [Spot], covers: Covers) -> Bool {
+  encoded.size == 2 * spots.size and every index, spot in spots {
+    encoded[2 * index] + 256 * encoded[2 * index + 1] == (covers[spot] else empty_slot)
+  }
+}
+
 pub fn encode_tile(covers: Covers, slots: Mask) -> List<u8> {
+  claim spells(result, slots.spots(), covers)
+
   var encoded = List<u8>()
-  for spot in slots.spots() { encoded.put_le16(covers[spot] else empty_slot) }
+  spots = slots.spots()
+  for index, spot in spots {
+    invariant spells(encoded, spots[..index], covers)
+
+    encoded.put_le16(covers[spot] else empty_slot)
+  }
+
   encoded
+}
+
+spec fn has_values_for(covers: Covers, surveyed: Mask) -> Bool {
+  every spot: Spot { (covers[spot] is not none) == surveyed.has(spot) }
 }
 
 // Returns none unless the tile has a value for just the cells that are `surveyed`.
 pub fn decode_tile(encoded: [u8], slots: Mask, surveyed: Mask) -> Covers? {
+  // Whatever the bytes are, padding is never read as a value.
+  claim if result is some(read) {
+    spells(encoded, slots.spots(), read) and has_values_for(read, surveyed)
+  }
+
+  // A tile reads back as it was written.
+  claim every written: Covers {
+    if spells(encoded, slots.spots(), written)
+        and has_values_for(written, surveyed)
+        and surveyed.without(slots).is_empty() {
+      result is some(read) and every spot: Spot { read[spot] == written[spot] }
+    }
+  }
+
   spots = slots.spots()
   if encoded.size != 2 * spots.size or not surveyed.without(slots).is_empty() { return none }
 
   var covers = no_covers()
   for index, spot in spots {
+    invariant every other: Spot {
+      (covers[other] is not none) == (surveyed.has(other) and spots[..index].has(other))
+    }
+
+    invariant spells(encoded[..2 * index], spots[..index], covers)
+
     slot = encoded.load_le16(2 * index)
     if surveyed.has(spot) {
       covers[spot] = try Cover.of(slot)

@@ -1,8 +1,8 @@
 // A crew's survey: reading it from text, and cutting it into tiles.
 import io
 import ./cover { Cover }
-import ./grid { Area, Cell, Coordinate, Square, SquareIndex, side, spot_of }
-import ./layers { Layer, Stamp }
+import ./grid { Area, Cell, Coordinate, Spot, Square, SquareIndex, side, spot_of }
+import ./layers { Layer, Stamp, is_surveyed }
 import ./mask { Mask }
 import ./patch { Kind }
 import ./tile { Tile, no_covers }
@@ -122,11 +122,48 @@ pub fn Survey.each_tile<E>(self, stamp: Stamp, add: fn(Tile) fails E) {
   }
 }
 
+spec fn value_at(rows: [Cover?], bounds: Area, x: Int, y: Int) -> Cover? {
+  at = (y - bounds.top) * bounds.width() + x - bounds.left
+  if bounds.has(x, y) and 0 <= at < rows.size { rows[at] } else { none }
+}
+
 fn dense_tile(square: Square, bounds: Area, rows: [Cover?], stamp: Stamp) -> Tile? {
+  // The tile has just the survey's values for this square, each in its own cell. A dot has none.
+  claim every spot: Spot {
+    value = value_at(rows, bounds, square.x(spot), square.y(spot))
+    match result {
+      some(cut) =>
+        cut.covers[spot] == value and is_surveyed(cut.layers, spot) == (value is not none)
+      none => value is none
+    }
+  }
+
   part = try bounds.overlap(square.area())
   var covers = no_covers(), cells = Mask.empty()
-  for y in part.top..=part.bottom {
-    for x in part.left..=part.right {
+  for y in part.top..part.bottom + 1 {
+    invariant every spot: Spot {
+      covers[spot]
+        == if square.y(spot) < y {
+          value_at(rows, bounds, square.x(spot), square.y(spot))
+        } else {
+          none
+        }
+    }
+
+    invariant every spot: Spot { cells.has(spot) == (covers[spot] is not none) }
+
+    for x in part.left..part.right + 1 {
+      invariant every spot: Spot {
+        covers[spot]
+          == if square.y(spot) < y or (square.y(spot) == y and square.x(spot) < x) {
+            value_at(rows, bounds, square.x(spot), square.y(spot))
+          } else {
+            none
+          }
+      }
+
+      invariant every spot: Spot { cells.has(spot) == (covers[spot] is not none) }
+
       value = rows[(y - bounds.top) * bounds.width() + x - bounds.left] else continue
       covers[spot_of(x, y)] = value
       cells.add(spot_of(x, y))
@@ -137,9 +174,27 @@ fn dense_tile(square: Square, bounds: Area, rows: [Cover?], stamp: Stamp) -> Til
   Tile { square, layers: [Layer { patch: stamp.survey, stamp, cells }], covers }
 }
 
+spec fn is_sampled(samples: [Sample], spot: Spot, value: Cover?) -> Bool {
+  match value {
+    some(given) => any sample in samples {
+      spot_of(sample.cell.x, sample.cell.y) == spot and sample.cover == given
+    }
+    none => every sample in samples { spot_of(sample.cell.x, sample.cell.y) != spot }
+  }
+}
+
 fn scattered_tile(samples: [Sample], stamp: Stamp) -> Tile {
+  // The tile has just the samples' cells, each with a cover that was given for it.
+  claim every spot: Spot {
+    is_surveyed(result.layers, spot) == (result.covers[spot] is not none)
+      and is_sampled(samples, spot, result.covers[spot])
+  }
+
   var covers = no_covers(), cells = Mask.empty()
-  for sample in samples {
+  for at, sample in samples {
+    invariant every spot: Spot { cells.has(spot) == (covers[spot] is not none) }
+    invariant every done: Spot { is_sampled(samples[..at], done, covers[done]) }
+
     spot = spot_of(sample.cell.x, sample.cell.y)
     covers[spot] = sample.cover
     cells.add(spot)
