@@ -161,6 +161,29 @@ fn damage_first_tile(path: Str) {
   write_file(path, contents)
 }
 
+test "a patch's file that's swapped for another gives an error, and no value" with scenarios {
+  with_map(() => {
+    dense("0,0", 1, "1\n")
+    dense("1,0", 1, "2\n")
+    other = read_file_bytes("m/patches/000002.patch") else panic("patch 2 was saved")
+    write_file("m/patches/000001.patch", other)
+    command = each("read m --to 1,0", "join m 1 2", "consolidate m")
+    expect run_command(command) == failure(3, "000001.patch is damaged")
+  })
+}
+
+test "a patch's file that's missing gives an error, and isn't taken for unsurveyed land"
+    with scenarios {
+  with_map(() => {
+    dense("0,0", 1, "1\n")
+    write_file("n/patches/notes", "")
+    write_file("n/catalog", read_file_bytes("m/catalog") else panic("init saves a catalog"))
+    outcome = run_command("read n --to 0,0")
+    expect (outcome.exit_code, outcome.stdout) == (3, "")
+    expect outcome.stderr.contains("000001.patch")
+  })
+}
+
 test "a join keeps each cell's date, and its padding hides nothing" with scenarios {
   with_map(() => {
     dense("2,0", 1, "9\n")
@@ -179,6 +202,16 @@ test "a join keeps each cell's date, and its padding hides nothing" with scenari
 
 fn has_patch_file(id: Int) -> Bool {
   read_file_bytes("m/patches/{id.zero_pad(6)}.patch") is not none
+}
+
+test "a dry run leaves the map's files as they were" with scenarios {
+  with_busy_map(() => {
+    before = read_file_bytes("m/catalog")
+    expect output_of("{each("join m 1 3", "consolidate m")} --dry-run")
+      == "would join 1, 3: 3 cells in 31,0 to 33,0, 0 empty\n"
+    expect read_file_bytes("m/catalog") == before
+    expect [1, 2, 3, 4].filter(id => has_patch_file(id)) == [1, 2, 3]
+  })
 }
 
 test "a late report lands between the surveys of a joined patch" with scenarios {

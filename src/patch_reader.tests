@@ -54,3 +54,18 @@ test "a change to any byte is noticed, and so is a cut at any byte" {
     }
   }
 }
+
+test "a patch that lists a square twice has no index" {
+  written = write_sample(:scattered)
+  var reader = Reader(".")
+  expect reader.index(written).keys() == sample_tiles().map(each_tile => each_tile.square)
+
+  // This adds a second directory, whose checksum is right.
+  bands = reader.bands(written)
+  doubled = bytes.encode(Directory { bands: bands + bands })
+  whole = io.read("000001.patch")
+  io.save("000001.patch", whole + doubled)
+  directory = Block { at: whole.size, size: doubled.size, checksum: patch.checksum(doubled) }
+  reader = Reader(".")
+  expect reader.index(Patch { ..written, directory }) fails Damaged { file: "000001.patch" }
+}
