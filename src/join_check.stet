@@ -117,12 +117,6 @@ fn keeps_all(edit reader: Reader, sources: Sources, joined: Patch, written: Inde
   }
 
   for square, stack in sources {
-    invariant every done, checked in sources {
-      if not _rest.has(done) {
-        written.get(done) is some(tile) and keeps_square(_, checked, joined, tile) returned true
-      }
-    }
-
     kept = written.get(square) else return false
     if not keeps_square(edit reader, stack, joined, kept) { return false }
   }

@@ -69,13 +69,7 @@ pub fn encode_tile(covers: Covers, slots: Mask) -> List<u8> {
   claim spells(result, slots.spots(), covers)
 
   var encoded = List<u8>()
-  spots = slots.spots()
-  for index, spot in spots {
-    invariant spells(encoded, spots[..index], covers)
-
-    encoded.put_le16(covers[spot] else empty_slot)
-  }
-
+  for spot in slots.spots() { encoded.put_le16(covers[spot] else empty_slot) }
   encoded
 }
 

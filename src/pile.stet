@@ -114,7 +114,6 @@ pub fn Pile.join(edit self, patches: Set<PatchId>) {
   proof is_chosen_like_its_members(group, joined, patches)
   insert_in_order(edit outside, joined)
   proof only_the_join_is_chosen(outside, rest, added, patches)
-  prove is_split(@footprints, group, rest)
   proof joining_keeps_the_patches(@footprints, outside, group, rest, added)
   proof joining_keeps_the_map(@footprints, outside, group, rest, added)
   proof joining_hides_nothing(@footprints, outside, group, rest, added)

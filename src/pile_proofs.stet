@@ -21,11 +21,6 @@ proof fn joining_keeps_the_patches(
   require joined.patches == group.flat_map(member => member.patches)
   claim holds_the_same(after, before)
 
-  prove every id: PatchId { holds(before, id) == (holds(group, id) or holds(rest, id)) }
-  prove every id: PatchId {
-    holds(after, id) == (joined.patches.has(id) or holds(rest, id))
-  }
-
   prove every id: PatchId { joined.patches.has(id) == holds(group, id) }
 }
 
@@ -45,11 +40,6 @@ proof fn joining_hides_nothing(
   }
 
   claim joins_hide_nothing(after)
-
-  unfold joins_hide_nothing(before)
-  prove every other in rest, member in group {
-    if other.is_join() { not hides_newer(other, member) }
-  }
 
   prove every other in rest, lower in rest {
     if other.is_join() { not hides_newer(other, lower) }
@@ -82,6 +72,7 @@ proof fn joining_keeps_the_map(
 
   claim shows_the_same(after, before)
 
+  // The rest is the same on both sides, and the join only drops surveys that the group had buried.
   prove every square: Square, spot: Spot, stamp: Stamp {
     group_has(before, square, spot, stamp)
       == (group_has(group, square, spot, stamp) or group_has(rest, square, spot, stamp))
@@ -110,8 +101,6 @@ proof fn is_chosen_like_its_members(
   require group.size > 0 and is_chosen(group[0], patches)
   require joined.patches == group.flat_map(member => member.patches)
   claim is_chosen(joined, patches)
-
-  prove every id in group[0].patches { joined.patches.has(id) }
 }
 
 proof fn only_the_join_is_chosen(

@@ -282,12 +282,10 @@ fn take_square(edit tiles: Deque<PendingTile>, square: Square) -> List<PendingTi
   var pile = List<PendingTile>()
   while tiles.first() is some(pending) and pending.listed.square == square {
     invariant identical(pile + tiles.items(), (old tiles).items())
-    invariant every taken in pile { taken.listed.square == square }
 
     pile.push(tiles.pop_front() else panic("there's a first tile"))
   }
 
-  prove every left in tiles.items() { left.listed.square != square }
   proof filters_a_run(pile, tiles.items(), square)
   pile
 }

@@ -162,8 +162,6 @@ fn dense_tile(square: Square, bounds: Area, rows: [Cover?], stamp: Stamp) -> Til
           }
       }
 
-      invariant every spot: Spot { cells.has(spot) == (covers[spot] is not none) }
-
       value = rows[(y - bounds.top) * bounds.width() + x - bounds.left] else continue
       covers[spot_of(x, y)] = value
       cells.add(spot_of(x, y))
@@ -191,10 +189,7 @@ fn scattered_tile(samples: [Sample], stamp: Stamp) -> Tile {
   }
 
   var covers = no_covers(), cells = Mask.empty()
-  for at, sample in samples {
-    invariant every spot: Spot { cells.has(spot) == (covers[spot] is not none) }
-    invariant every done: Spot { is_sampled(samples[..at], done, covers[done]) }
-
+  for sample in samples {
     spot = spot_of(sample.cell.x, sample.cell.y)
     covers[spot] = sample.cover
     cells.add(spot)
