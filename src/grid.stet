@@ -122,6 +122,12 @@ pub fn Cell.tile_order(self) -> Int {
   (square.band * (max_extent / side) + square.column) * spot_count + spot_of(@x, @y)
 }
 
+// A scattered survey is sorted by this number to cut it into tiles, and to find a repeated cell.
+pub proof fn tile_order_follows_the_squares(a: Cell, b: Cell) {
+  claim (a.tile_order() == b.tile_order()) == (a == b)
+  claim if a.square() < b.square() { a.tile_order() < b.tile_order() }
+}
+
 test "areas that only touch don't overlap" {
   area = Area { left: 0, top: 0, right: 4, bottom: 4 }
   expect area.overlap(Area { left: 5, top: 0, right: 9, bottom: 4 }) is none

@@ -468,6 +468,20 @@ test "the model agrees on joins that span the largest map" with scenarios {
   compare_with_model(:near, steps.map(step => (step, survey)))
 }
 
+test "one scattered survey may have cells in every corner of the largest map" with scenarios {
+  with_map_of(1_000_000_000, () => {
+    scattered(1, "0,999999999,4\n0,32,3\n999999999,999999999,5\n999999999,0,2\n0,0,1\n")
+    expect output_of("read m --format csv").lines() == [
+      "x,y,cover,date",
+      "0,0,1,2020-06-01",
+      "999999999,0,2,2020-06-01",
+      "0,32,3,2020-06-01",
+      "0,999999999,4,2020-06-01",
+      "999999999,999999999,5,2020-06-01",
+    ]
+  })
+}
+
 // A map with two patches that are worth joining and one that isn't, and two surveys to submit.
 fn with_busy_map(scene: fn()) {
   with_map(() => {
