@@ -15,6 +15,7 @@ type Sources = Map<Square, List<Source>>
 
 // Says whether the joined patch can take its members' place.
 pub fn is_sound(folder: Path, planned: Footprint, members: [Patch], joined: Patch) -> Bool {
+  // A Scan decides what shows with `uncover`, so this rules out a Scan too.
   claim never uses uncover
   claim if succeeds and result {
     any Reader.index(_, source) returned written {

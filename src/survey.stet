@@ -122,12 +122,18 @@ pub fn Survey.each_tile<E>(self, stamp: Stamp, add: fn(Tile) fails E) {
   }
 }
 
+spec fn is_stamped(cut: Tile, stamp: Stamp) -> Bool {
+  every layer in cut.layers { layer.stamp == stamp }
+}
+
 spec fn value_at(rows: [Cover?], bounds: Area, x: Int, y: Int) -> Cover? {
   at = (y - bounds.top) * bounds.width() + x - bounds.left
   if bounds.has(x, y) and 0 <= at < rows.size { rows[at] } else { none }
 }
 
 fn dense_tile(square: Square, bounds: Area, rows: [Cover?], stamp: Stamp) -> Tile? {
+  claim if result is some(cut) { cut.square == square and is_stamped(cut, stamp) }
+
   // The tile has just the survey's values for this square, each in its own cell. A dot has none.
   claim every spot: Spot {
     value = value_at(rows, bounds, square.x(spot), square.y(spot))
@@ -182,6 +188,9 @@ spec fn is_sampled(samples: [Sample], spot: Spot, value: Cover?) -> Bool {
 }
 
 fn scattered_tile(samples: [Sample], stamp: Stamp) -> Tile {
+  require not samples.is_empty()
+  claim result.square == samples[0].cell.square() and is_stamped(result, stamp)
+
   // The tile has just the samples' cells, each with a cover that was given for it.
   claim every spot: Spot {
     is_surveyed(result.layers, spot) == (result.covers[spot] is not none)
