@@ -39,35 +39,65 @@ can't be read or written.
 
 On one core, it submits or prints about 30 million dense cells a second, and reads a small area of a
 100-million-cell map in 10 ms. Consolidation holds the index of every tile in memory: it took 2 s and
-85 MB for that map, but 11 s and 1.2 GB for two million cells that each had a tile to themselves.
+100 MB for that map, but 12 s and 1.7 GB for two million cells that each had a tile to themselves.
 
 ## What's proved, checked and tested
 
-Proved, for the code that decides what one square of the map shows, given that square's tiles:
-- A cell gets the value and the date of its newest survey, and gets no value if it has no survey.
-- A tile is only chosen for opening if it has the newest survey of a cell that was asked for.
+The proofs are about calls that don't panic. "Newer" means a later survey date, or on the same date
+a later submission.
 
-Proved, for every join that's planned, given the patches' indexes:
-- It keeps the newest survey of each of the group's cells, and adds no cell. So it changes no cell's
-  newest survey, whatever other patches there are or will be.
+**Proved of a read,** given the indexes and tiles that come back from the files:
+- Each page and tile that may have a cell of the area is queued, and all of a square's queued tiles
+  are taken together.
+- Of those tiles, a cell gets the date and the value of its newest survey, and no value if it has no
+  survey.
+- A tile is only opened if its patch has the newest survey of a cell that was asked for in that
+  square. A read has no other way to open one.
+
+These are claims about each step of the walk over an area. That the steps add up to each square
+once, in order, is only tested, and so is printing.
+
+**Proved of a planned join,** given the patches' indexes:
+- It holds just the chosen patches, and leaves every other as it was. It's only refused if it names
+  an unknown patch or fewer than two, or would break one of the next two rules.
 - It doesn't lie over a newer value in a patch outside the group.
-- Its rectangle has no more empty cells than the limit allows, going by its count of surveyed cells.
-  That count is only tested.
+- Its rectangle, the smallest around its members, has no more empty cells than the limit allows. The
+  count of surveyed cells is exact, and all of them are inside the rectangle.
+- It keeps the newest survey of each of the group's cells, and adds no cell. So neither a join nor a
+  whole consolidation changes any cell's newest survey, whatever other patches there are or will be.
 
-It's also proved that the step which removes unused patches only removes one after a catalog that
-doesn't list it has been saved.
+**Checked on every join:** the new file is read back before it replaces its members, and not by the
+walk that filled it. Its kind, rectangle, count, place in the pile and each cell's survey have to be
+the plan's. Each of a member's values has to be in it unchanged, or lie under a newer survey. It's
+proved that the check can't be skipped, and only passes if all of that holds of what it read. It
+reads with the same code as any read, and that a good file passes is only tested.
 
-Checked on every run: each block that's read has to match its checksum, and a joined file is read
-back and compared with its members, values and dates, before it replaces them.
+**Proved of the catalog:**
+- A submission saves a catalog with the new patch and all the old ones before it succeeds.
+- A join only drops a patch that's a member of a file which has passed that check.
+- A joined patch is only listed if it's within the `--max-padding` that was given, and never in a
+  dry run.
+- A new patch never takes the number of one that's listed. The step that removes unused patches only
+  removes one after a catalog that doesn't list it has been saved.
 
-Only tested: reading surveys, the file format, finding a square's tiles, printing, and which groups
-consolidation picks. The whole command is compared with a plain model on generated surveys and joins.
-Simulations try kills, power cuts and disk failures during a submission or a consolidation, and two
-commands at once.
+**Proved of one tile:** cut from a survey's rows or cells, it has the survey's date, and each value
+in its own cell. A dot or padding never becomes a value. A tile's values, and its set of cells,
+decode to what was encoded. Going through a survey's tiles, and placing them in a file, is only
+tested.
+
+**Checked on every run:** each block that's read has to match its checksum. Before joins are planned,
+each patch's cells have to lie in its rectangle.
+
+**Only tested,** besides the above: reading surveys and command lines, a stored patch's place in the
+pile, which groups consolidation picks, and all that concerns locks and crashes. The whole command is
+compared with a plain model, on generated surveys, joins of any size and consolidations, in three
+regions of the largest map. That compares both read formats, the tiles opened, the list of patches,
+and each join's report or refusal. Simulations try kills, power cuts and disk failures during a
+submission or a consolidation, and two commands at once.
 
 ## Where things are
 
 All of it is in src/. `layers` and `tile` decide what a square shows, and `scan` walks an area.
-`footprint` and `pile` have the rules for joins, `planner` proposes them, and `joining` writes them.
-`patch` describes the file format, and `store` the folder and its locks. NOTES.md has the rules, and
-the choices made where SPEC.md is silent.
+`footprint` and `pile` have the rules for joins, `planner` proposes them, `joining` writes them, and
+`join_check` reads them back. `patch` describes the file format, and `store` the folder and its
+locks. NOTES.md has the rules, and the choices made where SPEC.md is silent.
