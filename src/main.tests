@@ -1,6 +1,7 @@
 // These tests run the real main on a simulated machine.
 import server/scenarios {
-  CommandResult, check_all_or_nothing, check_concurrent, read_file_bytes, run_command, write_file,
+  CommandResult, check_all_or_nothing, check_concurrent, main_host, read_file_bytes, run_command,
+  write_file,
 }
 import ./model { Day, Model, Place, Rectangle, Region, Sample }
 import ./patch
@@ -538,5 +539,28 @@ test "the next change removes a patch that a crash left unlisted, and no other f
     expect output_of("read m --to 0,0") == "     1@2020-06-20\n"
     expect not has_patch_file(9)
     expect ["9.patch", "notes"].all(name => read_file_bytes("m/patches/{name}") is not none)
+  })
+}
+
+fn leave_room(bytes: Int) {
+  main_host().edit_disk(disk => { disk.free_bytes = bytes })
+}
+
+// Returns the rows of a square survey. Its file takes a little over two bytes a cell.
+fn square_of(side: Int) -> Text { ("1 ".repeat(side) + "\n").repeat(side) }
+
+// A map with two pairs of patches that are worth joining. Each pair takes some 4,000 bytes.
+fn with_two_pairs(scene: fn()) {
+  with_map(() => {
+    for corner in ["0,0", "30,0", "0,70", "30,70"] { dense(corner, 1, square_of(30)) }
+    scene()
+  })
+}
+
+test "a consolidation that runs out of room doesn't keep the next survey out" with scenarios {
+  with_two_pairs(() => {
+    leave_room(5000)
+    expect run_command("consolidate m --max-padding 0").exit_code == 3
+    dense("70,0", 2, square_of(30))
   })
 }
