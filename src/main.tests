@@ -564,3 +564,42 @@ test "a consolidation that runs out of room doesn't keep the next survey out" wi
     dense("70,0", 2, square_of(30))
   })
 }
+
+fn files_on_disk() -> List<Text> { main_host().edit_disk(disk => disk.files.keys().sorted()) }
+
+// The room grows by less than a catalog at a time, so each of the change's files fails in turn.
+test "a change that runs out of room gives back all that it took" with scenarios {
+  with_two_pairs(() => {
+    write_file("rows", square_of(30))
+    command =
+      each("consolidate m --max-padding 0", "submit-dense m rows --date 2020-06-02 --at 0,0")
+    before = files_on_disk()
+    for room in 0..10_000 by 100 {
+      leave_room(room)
+      outcome = run_command(command)
+      if outcome.exit_code == 0 { return }
+      expect outcome.exit_code == 3 and outcome.stderr.ends_with("the disk is full\n")
+      expect files_on_disk() == before
+    }
+
+    panic("there was room for the change")
+  })
+}
+
+// What may be in the folder once patches 1 and 2 have been joined into patch 5.
+table Leftover              | name: Str {
+  kept_for_a_read           | "000001.patch"
+  first_of_a_killed_change  | "000006.patch"
+  second_of_a_killed_change | "000007.patch"
+  half_written              | ".000007.patch.757787a1dae1a754.saving~"
+}
+
+test "no file that the map doesn't use keeps a change out" with scenarios {
+  with_two_pairs(() => {
+    _ = output_of("join m 1 2")
+    write_file("rows", square_of(30))
+    write_file("m/patches/{each(Leftover.all).name}", "x".repeat(5000))
+    leave_room(1000)  // This is enough for a catalog, and too little for a patch.
+    _ = output_of(each("join m 3 4", "submit-dense m rows --date 2020-06-02 --at 0,0"))
+  })
+}
