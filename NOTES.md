@@ -38,6 +38,8 @@
   the same options joins nothing more.
 - Changes to a map take turns. A read doesn't wait for a change, and sees the map as it was when the
   read began. Joined files that a read may still need are removed by a later change.
+- A change that fails removes the files that it wrote. Each change begins by removing what earlier
+  ones left, so that files which the map doesn't use can't keep a survey off a nearly full disk.
 - A submission that's killed, or can't print its patch number, may still have been saved. Sending it
   again adds a second patch with the same values.
 - A read that meets a damaged file may have printed some rows before it fails. Damage to a buried

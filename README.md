@@ -77,8 +77,9 @@ reads with the same code as any read, and that a good file passes is only tested
 - A join only drops a patch that's a member of a file which has passed that check.
 - A joined patch is only listed if it's within the `--max-padding` that was given, and never in a
   dry run.
-- A new patch never takes the number of one that's listed. The step that removes unused patches only
-  removes one after a catalog that doesn't list it has been saved.
+- A new patch never takes the number of one that's listed.
+- A patch's file is only removed if the catalog hasn't given out its number, or after a catalog that
+  doesn't list it has been saved. None is removed between writing a new one and saving the catalog.
 
 **Proved of one tile:** cut from a survey's rows or cells, it has the survey's date, and each value
 in its own cell. A dot or padding never becomes a value. A tile's values, and its set of cells,
@@ -93,7 +94,7 @@ pile, which groups consolidation picks, and all that concerns locks and crashes.
 compared with a plain model, on generated surveys, joins of any size and consolidations, in three
 regions of the largest map. That compares both read formats, the tiles opened, the list of patches,
 and each join's report or refusal. Simulations try kills, power cuts and disk failures during a
-submission or a consolidation, and two commands at once.
+submission or a consolidation, a disk that fills up, and two commands at once.
 
 ## Where things are
 

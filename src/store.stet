@@ -3,6 +3,7 @@
 // A change writes its new patches first, and then takes effect all at once, when the catalog is
 // replaced. Changes take turns by a lock on the map's folder. Reads don't wait for them. They share
 // a lock on `patches`, which only puts off the removal of files that they may still need.
+import file_changes
 import io
 import time
 import ./catalog { Catalog }
@@ -46,16 +47,23 @@ pub fn view<T: Owned, E>(folder: Path, look: fn(Catalog) -> T fails E) -> T {
 // Seals a survey as a new patch.
 pub fn submit(folder: Path, submitted: Survey, date: time.Date) -> Patch {
   claim before patch_writer.write(_, id) { last load_catalog(_) returned was and not was.lists(id) }
+  claim before save_catalog(_) { keeps_new_files() }
 
   // It only succeeds once the catalog has been saved with the new patch and all the old ones.
   claim before save_catalog(_, saved) {
     last load_catalog(_) returned was
-      and last patch_writer.write(_) returned added
-      and saved.patches == was.patches + [added]
+      and if patch_writer.write called {
+        last patch_writer.write(_) returned added and saved.patches == was.patches + [added]
+      } else {
+        saved == was
+      }
   }
 
   claim if succeeds {
-    last save_catalog(_, saved) returned _ and saved.patches.has(result)
+    last patch_writer.write(_) returned added
+      and added == result
+      and last save_catalog(_, saved) returned _
+      and saved.patches.has(result)
   }
 
   change(folder, (edit current) => {
@@ -73,12 +81,18 @@ pub fn submit(folder: Path, submitted: Survey, date: time.Date) -> Patch {
   })
 }
 
+// Says that no patch has been removed since a new one was written.
+spec fn keeps_new_files() -> Bool {
+  after patch_writer.write(_) returned _ { remove_patch never called }
+}
+
 // `id` is the new patch, or none in a dry run.
 pub data Join { footprint: Frozen<Footprint>, id: PatchId? }
 
 // Makes all of the joins that `choose` makes in the pile, or none of them.
 pub fn join<E>(folder: Path, limit: PaddingLimit, choose: fn(edit Pile) fails E) -> List<Join> {
   claim before patch_writer.write(_, id) { last load_catalog(_) returned was and not was.lists(id) }
+  claim before save_catalog(_) { keeps_new_files() }
 
   // A patch only leaves the catalog as a member of a join whose file has passed its check.
   claim before save_catalog(_, saved) {
@@ -136,12 +150,45 @@ fn plan<E>(
 
 // Every change goes through here. `work` writes any new patches, and lists them in the catalog.
 fn change<T: Owned, E>(folder: Path, work: fn(edit Catalog) -> T fails E) -> T {
+  // A patch's file is only removed if no catalog has had its number yet, or once a catalog that
+  // doesn't list it has been saved.
+  claim before remove_patch(_, id) {
+    (last save_catalog(_, saved) returned _ and not saved.lists(id))
+      or (last load_catalog(_) returned stored and id >= stored.next_id)
+  }
+
   _turn = io.lock("{folder}/") catch e { fail_to_open(e) }
   var current = load_catalog(folder)
-  outcome = work(edit current)
-  commit(folder, current)
-  outcome
+
+  // What earlier changes left behind goes first, since this one may need the room.
+  discard_unfinished(folder, current)
+  if not unlisted_ids(folder, current).is_empty() { commit(folder, current) }
+
+  {
+    outcome = work(edit current)
+    commit(folder, current)
+    outcome
+  } catch e {
+    // A save that failed may still have taken effect, so this goes by the catalog on disk.
+    discard_unfinished(folder, load_catalog(folder) catch _ { fail e })
+    fail e
+  }
 }
+
+// Removes the files of changes that never took effect. No catalog has listed them, so no read can
+// be using them, and a power cut can't bring back a catalog that needs them.
+fn discard_unfinished(folder: Path, stored: Catalog) {
+  {
+    _ = file_changes.remove_temps(patches_folder(folder))
+    for id in stored_ids(folder) {
+      if id >= stored.next_id { remove_patch(folder, id) }
+    }
+  } catch e {
+    warn_of_leftovers(e)
+  }
+}
+
+fn warn_of_leftovers(e: io.Error) { Log.line("fuelmap: unused patches weren't removed: {e}") }
 
 fn commit(folder: Path, current: Catalog) {
   claim before save_catalog(_, saved) { saved == current }
@@ -153,14 +200,13 @@ fn commit(folder: Path, current: Catalog) {
 
   save_catalog(folder, current)
 
-  // The change has been made, so it mustn't be reported as failed.
-  sweep(folder, current) catch e { Log.line("fuelmap: unused patches weren't removed: {e}") }
+  // The catalog has been saved, so this mustn't be reported as failed.
+  sweep(folder, current) catch e { warn_of_leftovers(e) }
 }
 
-// Removes the patches that were joined, and any that a crash left unlisted. If a read is under way,
-// they're left for the next change.
+// Removes the patches that were joined. If a read is under way, they're left for the next change.
 fn sweep(folder: Path, current: Catalog) {
-  unlisted = stored_ids(folder).filter(id => not current.lists(id))
+  unlisted = unlisted_ids(folder, current)
   if unlisted.is_empty() { return }
   _no_reads = io.lock("{patches_folder(folder)}/", 0s) catch io.Error { reason: :busy, .. } {
     return
@@ -175,6 +221,11 @@ fn patch_path(folder: Path, id: PatchId) -> Path { patch_reader.path(patches_fol
 
 fn stored_ids(folder: Path) -> List<PatchId> {
   io.list_names(patches_folder(folder)).filter_map(name => patch_reader.id_in_file_name(name))
+}
+
+fn unlisted_ids(folder: Path, current: Catalog) -> List<PatchId> {
+  listed = Set.of(current.patches.map(each => each.id))
+  stored_ids(folder).filter(id => not listed.has(id))
 }
 
 fn load_catalog(folder: Path) -> Catalog {
