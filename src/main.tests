@@ -102,6 +102,25 @@ test "a survey with a mistake is refused whole" with scenarios {
   })
 }
 
+test "a row that would put a value in the wrong cell is refused" with scenarios {
+  (rows, message) = each(
+    ("1 2\r3 4\r", "line 1: lines have to end with LF or CR LF, and not with CR alone"),
+    ("1\t\t3\n", "line 1: a cell that wasn't surveyed needs a dot, and can't be left empty"),
+    (
+      "1\t2\n\t\n5\t6\n",
+      "line 2: a cell that wasn't surveyed needs a dot, and can't be left empty",
+    ),
+    (
+      "1 2\n#N/A 4\n5 6\n",
+      "line 2: a row can't begin with #, and a comment needs a space after its #",
+    ),
+  )
+
+  with_map(() => {
+    expect run_command("submit-dense m - --date 2020-06-01 --at 0,0", rows) == failure(1, message)
+  })
+}
+
 test "a survey may be from today, but not from the future" with scenarios {
   with_map(() => {
     _ = output_of("submit-scattered m - --date {time.date(Clock.now())}", "1,1,5")
