@@ -121,6 +121,43 @@ test "a row that would put a value in the wrong cell is refused" with scenarios 
   })
 }
 
+// What a spreadsheet may have in a cell.
+table Field | word: Str {
+  cover     | "7"
+  dot       | "."
+  empty     | ""
+  error     | "#N/A"
+}
+
+table LineEnd | characters: Str {
+  lf          | "\n"
+  cr_lf       | "\r\n"
+  cr          | "\r"
+}
+
+test "a sheet is refused, or each of its covers is in its own cell" (
+  rows: List<(Field, Field)>,
+  end: LineEnd,
+  has_title: Bool,
+) with scenarios {
+  var sheet = if has_title { "# north ridge{end.characters}" } else { "" }, cells = ""
+  for y, (first, second) in rows {
+    sheet.add("{first.word}\t{second.word}{end.characters}")
+    for x, field in [first, second] {
+      if field is :cover { cells.add("{x},{y},7,2020-06-01\n") }
+    }
+  }
+
+  is_tidy = end is not :cr and rows.all(row => [row.0, row.1].all(field => field is :cover | :dot))
+  with_map_of(1_000_000_000, () => {
+    outcome = run_command("submit-dense m - --date 2020-06-01 --at 0,0", sheet)
+    if is_tidy and not cells.is_empty() { expect outcome.exit_code == 0 }
+    expect outcome.exit_code is 0 | 1
+    shown = if outcome.exit_code == 0 { cells } else { "" }
+    expect output_of("read m --format csv") == "x,y,cover,date\n{shown}"
+  })
+}
+
 test "a survey may be from today, but not from the future" with scenarios {
   with_map(() => {
     _ = output_of("submit-scattered m - --date {time.date(Clock.now())}", "1,1,5")
