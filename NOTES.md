@@ -21,8 +21,11 @@
 ## Other rules
 - A map's size is fixed by `init`, at up to 1,000,000,000 cells on a side. A survey or a read that
   goes outside it is refused.
-- A survey with any mistake is refused whole: a bad cover, a ragged row, a cell given twice, or no
-  values at all. Blank lines, lines that begin with `#` and a heading of `x,y,cover` are skipped.
+- A survey with any mistake is refused whole: a bad cover, a ragged row, a cell given twice, lines
+  that end in CR alone, or no values at all. Blank lines, lines that begin with `#` and a heading of
+  `x,y,cover` are skipped.
+- A dense survey's values are placed by counting. So it's also refused if tabs mark off an empty cell
+  before a value, or a whole row of them, or if a line begins with `#` and no space, as `#N/A` does.
 - A survey can't be dated later than today in the time zone that's furthest ahead. A patch can't be
   withdrawn, so a mistyped year would bury every real survey until then.
 - A dot in a dense survey leaves the older value of that cell showing, and so does a join's padding.

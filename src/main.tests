@@ -90,6 +90,11 @@ test "a survey with a mistake is refused whole" with scenarios {
     ("submit-dense --at 0,0", ". .\n", "the survey has no values"),
     ("submit-scattered", "", "the survey has no values"),
     ("submit-scattered", "1,1,5\n1,2\n", "line 2: expected x,y,cover"),
+    (
+      "submit-scattered",
+      "# north ridge\r1,1,5\n2,2,6\n",
+      "line 1: lines have to end with LF or CR LF, and not with CR alone",
+    ),
     ("submit-scattered", "1,1,\n", "line 1: {bad_cover}"),
     ("submit-scattered", "-1,1,5\n", "line 1: this goes outside the map"),
     ("submit-scattered", "1,100,5\n", "line 1: this goes outside the map"),
@@ -118,6 +123,17 @@ test "a row that would put a value in the wrong cell is refused" with scenarios 
 
   with_map(() => {
     expect run_command("submit-dense m - --date 2020-06-01 --at 0,0", rows) == failure(1, message)
+  })
+}
+
+test "blanks and comments that can't move a value are still skipped" with scenarios {
+  with_map(() => {
+    dense("0,0", 1, "#\n  #\tnorth\t\tridge\n  1 \t 2\t\r\r\n  \n3   4\r")
+    scattered(1, "#9,9,9\n\t\n\t2,0,5\n")
+    expect output_of("read m --format csv")
+        .lines()[1..]
+        .map(line => line.trim_suffix(",2020-06-01"))
+      == ["0,0,1", "1,0,2", "2,0,5", "0,1,3", "1,1,4"]
   })
 }
 

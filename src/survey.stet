@@ -19,6 +19,9 @@ data Sample { cell: Cell, cover: Cover, line_number: Int }
 pub table Problem | message: Str {
   bad_cover       | "a cover is a percentage from 0 to 100, with at most two decimal places"
   ragged          | "this row isn't as long as the first"
+  empty_cell      | "a cell that wasn't surveyed needs a dot, and can't be left empty"
+  hash_in_row     | "a row can't begin with #, and a comment needs a space after its #"
+  lone_cr         | "lines have to end with LF or CR LF, and not with CR alone"
   outside         | "this goes outside the map"
   bad_sample      | "expected x,y,cover"
   repeated_cell   | "this cell is already in the survey"
@@ -40,6 +43,7 @@ pub BadSurvey is Shown {
 pub fn read_dense(take input: io.Reader, corner: Cell, land: Area) -> Survey {
   var covers = List<Cover?>(), width = 0, height = 0
   each_line(input, (line, line_number) => {
+    if not is_row(line, line_number) { return }
     row_start = covers.size
     for word in line.words() {
       covers.push(if word == ".".bytes { none } else { read_cover(word, line_number) })
@@ -60,10 +64,25 @@ pub fn read_dense(take input: io.Reader, corner: Cell, land: Area) -> Survey {
   Survey { bounds: Area { left: corner.x, top: corner.y, right, bottom }, values: :dense(covers) }
 }
 
+// Returns false for a comment or a blank line. A cover's cell depends on all that comes before it,
+// so this refuses what may be a cell or a row that a spreadsheet had no number for.
+fn is_row(line: [u8], line_number: Int) -> Bool {
+  first = line.words().first()
+  if first == "#".bytes { return false }
+  if line.trim().starts_with("#") { fail BadSurvey.at_line(line_number, :hash_in_row) }  // as #N/A
+  if line.has('\t') and line.trim_end().split('\t').any(field => field.trim().is_empty()) {
+    fail BadSurvey.at_line(line_number, :empty_cell)
+  }
+
+  first is not none
+}
+
 // Reads lines of x,y,cover, in any order. The first may be just those three words.
 pub fn read_scattered(take input: io.Reader, land: Area) -> Survey {
   var samples = List<Sample>()
-  each_line(input, (line, line_number) => {
+  each_line(input, (raw, line_number) => {
+    line = raw.trim()
+    if line.is_empty() or line.starts_with("#") { return }
     if samples.is_empty() and line == "x,y,cover".bytes { return }
     (place, some(word)) = line.cut_last(',') else fail BadSurvey.at_line(line_number, :bad_sample)
     (x, y) = grid.read_pair(place) else fail BadSurvey.at_line(line_number, :bad_sample)
@@ -87,13 +106,12 @@ pub fn read_scattered(take input: io.Reader, land: Area) -> Survey {
   Survey { bounds, values: :scattered(samples) }
 }
 
-// Leaves out blank lines and comments.
 fn each_line<E>(take input: io.Reader, handle: fn([u8], Int) fails E) {
   var line_number = 0
-  input.each_line(raw => {
+  input.each_line(line => {
     line_number += 1
-    line = raw.trim()
-    if not line.is_empty() and not line.starts_with("#") { handle(line, line_number) }
+    if line.trim().has('\r') { fail BadSurvey.at_line(line_number, :lone_cr) }
+    handle(line, line_number)
   })
 }
 
