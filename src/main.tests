@@ -1,7 +1,7 @@
 // These tests run the real main on a simulated machine.
 import server/scenarios {
-  CommandResult, check_all_or_nothing, check_concurrent, main_host, read_file_bytes, run_command,
-  write_file,
+  CommandResult, check_all_or_nothing, check_concurrent, main_host, read_file_bytes, remove_file,
+  run_command, write_file,
 }
 import ./model { Day, Model, Place, Rectangle, Region, Sample }
 import ./patch
@@ -44,6 +44,14 @@ test "a damaged catalog is reported" with scenarios {
     saved = read_file_bytes("m/catalog") else panic("init saves a catalog")
     write_file("m/catalog", saved[..saved.size - 1])
     expect run_command("patches m") == failure(3, "the catalog is damaged")
+  })
+}
+
+test "a map that has lost its catalog is reported as damaged, and not as absent" with scenarios {
+  with_map(() => {
+    dense("0,0", 1, "1\n")
+    remove_file("m/catalog")
+    expect run_command("patches m") == failure(3, "\"m/catalog\": no such file or folder")
   })
 }
 
