@@ -583,6 +583,24 @@ table Action       | arguments: Str {
   read             | "read m --format csv"
 }
 
+test "whichever part of a map is lost, no command says that there's no map" with scenarios {
+  with_busy_map(() => {
+    lost = each("m/catalog", "m/patches/000001.patch", "m/patches")
+    for path in files_on_disk() {
+      if not path.starts_with("m/") or path.starts_with(lost) { continue }
+      write_file("n/{path}", read_file_bytes(path) else panic("it was just listed"))
+    }
+
+    action = each(Action.all)
+    outcome = run_command(action.arguments.replace(" m", " n/m"))
+
+    // A submission opens no other patch.
+    is_unaffected = lost.ends_with(".patch") and action is :submit_dense | :submit_scattered
+    expect outcome.exit_code == if is_unaffected { 0 } else { 3 }
+    expect run_command("init n/m --width 5 --height 5").exit_code == 1
+  })
+}
+
 const state: List<Text> = ["read m --format csv", "patches m"]
 
 test "two commands at once act as if one ran after the other" (first: Action, second: Action)
