@@ -32,15 +32,20 @@ pub fn patches_folder(folder: Path) -> Path { "{folder}/patches" }
 pub fn create(folder: Path, width: Extent, height: Extent) {
   io.make_folders(patches_folder(folder))
   _turn = io.lock("{folder}/")
-
-  // If a catalog has been lost, a new one would have its patches swept away.
-  if io.exists("{folder}/catalog") or not stored_ids(folder).is_empty() { fail FolderError.has_map }
+  if holds_map(folder) { fail FolderError.has_map }
   save_catalog(folder, Catalog(width, height))
+}
+
+// A map that has lost its catalog still counts, or a new one would have its patches swept away.
+fn holds_map(folder: Path) -> Bool {
+  io.exists("{folder}/catalog")
+    or (io.exists(patches_folder(folder)) and not stored_ids(folder).is_empty())
 }
 
 // Passes on the catalog as it is now. Its patches stay readable until `look` returns.
 pub fn view<T: Owned, E>(folder: Path, look: fn(Catalog) -> T fails E) -> T {
-  _pin = io.lock("{patches_folder(folder)}/", shared: true) catch e { fail_to_open(e) }
+  if not holds_map(folder) { fail FolderError.no_map }
+  _pin = io.lock("{patches_folder(folder)}/", shared: true)
   look(load_catalog(folder))
 }
 
@@ -157,7 +162,8 @@ fn change<T: Owned, E>(folder: Path, work: fn(edit Catalog) -> T fails E) -> T {
       or (last load_catalog(_) returned stored and id >= stored.next_id)
   }
 
-  _turn = io.lock("{folder}/") catch e { fail_to_open(e) }
+  if not holds_map(folder) { fail FolderError.no_map }
+  _turn = io.lock("{folder}/")
   var current = load_catalog(folder)
 
   // What earlier changes left behind goes first, since this one may need the room.
@@ -229,13 +235,7 @@ fn unlisted_ids(folder: Path, current: Catalog) -> List<PatchId> {
 }
 
 fn load_catalog(folder: Path) -> Catalog {
-  contents = io.read("{folder}/catalog") catch e { fail_to_open(e) }
-  catalog.decode(contents) else fail Damaged { file: "the catalog" }
+  catalog.decode(io.read("{folder}/catalog")) else fail Damaged { file: "the catalog" }
 }
 
 fn save_catalog(folder: Path, current: Catalog) { io.save("{folder}/catalog", current.encode()) }
-
-fn fail_to_open(e: io.Error) -> never {
-  if e.reason is :missing { fail FolderError.no_map }
-  fail e
-}
