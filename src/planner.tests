@@ -1,3 +1,4 @@
+import ./grid { Coordinate }
 import ./samples { strip }
 
 fn groups(
@@ -55,4 +56,19 @@ test "a cell that two members share only fills one slot" {
   stored = [strip(1, 1, 0, 9), strip(2, 2, 1, 10), strip(3, 3, 21, 29)]
   expect groups(stored, limit: 33) == [[1, 2]]
   expect groups(stored, limit: 34) == [[1, 2, 3]]
+}
+
+const plot_width = 6400
+
+// Plots of 200 tiles, in no order. Each has an empty stretch three times its width beside it.
+fn plots(count: Int) -> List<Frozen<Footprint>> {
+  List.filled_by(count, at => {
+    left = at * 7919 % count * 4 * plot_width
+    strip(PatchId(at + 1), 10, Coordinate(left), Coordinate(left + plot_width - 1))
+  })
+}
+
+// This takes seconds. Going through all the later plots' tiles for each plot runs out of time.
+test "many plots that aren't worth joining are quickly left alone" {
+  expect groups(plots(1000), limit: 100).is_empty()
 }

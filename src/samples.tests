@@ -33,8 +33,8 @@ pub fn strip(
   bounds = Area { left, top: 0, right, bottom: 0 }
   stamp = Stamp { date: june(day), survey: id }
   var squares = Map<Square, List<Layer>>()
-  for x in left..=right {
-    square = Square.holding(x, 0)
+  for column in left / 32..=right / 32 {
+    square = Square { band: 0, column }
     squares[square] = [Layer { patch: id, stamp, cells: Mask.of_area(square, bounds) }]
   }
 
