@@ -1,3 +1,4 @@
+import ./footprint { merge }
 import ./grid { Coordinate }
 import ./samples { strip }
 
@@ -71,4 +72,53 @@ fn plots(count: Int) -> List<Frozen<Footprint>> {
 // This takes seconds. Going through all the later plots' tiles for each plot runs out of time.
 test "many plots that aren't worth joining are quickly left alone" {
   expect groups(plots(1000), limit: 100).is_empty()
+}
+
+test "nor does it take long if cells elsewhere make it look as if the plots could fill their gaps" {
+  elsewhere = strip(1001, each(1, 20), 900_000_000, 902_000_000)
+  expect groups(plots(1000) + [elsewhere], limit: 70).is_empty()
+}
+
+test "nor if each plot has been surveyed twice" {
+  again = plots(1000).map(plot => {
+    strip(plot.patches[0] + 1000, 20, plot.bounds.left, plot.bounds.right)
+  })
+
+  pairs = groups(plots(1000) + again, limit: 70)
+  expect pairs.size == 1000 and pairs.all(pair => pair.size == 2 and pair[1] == pair[0] + 1000)
+}
+
+// README.md's rule, worked out from the join itself and not from a Tally.
+fn is_worth_joining(group: [Frozen<Footprint>], limit: Int, read_cost: Int) -> Bool {
+  joined = merge(group)
+  reads_saved = group.sum(member => 1 + member.squares.size) - (1 + joined.squares.size)
+  added = joined.empty_count() - group.sum(member => member.empty_count())
+  reads_saved * read_cost >= added and 100 * joined.empty_count() <= limit * joined.slot_count()
+}
+
+// Strips start at one of a few places, which span two tiles, so they often fill each other's gaps.
+type Few = Int where 0 <= it < 8
+type Width = Int where 1 <= it <= 2
+
+test "each join is worth making, and no unbroken run that's worth joining is left" (
+  drawn: List<(Few, Width, Kind)>,
+) {
+  stored = List.filled_by(drawn.size, at => {
+    (place, width, kind) = drawn[at]
+    strip(PatchId(at + 1), 1, 8 * place, 8 * (place + width) - 1, kind)
+  })
+
+  (limit, read_cost) = each((0, 1024), (25, 1024), (50, 4), (100, 2))
+  var planned = Pile(stored, PaddingLimit(limit))
+  consolidate(edit planned, ReadCost(read_cost))
+  for joined in planned.joins() {
+    expect is_worth_joining(joined.patches.map(id => stored[id - 1]), limit, read_cost)
+  }
+
+  left = planned.footprints
+  for first in 0..left.size {
+    for last in first + 1..left.size {
+      expect not is_worth_joining(left[first..=last], limit, read_cost)
+    }
+  }
 }
