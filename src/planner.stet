@@ -38,13 +38,13 @@ pub fn consolidate(edit pile: Pile, read_cost: ReadCost) {
 data Terms { limit: PaddingLimit, read_cost: ReadCost, total_cells: Int }
 
 fn try_each_seed(edit pile: Pile, strategy: Strategy, terms: Terms) {
-  var at = 0
+  var at = 0, earlier = EarlierRuns()
   while at < pile.footprints.size {
     seed = pile.footprints[at]
     proposal = match strategy {
       :nested => nested_group(seed, pile.footprints, terms)
       :fitting => fitting_group(seed, pile.footprints[at + 1..], terms)
-      :run => best_run(seed, pile.footprints[at + 1..], terms)
+      :run => best_run(seed, pile.footprints[at + 1..], terms, edit earlier)
     }
 
     // After a join, another patch has moved into the seed's position.
@@ -82,11 +82,20 @@ fn fitting_group(seed: Footprint, newer: [Frozen<Footprint>], terms: Terms) -> L
   if draft.tally.is_worthwhile(terms) { draft.patches } else { none }
 }
 
-fn best_run(seed: Footprint, newer: [Frozen<Footprint>], terms: Terms) -> List<PatchId>? {
+// For each patch, the latest run that was tallied as far as that patch. Seeds are taken oldest
+// first, so a later seed's run to the same patch has no more cells, and saves no more reads.
+type EarlierRuns = Map<PatchId, Tally>
+
+fn best_run(
+  seed: Footprint,
+  newer: [Frozen<Footprint>],
+  terms: Terms,
+  edit earlier: EarlierRuns,
+) -> List<PatchId>? {
   var draft = Draft(seed), best_worth = i128(0), best_size: Size? = none
-  for other in newer {
-    if not draft.could_fit(other, terms.total_cells, terms) { break }
+  for other in newer[..hopeful_count(seed, newer, terms, earlier)] {
     draft.add(other)
+    earlier[other.patches[0]] = draft.tally
     if draft.tally.is_worthwhile(terms) and draft.tally.worth(terms) >= best_worth {
       best_worth = draft.tally.worth(terms)
       best_size = draft.patches.size
@@ -96,6 +105,29 @@ fn best_run(seed: Footprint, newer: [Frozen<Footprint>], terms: Terms) -> List<P
   copy draft.patches[..try best_size]
 }
 
+// Returns how many of the newer patches a worthwhile run may take in. It looks at none of their
+// tiles, or every seed would go through all the tiles above it.
+fn hopeful_count(
+  seed: Footprint,
+  newer: [Frozen<Footprint>],
+  terms: Terms,
+  earlier: EarlierRuns,
+) -> Size {
+  var tally = Tally(seed), count: Size = 0
+  for at, other in newer {
+    if not tally.could_fit(other, terms.total_cells, terms) { break }
+    tally = tally.beside(other)
+    if earlier.get(other.patches[0]) is some(most) {
+      at_best = Tally { ..tally, cell_count: most.cell_count, reads_saved: most.reads_saved }
+      if not at_best.is_worthwhile(terms) { continue }
+    }
+
+    count = at + 1
+  }
+
+  count
+}
+
 // What joining a group would give, and what it would cost.
 data Tally {
   kind: Kind,
@@ -103,6 +135,33 @@ data Tally {
   cell_count: Int,
   reads_saved: Int,    // one for each file and each tile that the join does away with
   empty_before: i128,  // in the members
+}
+
+fn Tally.new(seed: Footprint) -> Tally {
+  Tally {
+    kind: seed.kind,
+    bounds: seed.bounds,
+    cell_count: seed.cell_count,
+    reads_saved: 0,
+    empty_before: seed.empty_count(),
+  }
+}
+
+// Adds a patch as if it shared no square with the group.
+fn Tally.beside(self, other: Footprint) -> Tally {
+  Tally {
+    kind: joined_kind(@kind, other.kind),
+    bounds: @bounds.around(other.bounds),
+    cell_count: @cell_count + other.cell_count,
+    reads_saved: @reads_saved + 1,
+    empty_before: @empty_before + other.empty_count(),
+  }
+}
+
+// A quick test of the padding, for a group that would have at most `most_cells` cells.
+fn Tally.could_fit(self, other: Footprint, most_cells: Int, terms: Terms) -> Bool {
+  slots = slot_count(joined_kind(@kind, other.kind), @bounds.around(other.bounds), most_cells)
+  is_within_limit(slots, most_cells, terms.limit)
 }
 
 fn Tally.slot_count(self) -> Int { slot_count(@kind, @bounds, @cell_count) }
@@ -124,26 +183,11 @@ type Draft { patches: List<PatchId>, cells: Map<Square, Mask>, tally: Tally }
 fn Draft.new(seed: Footprint) -> Draft {
   var cells = Map<Square, Mask>()
   for square, layers in seed.squares { cells[square] = cells_of(layers) }
-  tally = Tally {
-    kind: seed.kind,
-    bounds: seed.bounds,
-    cell_count: seed.cell_count,
-    reads_saved: 0,
-    empty_before: seed.empty_count(),
-  }
-
-  Draft { patches: seed.patches, cells, tally }
+  Draft { patches: seed.patches, cells, tally: Tally(seed) }
 }
 
 fn Draft.tally_with(self, other: Footprint) -> Tally {
-  var tally = Tally {
-    kind: joined_kind(@tally.kind, other.kind),
-    bounds: @tally.bounds.around(other.bounds),
-    cell_count: @tally.cell_count + other.cell_count,
-    reads_saved: @tally.reads_saved + 1,
-    empty_before: @tally.empty_before + other.empty_count(),
-  }
-
+  var tally = @tally.beside(other)
   for square, layers in other.squares {
     both = @cells.get(square) else continue
     tally.cell_count -= both.intersection(cells_of(layers)).count()
@@ -162,15 +206,8 @@ fn Draft.add(edit self, other: Footprint) {
   }
 }
 
-// A quick test of the padding, for a group that would have at most `most_cells` cells.
-fn Draft.could_fit(self, other: Footprint, most_cells: Int, terms: Terms) -> Bool {
-  slots =
-    slot_count(joined_kind(@tally.kind, other.kind), @tally.bounds.around(other.bounds), most_cells)
-  is_within_limit(slots, most_cells, terms.limit)
-}
-
 fn Draft.is_improved_by(self, other: Footprint, terms: Terms) -> Bool {
-  if not @could_fit(other, @tally.cell_count + other.cell_count, terms) { return false }
+  if not @tally.could_fit(other, @tally.cell_count + other.cell_count, terms) { return false }
   tally = @tally_with(other)
   tally.is_worthwhile(terms) and tally.worth(terms) >= @tally.worth(terms)
 }

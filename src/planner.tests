@@ -100,14 +100,31 @@ fn is_worth_joining(group: [Frozen<Footprint>], limit: Int, read_cost: Int) -> B
 type Few = Int where 0 <= it < 8
 type Width = Int where 1 <= it <= 2
 
-test "each join is worth making, and no unbroken run that's worth joining is left" (
-  drawn: List<(Few, Width, Kind)>,
-) {
-  stored = List.filled_by(drawn.size, at => {
+fn strips_of(drawn: [(Few, Width, Kind)]) -> List<Frozen<Footprint>> {
+  List.filled_by(drawn.size, at => {
     (place, width, kind) = drawn[at]
     strip(PatchId(at + 1), 1, 8 * place, 8 * (place + width) - 1, kind)
   })
+}
 
+test "what's remembered of earlier runs never changes a seed's best run" (
+  drawn: List<(Few, Width, Kind)>,
+  limit: PaddingLimit,
+) {
+  stored = strips_of(drawn)
+  terms = Terms { limit, read_cost: each(0, 4, 1024), total_cells: 64 }
+  var earlier = EarlierRuns()
+  for at, seed in stored {
+    var nothing = EarlierRuns()
+    expect best_run(seed, stored[at + 1..], terms, edit earlier)
+      == best_run(seed, stored[at + 1..], terms, edit nothing)
+  }
+}
+
+test "each join is worth making, and no unbroken run that's worth joining is left" (
+  drawn: List<(Few, Width, Kind)>,
+) {
+  stored = strips_of(drawn)
   (limit, read_cost) = each((0, 1024), (25, 1024), (50, 4), (100, 2))
   var planned = Pile(stored, PaddingLimit(limit))
   consolidate(edit planned, ReadCost(read_cost))
