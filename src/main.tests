@@ -1,4 +1,5 @@
 // These tests run the real main on a simulated machine.
+import codec
 import server/scenarios {
   CommandResult, check_all_or_nothing, check_concurrent, main_host, read_file_bytes, remove_file,
   run_command, write_file,
@@ -699,5 +700,63 @@ test "no file that the map doesn't use keeps a change out" with scenarios {
     write_file("m/patches/{each(Leftover.all).name}", "x".repeat(5000))
     leave_room(1000)  // This is enough for a catalog, and too little for a patch.
     _ = output_of(each("join m 3 4", "submit-dense m rows --date 2020-06-02 --at 0,0"))
+  })
+}
+
+// A map as the first version wrote it, with a joined patch and each way to save a set of cells.
+const first_version: List<(Text, Text)> = [
+  (
+    "catalog",
+    """
+      6675656c6d617020636174616c6f6720310aa9044e49840b3cff6ea4a898fb051864a208dc1e1924503bd85d
+      5e971c9c9fa2d8a4822b08057c19f0470283ad4287abfcfa18881b50178202181ac07e7c03848d2506552c7b
+      3afe02182100181f04822b08057c19ee470102822b08057c19ef470483ad4287abfcfa1944011b1f89314318
+      1ac0815e04848d2506552c7b3afe182d1854182818401842822b08057c19ef4704011864
+      """,
+  ),
+  (
+    "patches/000003.patch",
+    """
+      6675656c6d617020706174636820310a0000ffffffff0f27ffff1027ffffffffbc0281dca1a203e81edf277c
+      78a102c60df812822b08057c19ee4701c46e56181f00181f000083ad4287abfcfa101bb2c8b2e006a202c60d
+      f812822b08057c19f04702c16868420041822b08057c19ee4701c46e56000100010183ad4287abfcfa161b58
+      e904990c81d355a102d32d2b7b0083ad4287abfcfa18221b3b7951581866
+      """,
+  ),
+  (
+    "patches/000004.patch",
+    """
+      6675656c6d617020706174636820310a00006400c8002c019001f4015802bc0220038403e8034c04b0041405
+      7805dc054006a40608076c07d00734089808fc086009c409280a8c0af00a540bb80b1c0c800ce40c480dac0d
+      100e740ed80e3c0fa00f04106810cc1030119411f8115c12c01224138813ec135014b41418157c15e0154416
+      a8160c177017d41738189c180019641981dca1a103e81edf277c78a102c60df812822b08057c19ef4704c172
+      00ea182000000000000000000000000000000000000000000000000000000000000000005555150055551500
+      5555150055551500555515005555150000000000000000000000000000000000000000000000000000000000
+      0000000000000000000000000000000000000000000000000000000000000000000000000000000000000000
+      0283ad4287abfcfa101b0bc42f4a188481d355a102d32d2b7b0183ad4287abfcfa18941bb4a3219918b0
+      """,
+  ),
+]
+
+// The other tests would miss a change that's made to both the writer and the reader.
+test "a map that the first version wrote can still be read and joined" with scenarios {
+  with_map(() => {
+    for (name, hex) in first_version {
+      write_file("m/{name}", codec.from_hex(hex.replace("\n", "")) else panic("it's hex"))
+    }
+
+    cells = """
+      x,y,cover,date
+      31,0,0,2020-06-01
+      32,0,99.99,2020-06-03
+      32,1,100,2020-06-01
+      33,2,7,2020-06-03
+
+      """
+      + List.filled_by(66, at => "{64 + at % 11 * 2},{40 + at / 11},{at},2020-06-02\n").join("")
+    expect output_of("read m --format csv") == cells
+    expect output_of("join m 3 4 --max-padding 100")
+      == "joined 3, 4 into patch 5: 70 cells in 31,0 to 84,45, 2,414 empty\n"
+    expect output_of("read m --format csv") == cells
   })
 }
