@@ -74,7 +74,10 @@ reads with the same code as any read, and that a good file passes is only tested
 
 **Proved of the catalog:**
 - A submission saves a catalog with the new patch and all the old ones before it succeeds.
-- A join only drops a patch that's a member of a file which has passed that check.
+- Joins are planned on a pile that has every listed patch, with its kind, rectangle and place. That
+  each patch's whole index is loaded into it is only tested.
+- A join only drops a patch that's a member of a file which has passed that check, and which the
+  saved catalog lists.
 - A joined patch is only listed if it's within the `--max-padding` that was given, and never in a
   dry run.
 - A new patch never takes the number of one that's listed.

@@ -11,11 +11,31 @@ import ./scan { Scan }
 
 // Reads every patch's pages, and none of its tiles.
 pub fn load_pile(folder: Path, current: Catalog, limit: PaddingLimit) -> Pile {
-  var reader = Reader(folder)
-  Pile(current.patches.map(stored => Frozen.of(load_footprint(edit reader, stored))), limit)
+  claim if succeeds { result.limit == limit }
+
+  // A patch that was left out, or put in the wrong place, could have its newer values covered.
+  claim if succeeds {
+    every stored in current.patches {
+      any each in result.footprints { stands_for(each, stored) }
+    }
+  }
+
+  var reader = Reader(folder), footprints = List<Frozen<Footprint>>()
+  for stored in current.patches {
+    footprints.push(Frozen.of(load_footprint(edit reader, stored)))
+  }
+
+  Pile(footprints, limit)
+}
+
+spec fn stands_for(loaded: Footprint, stored: Patch) -> Bool {
+  loaded.patches == [stored.id]
+    and (loaded.kind, loaded.bounds, loaded.newest) == (stored.kind, stored.bounds, stored.newest)
 }
 
 fn load_footprint(edit reader: Reader, stored: Patch) -> Footprint {
+  claim if succeeds { stands_for(result, stored) }
+
   var squares = Squares()
   for band in reader.bands(stored) {
     for listed in reader.list_tiles(stored, band) { squares[listed.square] = listed.layers }
@@ -36,6 +56,7 @@ pub fn carry_out(folder: Path, edit current: Catalog, planned: Footprint) -> Pat
   claim if succeeds {
     last is_sound(_, _, members, joined) returned true
       and joined.id == result
+      and old current.next_id <= result < current.next_id
       and every listed: Patch {
         members.has(listed)
             == ((old current.patches).has(listed) and planned.patches.has(listed.id))

@@ -99,7 +99,10 @@ pub fn join<E>(folder: Path, limit: PaddingLimit, choose: fn(edit Pile) fails E)
   claim before patch_writer.write(_, id) { last load_catalog(_) returned was and not was.lists(id) }
   claim before save_catalog(_) { keeps_new_files() }
 
-  // A patch only leaves the catalog as a member of a join whose file has passed its check.
+  // Joins are judged against the whole catalog.
+  claim before joining.load_pile(_, judged) { last load_catalog(_) returned was and judged == was }
+
+  // A patch only leaves the catalog for a joined one that's listed, and has passed its check.
   claim before save_catalog(_, saved) {
     last load_catalog(_) returned was and keeps_or_joins(was, saved)
   }
@@ -115,11 +118,18 @@ pub fn join<E>(folder: Path, limit: PaddingLimit, choose: fn(edit Pile) fails E)
 }
 
 fn carry_out_all(folder: Path, edit current: Catalog, plans: [Frozen<Footprint>]) -> List<Join> {
+  // No plan takes in the result of another.
+  require plans.all(planned => planned.patches.all(id => id < current.next_id))
   claim if succeeds { keeps_or_joins(old current, current) }
 
   var made = List<Join>()
   for planned in plans {
-    invariant keeps_or_joins(old current, current)
+    invariant current.next_id >= old current.next_id
+    invariant every listed in (old current).patches {
+      current.patches.has(listed) or any join_check.is_sound(_, _, members, joined) returned true {
+        members.has(listed) and current.patches.has(joined) and joined.id >= old current.next_id
+      }
+    }
 
     id = joining.carry_out(patches_folder(folder), edit current, planned)
     made.push(Join { footprint: planned, id })
@@ -130,8 +140,9 @@ fn carry_out_all(folder: Path, edit current: Catalog, plans: [Frozen<Footprint>]
 
 spec fn keeps_or_joins(was: Catalog, now: Catalog) -> Bool {
   every listed in was.patches {
-    now.patches.has(listed)
-      or any join_check.is_sound(_, _, members, _) returned true { members.has(listed) }
+    now.patches.has(listed) or any join_check.is_sound(_, _, members, joined) returned true {
+      members.has(listed) and now.patches.has(joined)
+    }
   }
 }
 
