@@ -7,6 +7,18 @@
   report of an old survey goes under the newer ones. On one date, the later submission wins.
 - **What is "the chosen limit" on padding?** Here it's the share of the joined patch's rectangle that
   holds no surveyed cell.
+- **Should a patch be withdrawable?** Here it isn't. A wrong survey stays until its cells are surveyed
+  again. And a patch whose index is damaged stops every join, and every read that reaches that index,
+  even if all its tiles are buried.
+- **Does the map have to outlive its catalog?** Here it doesn't, since a patch's file can't be read
+  without its entry, so back up and restore the whole folder. If an older catalog alone is put back,
+  later patches look like a crash's leftovers. The next change removes them, even one that's refused.
+  Patches that describe themselves would let the catalog be rebuilt.
+- **Should a dense survey state its size?** Here its rows are counted. So a file that was cut off
+  after a row is accepted, and a blank line in place of a row moves the later rows north. With a
+  stated size, both could be refused.
+- **Should a survey that's sent twice be recognized?** Here it's a new patch, so it also goes over
+  any correction of the same date that came in between.
 
 ## Rules that must always hold
 1. Every cell shows its newest surveyed value, with the date of that survey.

@@ -40,6 +40,8 @@ can't be read or written.
 On one core, it submits or prints about 30 million dense cells a second, and reads a small area of a
 100-million-cell map in 10 ms. Consolidation holds the index of every tile in memory: it took 2 s and
 100 MB for that map, but 12 s and 1.7 GB for two million cells that each had a tile to themselves.
+`join` loads all the indexes too, however few patches it names. Choosing groups compares each pair of
+patches, which takes about 2 s for 8,000 of them.
 
 ## What's proved, checked and tested
 
@@ -97,7 +99,8 @@ pile, which groups consolidation picks, and all that concerns locks and crashes.
 compared with a plain model, on generated surveys, joins of any size and consolidations, in three
 regions of the largest map. That compares both read formats, the tiles opened, the list of patches,
 and each join's report or refusal. Simulations try kills, power cuts and disk failures during a
-submission or a consolidation, a disk that fills up, and two commands at once.
+submission or a consolidation, a disk that fills up, and two commands at once. Other tests see that
+the planner's groups are worth joining, and that a map which the first version wrote still reads.
 
 ## Where things are
 
