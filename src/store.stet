@@ -173,6 +173,8 @@ fn change<T: Owned, E>(folder: Path, work: fn(edit Catalog) -> T fails E) -> T {
       or (last load_catalog(_) returned stored and id >= stored.next_id)
   }
 
+  claim never uses io.remove except [remove_patch, file_changes.remove_temps]
+
   if not holds_map(folder) { fail FolderError.no_map }
   _turn = io.lock("{folder}/")
   var current = load_catalog(folder)
