@@ -703,6 +703,41 @@ test "no file that the map doesn't use keeps a change out" with scenarios {
   })
 }
 
+// The contents of each file in the folder m, by its path.
+type Backup = Map<Text, List<u8>>
+
+fn back_up() -> Backup {
+  paths = files_on_disk().filter(path => path.starts_with("m/"))
+  Backup.of(paths, path => (path, read_file_bytes(path) else panic("it was just listed")))
+}
+
+// What's copied over the map. Neither removes a file.
+type Restore = catalog_alone | whole_folder
+
+fn restore(backup: Backup, how: Restore) {
+  for path, contents in backup {
+    if how is :whole_folder or path == "m/catalog" { write_file(path, contents) }
+  }
+}
+
+fn older_than(id: Int) -> CommandResult {
+  failure(3, "the catalog is older than the patches, starting with {id.zero_pad(6)}.patch")
+}
+
+test "an older catalog is reported, and the later surveys outlast it" with scenarios {
+  with_map(() => {
+    dense("0,0", 1, "1\n")
+    older = back_up()
+    for x in 1..=3 { dense("{x},0", 2, "2\n") }
+    (newer, shown) = (back_up(), output_of("read m --format csv"))
+
+    restore(older, each(Restore.all))
+    expect run_command(each("join m 1 9", "read m")) == older_than(2)
+    restore(newer, :catalog_alone)
+    expect output_of("read m --format csv") == shown
+  })
+}
+
 // A map as the first version wrote it, with a joined patch and each way to save a set of cells.
 const first_version: List<(Text, Text)> = [
   (
