@@ -1,8 +1,9 @@
 // These tests run the real main on a simulated machine.
 import codec
+import sim
 import server/scenarios {
-  CommandResult, check_all_or_nothing, check_concurrent, main_host, read_file_bytes, remove_file,
-  run_command, write_file,
+  CommandResult, check_all_or_nothing, check_concurrent, main_host, power_loss, read_file_bytes,
+  remove_file, run_command, write_file,
 }
 import ./model { Day, Model, Place, Rectangle, Region, Sample }
 import ./patch
@@ -735,6 +736,106 @@ test "an older catalog is reported, and the later surveys outlast it" with scena
     expect run_command(each("join m 1 9", "read m")) == older_than(2)
     restore(newer, :catalog_alone)
     expect output_of("read m --format csv") == shown
+  })
+}
+
+const uses_of_the_map: List<Text> = Action.all.map(action => "{action.arguments}")
+  + ["patches m", "join m 1 9", "join m 1 3 --dry-run", "consolidate m --dry-run"]
+
+fn shown_map() -> List<Text> { state.map(command => output_of(command)) }
+
+fn sealed_ids(files: Backup) -> List<Int> {
+  files.keys().filter_map(path => path.trim_prefix("m/patches/").trim_suffix(".patch").to_int())
+}
+
+test "whenever a backup was made, restoring it loses nothing and can be undone or kept" (
+  earlier: List<Action>,
+  later: List<Action>,
+  how: Restore,
+) with scenarios {
+  set_time_limit(120s)
+  with_busy_map(() => {
+    for action in earlier { _ = run_command(action.arguments) }
+    (older, older_map) = (back_up(), shown_map())
+    for action in later { _ = run_command(action.arguments) }
+    (newer, newer_map) = (back_up(), shown_map())
+
+    restore(older, how)
+    restored = back_up()
+    later_ids = sealed_ids(newer).filter(id => not sealed_ids(older).has(id))
+    if later_ids.min() is some(first) {
+      for command in uses_of_the_map { expect run_command(command) == older_than(first) }
+    }
+
+    expect back_up() == restored
+    restore(newer, :catalog_alone)
+    expect shown_map() == newer_map
+
+    restore(older, :whole_folder)
+    for id in later_ids { remove_file("m/patches/{id.zero_pad(6)}.patch") }
+    expect shown_map() == older_map
+    scattered(20, "0,0,1\n")
+  })
+}
+
+// Makes a change that writes nothing, and expects only the catalog and its patches to be left.
+fn expect_no_leftovers() {
+  before = shown_map()
+  expect run_command("join m 1 1").exit_code == 1
+  expect shown_map() == before
+  listed = output_of("patches m").lines()[2..].map(row => words_of(row)[0].pad_start(6, '0'))
+  expect files_on_disk().filter(path => path.starts_with("m/patches/"))
+    == listed.map(id => "m/patches/{id}.patch").sorted()
+}
+
+test "a backup of whatever a failed change left can't pass a later survey off as a leftover"
+    with scenarios {
+  set_time_limit(120s)
+  with_busy_map(() => {
+    action = each(Action.submit_scattered, Action.join)
+    _ = simulate(() => run_command(action.arguments))
+    older = back_up()
+    expect_no_leftovers()
+
+    // If the first one was lost, this has the same number and the same bytes.
+    id = words_of(output_of(Action.submit_scattered.arguments))[1].trim_suffix(":").to_int()
+    (newer, newer_map) = (back_up(), shown_map())
+    restore(older, :whole_folder)
+    expect run_command("consolidate m") == older_than(id else panic("it prints the number"))
+    restore(newer, :catalog_alone)
+    expect_no_leftovers()
+    expect shown_map() == newer_map
+  })
+}
+
+test "a change that's under way holds up no read, and a backup made then can't undo it"
+    with scenarios {
+  set_time_limit(120s)
+  with_busy_map(() => {
+    action = each(Action.submit_scattered, Action.join)
+    operation = each(1..=150)
+    before = shown_map()
+    (outcome, meanwhile) = sim.pause_at_file_operation(
+      operation,
+      1m,
+      () => run_command(action.arguments),
+      _ => (back_up(), output_of(Action.read.arguments)),
+    )
+
+    if operation == 150 { expect meanwhile is none }  // So no operation was left out.
+    (older, read) = meanwhile else return
+    (newer, after) = (back_up(), shown_map())
+    expect outcome.exit_code == 0 and (read == before[0] or read == after[0])
+
+    power_loss()
+    restore(older, :whole_folder)
+    if older.get("m/catalog") != newer.get("m/catalog") {
+      expect run_command("consolidate m") == older_than(4)
+      restore(newer, :catalog_alone)
+    }
+
+    expect_no_leftovers()
+    expect shown_map() == after
   })
 }
 

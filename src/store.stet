@@ -166,11 +166,10 @@ fn plan<E>(
 
 // Every change goes through here. `work` writes any new patches, and lists them in the catalog.
 fn change<T: Owned, E>(folder: Path, work: fn(edit Catalog) -> T fails E) -> T {
-  // A patch's file is only removed if no catalog has had its number yet, or once a catalog that
-  // doesn't list it has been saved.
+  // A patch's file is only removed once a catalog has been saved that gave out its number, and no
+  // longer lists it. So it's never removed for being later than the catalog.
   claim before remove_patch(_, id) {
-    (last save_catalog(_, saved) returned _ and not saved.lists(id))
-      or (last load_catalog(_) returned stored and id >= stored.next_id)
+    last save_catalog(_, saved) returned _ and id < saved.next_id and not saved.lists(id)
   }
 
   claim never uses io.remove except [remove_patch, file_changes.remove_temps]
