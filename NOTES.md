@@ -11,9 +11,11 @@
   again. And a patch whose index is damaged stops every join, and every read that reaches that index,
   even if all its tiles are buried.
 - **Does the map have to outlive its catalog?** Here it doesn't, since a patch's file can't be read
-  without its entry, so back up and restore the whole folder. If an older catalog alone is put back,
-  later patches look like a crash's leftovers. The next change removes them, even one that's refused.
-  Patches that describe themselves would let the catalog be rebuilt.
+  without its entry. Patches that describe themselves would let the catalog be rebuilt.
+- **Is a survey accepted if its submission never reported it?** Here it's only safe from an older
+  catalog once it's sealed, which is before its number is printed. If a submission stops between
+  saving the catalog and sealing, reads show the survey, and the next change seals it. But if the
+  catalog from just before it is put back first, it's cleared like any other crashed change.
 - **Should a dense survey state its size?** Here its rows are counted. So a file that was cut off
   after a row is accepted, and a blank line in place of a row moves the later rows north. With a
   stated size, both could be refused.
@@ -29,6 +31,8 @@
 6. Patches aren't joined if the result would be padded beyond the chosen limit.
 7. A survey that was accepted is never lost or altered. A crash leaves all of a change or none of
    it, and a damaged file gives an error and never a wrong value.
+8. No command destroys a survey that was accepted, or shows an old map as current, because the
+   catalog is older than the patches beside it.
 
 ## Other rules
 - A map's size is fixed by `init`, at up to 1,000,000,000 cells on a side. A survey or a read that
@@ -51,8 +55,11 @@
   are wholly empty and so aren't written.
 - Consolidation is a greedy search, and may miss a group that `join` accepts. Running it again with
   the same options joins nothing more.
-- Changes to a map take turns. A read doesn't wait for a change, and sees the map as it was when the
-  read began. Joined files that a read may still need are removed by a later change.
+- Changes to a map take turns. A read doesn't wait for a change, except while joined files are being
+  removed, and sees the map as it was when the read began. Joined files that a read may still need
+  are removed by a later change.
+- A change that's under way, has failed or has crashed never makes the catalog count as older than
+  the patches. `init` doesn't use the map, so it refuses such a folder as it does any other map's.
 - A change that fails removes the files that it wrote. Each change begins by removing what earlier
   ones left, so that files which the map doesn't use can't keep a survey off a nearly full disk.
 - A submission that's killed, or can't print its patch number, may still have been saved. Sending it

@@ -35,13 +35,33 @@ A cell is `X,Y`, counted from 0,0 at the top left. A dot is a cell that wasn't s
 - `join MAP 4 7 9` joins the patches that you name, or says which rule forbids it.
 
 It exits with 1 if it refuses a request, 2 for a wrong command line, and 3 if a file is damaged or
-can't be read or written.
+can't be read or written, or the catalog is older than the patches.
 
 On one core, it submits or prints about 30 million dense cells a second, and reads a small area of a
 100-million-cell map in 10 ms. Consolidation holds the index of every tile in memory: it took 2 s and
 100 MB for that map, but 12 s and 1.7 GB for two million cells that each had a tile to themselves.
 `join` loads all the indexes too, however few patches it names. Choosing groups compares each pair of
 patches, which takes about 2 s for 8,000 of them.
+
+## If the catalog is older than the patches
+
+A map's folder holds the file `catalog` and the folder `patches`. Back up both together. If an older
+catalog is put back, or an older backup is copied over the folder, every command that uses the map
+exits with 3 and touches nothing:
+
+    fuelmap: the catalog is older than the patches, starting with 000002.patch
+
+There are two ways to go on:
+- **To keep the later surveys,** copy the catalog that matches them, the newest one, to `MAP/catalog`.
+  It can't be rebuilt from the patches.
+- **To go back to the older map,** move the file that's named out of `MAP/patches`, and every `.patch`
+  with a higher number. If a read then misses a patch, that one had since been joined, so copy it from
+  the older backup. The numbers will be given out again, so once you've changed this map, never put
+  the moved files or their catalog back in its folder. Submit those surveys again.
+
+A `.draft` is a change's unfinished file. Leave it for the next change, which finishes or removes it.
+But a crash of the first version may have left a `.patch` that can't be told from a later survey.
+That's kept and reported as above, so move it out.
 
 ## What's proved, checked and tested
 
@@ -83,8 +103,13 @@ reads with the same code as any read, and that a good file passes is only tested
 - A joined patch is only listed if it's within the `--max-padding` that was given, and never in a
   dry run.
 - A new patch never takes the number of one that's listed.
-- A patch's file is only removed if the catalog hasn't given out its number, or after a catalog that
-  doesn't list it has been saved. None is removed between writing a new one and saving the catalog.
+- A patch's file is only removed after a catalog has been saved that gave out its number and no
+  longer lists it. None is removed between writing a new one and saving the catalog.
+- A catalog is only loaded if no `.patch` that was found in the folder is later, and a change saves
+  and clears nothing until one has been. Finding those files is only tested.
+- A draft only becomes a `.patch` after a catalog that lists it has been saved, and a listed one is
+  only removed if its `.patch` is there. That each new patch is written as a draft, and is a `.patch`
+  before its number is printed, is only tested.
 
 **Proved of one tile:** cut from a survey's rows or cells, it has the survey's date, and each value
 in its own cell. A dot or padding never becomes a value. A tile's values, and its set of cells,
@@ -99,8 +124,10 @@ pile, which groups consolidation picks, and all that concerns locks and crashes.
 compared with a plain model, on generated surveys, joins of any size and consolidations, in three
 regions of the largest map. That compares both read formats, the tiles opened, the list of patches,
 and each join's report or refusal. Simulations try kills, power cuts and disk failures during a
-submission or a consolidation, a disk that fills up, and two commands at once. Other tests see that
-the planner's groups are worth joining, and that a map which the first version wrote still reads.
+submission or a consolidation, a disk that fills up, and two commands at once. Backups are restored
+from after generated histories, from after such faults and from each moment of a change. Other tests
+see that the planner's groups are worth joining, and that a map which the first version wrote still
+reads.
 
 ## Where things are
 

@@ -69,7 +69,7 @@ pub fn carry_out(folder: Path, edit current: Catalog, planned: Footprint) -> Pat
   members = current.patches.filter(stored => ids.has(stored.id))
   id = current.new_id()
   joined = patch_writer.write(
-    patch_reader.path(folder, id),
+    patch_reader.draft_path(folder, id),
     id,
     planned.kind,
     planned.bounds,

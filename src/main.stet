@@ -170,7 +170,7 @@ fn main() -> u8 {
   command = cli.read<Command>("fuelmap") catch e { return cli.report(e) }
   run(command) catch e {
     exit_code = match e {
-      io.Error(_) | Damaged(_) => storage_failed
+      io.Error(_) | Damaged(_) | store.OlderCatalog(_) => storage_failed
       else => refused
     }
 

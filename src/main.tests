@@ -35,7 +35,7 @@ test "a map starts empty, and isn't started twice" with scenarios {
 
 test "a new map isn't started over the patches of a lost catalog" with scenarios {
   with_map(() => {
-    write_file("lost/patches/000001.patch", "a survey")
+    write_file("lost/patches/000001.{each("patch", "draft")}", "a survey")
     expect run_command("init lost --width 5 --height 5")
       == failure(1, "that folder already holds a map")
   })
@@ -628,17 +628,30 @@ test "whatever fails, a map is started whole or not at all" with scenarios {
   with_map(() => check_all_or_nothing("init n --width 5 --height 5", reads: ["patches n"]))
 }
 
-test "the next change removes a patch that a crash left unlisted, and no other file"
+test "the next change removes a draft that a crash left unlisted, and no other file"
     with scenarios {
   with_busy_map(() => {
-    for name in ["000004.patch", "000009.patch", "9.patch", "notes"] {
+    for name in ["000004.draft", "000009.draft", "9.patch", "9.draft", "notes"] {
       write_file("m/patches/{name}", "left")
     }
 
     scattered(20, "0,0,1\n")
     expect output_of("read m --to 0,0") == "     1@2020-06-20\n"
-    expect not has_patch_file(9)
+    expect files_on_disk().filter(path => path.ends_with(".draft")) == ["m/patches/9.draft"]
     expect ["9.patch", "notes"].all(name => read_file_bytes("m/patches/{name}") is not none)
+  })
+}
+
+// The first version wrote a patch under its own name before it saved the catalog.
+test "a patch that the first version left unlisted is kept, and reported" with scenarios {
+  with_busy_map(() => {
+    for name in ["999999.patch", "1000000.patch", "000004.draft", Leftover.half_written.name] {
+      write_file("m/patches/{name}", "left")
+    }
+
+    before = back_up()
+    for command in uses_of_the_map { expect run_command(command) == older_than(999_999) }
+    expect back_up() == before
   })
 }
 
@@ -689,9 +702,12 @@ test "a change that runs out of room gives back all that it took" with scenarios
 // What may be in the folder once patches 1 and 2 have been joined into patch 5.
 table Leftover              | name: Str {
   kept_for_a_read           | "000001.patch"
-  first_of_a_killed_change  | "000006.patch"
-  second_of_a_killed_change | "000007.patch"
+  first_of_a_killed_change  | "000006.draft"
+  second_of_a_killed_change | "000007.draft"
   half_written              | ".000007.patch.757787a1dae1a754.saving~"
+  half_written_draft        | ".000007.draft.757787a1dae1a754.saving~"
+  sealed_since_a_backup     | "000005.draft"
+  joined_since_a_backup     | "000001.draft"
 }
 
 test "no file that the map doesn't use keeps a change out" with scenarios {
@@ -793,7 +809,11 @@ test "a backup of whatever a failed change left can't pass a later survey off as
   set_time_limit(120s)
   with_busy_map(() => {
     action = each(Action.submit_scattered, Action.join)
-    _ = simulate(() => run_command(action.arguments))
+
+    // The power is cut by hand. A simulation would also cut it after a later command, and so bring
+    // back the leftovers that it removed, as if it had missed them.
+    _ = simulate(except: [:power_loss], () => run_command(action.arguments))
+    if each(false, true) { power_loss() }
     older = back_up()
     expect_no_leftovers()
 
@@ -819,13 +839,17 @@ test "a change that's under way holds up no read, and a backup made then can't u
       operation,
       1m,
       () => run_command(action.arguments),
-      _ => (back_up(), output_of(Action.read.arguments)),
+      _ => {
+        // Once a join has taken effect, it keeps reads out while it removes its members' files.
+        may_be_sweeping = action is :join and has_patch_file(4)
+        (back_up(), if may_be_sweeping { [] } else { shown_map() })
+      },
     )
 
     if operation == 150 { expect meanwhile is none }  // So no operation was left out.
-    (older, read) = meanwhile else return
+    (older, seen) = meanwhile else return
     (newer, after) = (back_up(), shown_map())
-    expect outcome.exit_code == 0 and (read == before[0] or read == after[0])
+    expect outcome.exit_code == 0 and (seen.is_empty() or seen == before or seen == after)
 
     power_loss()
     restore(older, :whole_folder)

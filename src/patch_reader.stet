@@ -32,11 +32,14 @@ pub fn file_name(id: PatchId) -> Text { "{id.zero_pad(6)}.patch" }
 
 pub fn path(folder: Path, id: PatchId) -> Path { "{folder}/{file_name(id)}" }
 
-// Returns none for a file that isn't a patch.
-pub fn id_in_file_name(name: Str) -> PatchId? {
-  digits = try name.strip_suffix(".patch")
+// Where a patch is written. It only gets its own name once the saved catalog lists it.
+pub fn draft_path(folder: Path, id: PatchId) -> Path { "{folder}/{id.zero_pad(6)}.draft" }
+
+// Returns none unless the name is a patch's number with this ending.
+pub fn id_in_file_name(name: Str, ending: Str) -> PatchId? {
+  digits = try name.strip_suffix(ending)
   id = try PatchId.of(try digits.parse_digits(10))
-  if file_name(id) == name { id } else { none }
+  if id.zero_pad(6) == digits { id } else { none }
 }
 
 pub fn Reader.bands(edit self, source: Patch) -> List<BandEntry> {
@@ -93,9 +96,18 @@ fn Reader.read_block(edit self, id: PatchId, block: Block) -> List<u8> {
 
 fn Reader.open_file(edit self, id: PatchId) {
   if @files.size == most_open_files { @files.clear() }
-  file = io.open(path(@folder, id))
+  file = open_patch_or_draft(@folder, id)
   if file.read_exact(0, patch.magic.size) != patch.magic.bytes { fail damaged(id) }
   @files[id] = file
+}
+
+// A draft may be renamed at any moment, so the patch's own name is tried both first and last.
+fn open_patch_or_draft(folder: Path, id: PatchId) -> io.File {
+  io.open(path(folder, id)) catch io.Error { reason: :missing, .. } {
+    io.open(draft_path(folder, id)) catch io.Error { reason: :missing, .. } {
+      io.open(path(folder, id))
+    }
+  }
 }
 
 fn damaged(id: PatchId) -> Damaged { Damaged { file: file_name(id) } }

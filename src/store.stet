@@ -1,8 +1,12 @@
 // A map's folder, which holds the file `catalog` and the folder `patches`.
 //
-// A change writes its new patches first, and then takes effect all at once, when the catalog is
-// replaced. Changes take turns by a lock on the map's folder. Reads don't wait for them. They share
-// a lock on `patches`, which only puts off the removal of files that they may still need.
+// A change writes its new patches as drafts, and takes effect all at once, when the catalog is
+// replaced. Only then are the drafts sealed, by giving them patches' names. So all that a crash can
+// leave unlisted is a draft, and a sealed patch that's later than the catalog shows that an older
+// catalog has been put back.
+//
+// Changes take turns by a lock on the map's folder. Reads don't wait for them. They share a lock on
+// `patches`, which only puts off the removal of files that they may still need.
 import file_changes
 import io
 import time
@@ -27,6 +31,14 @@ pub FolderError is Shown {
   fn text(self) -> Text { @message }
 }
 
+pub data OlderCatalog { first_later: PatchId }
+
+pub OlderCatalog is Shown {
+  fn text(self) -> Text {
+    "the catalog is older than the patches, starting with {patch_reader.file_name(@first_later)}"
+  }
+}
+
 pub fn patches_folder(folder: Path) -> Path { "{folder}/patches" }
 
 pub fn create(folder: Path, width: Extent, height: Extent) {
@@ -39,7 +51,8 @@ pub fn create(folder: Path, width: Extent, height: Extent) {
 // A map that has lost its catalog still counts, or a new one would have its patches swept away.
 fn holds_map(folder: Path) -> Bool {
   io.exists("{folder}/catalog")
-    or (io.exists(patches_folder(folder)) and not stored_ids(folder).is_empty())
+    or (io.exists(patches_folder(folder))
+      and not (sealed_ids(folder) + draft_ids(folder)).is_empty())
 }
 
 // Passes on the catalog as it is now. Its patches stay readable until `look` returns.
@@ -74,7 +87,7 @@ pub fn submit(folder: Path, submitted: Survey, date: time.Date) -> Patch {
   change(folder, (edit current) => {
     id = current.new_id()
     added = patch_writer.write(
-      patch_path(folder, id),
+      draft_path(folder, id),
       id,
       submitted.kind(),
       submitted.bounds,
@@ -172,7 +185,15 @@ fn change<T: Owned, E>(folder: Path, work: fn(edit Catalog) -> T fails E) -> T {
     last save_catalog(_, saved) returned _ and id < saved.next_id and not saved.lists(id)
   }
 
-  claim never uses io.remove except [remove_patch, file_changes.remove_temps]
+  claim never uses io.remove except [remove_patch, remove_draft, file_changes.remove_temps]
+
+  // Nothing is touched until the catalog has been found to be as late as the patches.
+  claim before discard_unfinished(_, stored) { last load_catalog(_) returned was and stored == was }
+  claim before save_catalog(_) { load_catalog returned _ }
+
+  // A patch is only sealed once a catalog that lists it is safely on disk. So wherever a change
+  // stops, it leaves no patch that's later than the catalog.
+  claim before seal(_, id) { last save_catalog(_, saved) returned _ and saved.lists(id) }
 
   if not holds_map(folder) { fail FolderError.no_map }
   _turn = io.lock("{folder}/")
@@ -180,7 +201,7 @@ fn change<T: Owned, E>(folder: Path, work: fn(edit Catalog) -> T fails E) -> T {
 
   // What earlier changes left behind goes first, since this one may need the room.
   discard_unfinished(folder, current)
-  if not unlisted_ids(folder, current).is_empty() { commit(folder, current) }
+  if not (joined_ids(folder, current) + draft_ids(folder)).is_empty() { commit(folder, current) }
 
   {
     outcome = work(edit current)
@@ -193,30 +214,49 @@ fn change<T: Owned, E>(folder: Path, work: fn(edit Catalog) -> T fails E) -> T {
   }
 }
 
-// Removes the files of changes that never took effect. No catalog has listed them, so no read can
-// be using them, and a power cut can't bring back a catalog that needs them.
+// Removes the drafts of changes that never took effect, and those that came back with a backup. No
+// read can be using them, and a power cut can't bring back a catalog that needs them.
 fn discard_unfinished(folder: Path, stored: Catalog) {
+  // A listed patch never loses its only file.
+  claim before remove_draft(_, id) { not stored.lists(id) or last is_sealed(_, id) returned true }
+
   {
     _ = file_changes.remove_temps(patches_folder(folder))
-    for id in stored_ids(folder) {
-      if id >= stored.next_id { remove_patch(folder, id) }
+    for id in draft_ids(folder) {
+      if not awaits_seal(folder, stored, id) { remove_draft(folder, id) }
     }
   } catch e {
     warn_of_leftovers(e)
   }
 }
 
+fn awaits_seal(folder: Path, current: Catalog, draft: PatchId) -> Bool {
+  current.lists(draft) and not is_sealed(folder, draft)
+}
+
+fn is_sealed(folder: Path, id: PatchId) -> Bool { io.exists(patch_path(folder, id)) }
+
 fn warn_of_leftovers(e: io.Error) { Log.line("fuelmap: unused patches weren't removed: {e}") }
 
 fn commit(folder: Path, current: Catalog) {
   claim before save_catalog(_, saved) { saved == current }
+  claim if succeeds {
+    after seal(_) returned _ { io.sync returned _ }
+  }
 
   // A patch's file is only removed once a catalog that doesn't list it is safely on disk.
   claim before remove_patch(_, id) {
-    last save_catalog(_, saved) returned _ and not saved.lists(id)
+    last save_catalog(_, saved) returned _ and id < saved.next_id and not saved.lists(id)
   }
 
   save_catalog(folder, current)
+
+  // Until it's sealed for good, a patch isn't safe from an older catalog, so this has to succeed.
+  for id in draft_ids(folder) {
+    if awaits_seal(folder, current, id) { seal(folder, id) }
+  }
+
+  io.sync(patches_folder(folder))
 
   // The catalog has been saved, so this mustn't be reported as failed.
   sweep(folder, current) catch e { warn_of_leftovers(e) }
@@ -224,30 +264,57 @@ fn commit(folder: Path, current: Catalog) {
 
 // Removes the patches that were joined. If a read is under way, they're left for the next change.
 fn sweep(folder: Path, current: Catalog) {
-  unlisted = unlisted_ids(folder, current)
-  if unlisted.is_empty() { return }
+  joined = joined_ids(folder, current)
+  if joined.is_empty() { return }
   _no_reads = io.lock("{patches_folder(folder)}/", 0s) catch io.Error { reason: :busy, .. } {
     return
   }
 
-  for id in unlisted { remove_patch(folder, id) }
+  for id in joined { remove_patch(folder, id) }
 }
 
+// The draft's contents are already durable. Its new name isn't until the folder has been synced.
+fn seal(folder: Path, id: PatchId) {
+  io.rename_new(draft_path(folder, id), patch_path(folder, id), durable: false)
+}
+
+fn remove_draft(folder: Path, id: PatchId) { io.remove(draft_path(folder, id), durable: false) }
 fn remove_patch(folder: Path, id: PatchId) { io.remove(patch_path(folder, id), durable: false) }
 
 fn patch_path(folder: Path, id: PatchId) -> Path { patch_reader.path(patches_folder(folder), id) }
 
-fn stored_ids(folder: Path) -> List<PatchId> {
-  io.list_names(patches_folder(folder)).filter_map(name => patch_reader.id_in_file_name(name))
+fn draft_path(folder: Path, id: PatchId) -> Path {
+  patch_reader.draft_path(patches_folder(folder), id)
 }
 
-fn unlisted_ids(folder: Path, current: Catalog) -> List<PatchId> {
+fn sealed_ids(folder: Path) -> List<PatchId> { stored_ids(folder, ".patch") }
+fn draft_ids(folder: Path) -> List<PatchId> { stored_ids(folder, ".draft") }
+
+fn stored_ids(folder: Path, ending: Str) -> List<PatchId> {
+  io.list_names(patches_folder(folder))
+    .filter_map(name => patch_reader.id_in_file_name(name, ending))
+}
+
+// Returns the patches that have been joined into others, and still have their files.
+fn joined_ids(folder: Path, current: Catalog) -> List<PatchId> {
   listed = Set.of(current.patches.map(each => each.id))
-  stored_ids(folder).filter(id => not listed.has(id))
+  sealed_ids(folder).filter(id => id < current.next_id and not listed.has(id))
 }
 
 fn load_catalog(folder: Path) -> Catalog {
-  catalog.decode(io.read("{folder}/catalog")) else fail Damaged { file: "the catalog" }
+  // No command gets a catalog that's older than a patch in the folder.
+  claim if succeeds {
+    last sealed_ids(_) returned found and every id in found { id < result.next_id }
+  }
+
+  // The folder is listed first, or a change that ended in between would make the catalog look old.
+  sealed = sealed_ids(folder)
+  stored = catalog.decode(io.read("{folder}/catalog")) else fail Damaged { file: "the catalog" }
+  if sealed.filter(id => id >= stored.next_id).min() is some(first_later) {
+    fail OlderCatalog { first_later }
+  }
+
+  stored
 }
 
 fn save_catalog(folder: Path, current: Catalog) { io.save("{folder}/catalog", current.encode()) }
