@@ -136,6 +136,21 @@ test "a row that would put a value in the wrong cell is refused" with scenarios 
   })
 }
 
+test "a blank line in place of a row doesn't move the later rows north" with scenarios {
+  with_map(() => {
+    expect run_command("submit-dense m - --date 2020-06-01 --at 0,0", "1 2\n\n3 4\n")
+      == failure(1, "line 2: a row can't be blank, and needs dots if it wasn't surveyed")
+  })
+}
+
+test "a survey whose rows don't end at --to is refused" with scenarios {
+  (to, rows, end) = each(("3,5", "10 20\n30 40\n", "3,4"), ("3,4", "10 20 25\n30 40 45\n", "4,4"))
+  with_map(() => {
+    expect run_command("submit-dense m - --date 2020-06-01 --at 2,3 --to {to}", rows)
+      == failure(1, "the rows end at {end}, and not at {to}")
+  })
+}
+
 test "blanks and comments that can't move a value are still skipped" with scenarios {
   with_map(() => {
     dense("0,0", 1, "#\n  #\tnorth\t\tridge\n  1 \t 2\t\r\r\n  \n3   4\r")
