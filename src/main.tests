@@ -199,6 +199,76 @@ test "a sheet is refused, or each of its covers is in its own cell" (
   })
 }
 
+// A line of a dense survey's file.
+table Line | characters: Str {
+  covers   | "7 8"
+  dots     | ". ."
+  empty    | ""
+  spaces   | "  "
+  comment  | "# the gully"
+}
+
+test "a survey is refused for its first gap between rows, or else keeps each row's place" (
+  lines: List<Line>,
+  has_cr: Bool,
+) with scenarios {
+  sheet = lines.map(line => "{line.characters}{if has_cr { "\r" } else { "" }}\n").join("")
+  var gaps = List<Int>(), cells = "", y = 0
+  for at, line in lines {
+    is_inside = has_row(lines[..at]) and has_row(lines[at..])
+    if is_inside and line is :empty | :spaces { gaps.push(at + 1) }
+    if line is :covers { cells.add("0,{y},7,2020-06-01\n1,{y},8,2020-06-01\n") }
+    if has_row(lines[..=at]) and line is not :comment { y += 1 }
+  }
+
+  with_map_of(1_000_000_000, () => {
+    outcome = run_command("submit-dense m - --date 2020-06-01 --at 0,0", sheet)
+    if gaps.first() is some(gap) {
+      expect outcome
+        == failure(1, "line {gap}: a row can't be blank, and needs dots if it wasn't surveyed")
+    }
+
+    shown = if gaps.is_empty() { cells } else { "" }
+    expect outcome.exit_code == if shown.is_empty() { 1 } else { 0 }
+    expect output_of("read m --format csv") == "x,y,cover,date\n{shown}"
+  })
+}
+
+fn has_row(lines: [Line]) -> Bool { lines.any(line => line is :covers | :dots) }
+
+test "with --to, a survey that's cut anywhere or loses any row leaves no trace" with scenarios {
+  rows: List<Text> = [". 20 30\n", "40 . 60\n", "70 80 9\n"]
+  whole = rows.join("")
+  command = "submit-dense m - --date 2020-06-01 --at 2,3 --to 4,5"
+  with_map(() => {
+    before = back_up()
+    for size in 0..whole.size - 1 { expect run_command(command, whole[..size]).exit_code == 1 }
+    for lost in 0..rows.size {
+      for gap in ["", "\n", "# lost\n"] {
+        var left = copy rows
+        left[lost] = gap
+        expect run_command(command, left.join("")).exit_code == 1
+      }
+    }
+
+    expect back_up() == before
+    expect output_of(command, whole) == "patch 1: 7 cells in 2,3 to 4,5, surveyed 2020-06-01\n"
+  })
+}
+
+test "--to has to be just the cell where the rows end, and dots count" with scenarios {
+  to = "{each(1, 2, 3, 4, 100)},{each(2, 3, 4, 5, 6)}"
+  with_map(() => {
+    rows = "# plot 7\n\n10 .\n# the gully\n0 42.5\n. .\n\n"
+    expect run_command("submit-dense m - --date 2020-06-01 --at 2,3 --to {to}", rows)
+      == if to == "3,5" {
+        CommandResult { stdout: "patch 1: 3 cells in 2,3 to 3,5, surveyed 2020-06-01\n" }
+      } else {
+        failure(1, "the rows end at 3,5, and not at {to}")
+      }
+  })
+}
+
 test "a survey may be from today, but not from the future" with scenarios {
   with_map(() => {
     _ = output_of("submit-scattered m - --date {time.date(Clock.now())}", "1,1,5")
