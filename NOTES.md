@@ -16,9 +16,6 @@
   catalog once it's sealed, which is before its number is printed. If a submission stops between
   saving the catalog and sealing, reads show the survey, and the next change seals it. But if the
   catalog from just before it is put back first, it's cleared like any other crashed change.
-- **Should a dense survey state its size?** Here its rows are counted. So a file that was cut off
-  after a row is accepted, and a blank line in place of a row moves the later rows north. With a
-  stated size, both could be refused.
 - **Should a survey that's sent twice be recognized?** Here it's a new patch, so it also goes over
   any correction of the same date that came in between.
 
@@ -33,15 +30,20 @@
    it, and a damaged file gives an error and never a wrong value.
 8. No command destroys a survey that was accepted, or shows an old map as current, because the
    catalog is older than the patches beside it.
+9. A refused survey changes no cell and uses up no patch number.
+10. A dense survey accepted with `--to` fills exactly the rectangle that was stated.
 
 ## Other rules
 - A map's size is fixed by `init`, at up to 1,000,000,000 cells on a side. A survey or a read that
   goes outside it is refused.
 - A survey with any mistake is refused whole: a bad cover, a ragged row, a cell given twice, lines
   that end in CR alone, or no values at all. Blank lines, lines that begin with `#` and a heading of
-  `x,y,cover` are skipped.
+  `x,y,cover` are skipped, except as the next rule says.
 - A dense survey's values are placed by counting. So it's also refused if tabs mark off an empty cell
   before a value, or a whole row of them, or if a line begins with `#` and no space, as `#N/A` does.
+  And it's refused for a line that's blank or has only spaces, anywhere between its first and last
+  rows. The message gives the first such line.
+- `--to` is compared last, so a survey with another mistake is refused for that one.
 - A survey can't be dated later than today in the time zone that's furthest ahead. A patch can't be
   withdrawn, so a mistyped year would bury every real survey until then.
 - A dot in a dense survey leaves the older value of that cell showing, and so does a join's padding.

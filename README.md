@@ -10,7 +10,7 @@ map takes fewer reads.
 Build it with `stet release -o out/fuelmap`, and put out/ on your PATH.
 
     $ fuelmap init ridge --width 500 --height 400
-    $ printf '40 55\n0 .\n' | fuelmap submit-dense ridge - --at 10,20 --date 2026-04-02
+    $ printf '40 55\n0 .\n' | fuelmap submit-dense ridge - --at 10,20 --to 11,21 --date 2026-04-02
     patch 1: 3 cells in 10,20 to 11,21, surveyed 2026-04-02
     $ printf '11,20,12.5\n12,20,70\n12,21,65\n' | fuelmap submit-scattered ridge - --date 2026-06-15
     patch 2: 3 cells in 11,20 to 12,21, surveyed 2026-06-15
@@ -27,6 +27,10 @@ Build it with `stet release -o out/fuelmap`, and put out/ on your PATH.
 A cell is `X,Y`, counted from 0,0 at the top left. A dot is a cell that wasn't surveyed. In place of
 `-`, a submission can name a file.
 
+- `submit-dense` refuses a blank line between rows, so write dots for a row that wasn't surveyed. If
+  you give `--to`, the bottom right cell, it also refuses rows that end at any other cell. Without
+  `--to`, a missing first or last row isn't noticed, nor one that left no blank line. A cut inside the
+  very last number is never noticed.
 - `read` takes `--format csv`, which lists just the surveyed cells, and `--stats`, which counts the
   tiles that were opened and those that were buried.
 - `consolidate` joins a group if the reads that it saves are worth the empty cells that it adds. Each
@@ -110,6 +114,10 @@ reads with the same code as any read, and that a good file passes is only tested
 - A draft only becomes a `.patch` after a catalog that lists it has been saved, and a listed one is
   only removed if its `.patch` is there. That each new patch is written as a draft, and is a `.patch`
   before its number is printed, is only tested.
+
+**Proved of a dense survey:** once it's been read, its rectangle starts at `--at` and ends at any
+`--to`, and it has a cover or a dot for each cell of that. That they're the file's, and that a good
+file is accepted, is only tested.
 
 **Proved of one tile:** cut from a survey's rows or cells, it has the survey's date, and each value
 in its own cell. A dot or padding never becomes a value. A tile's values, and its set of cells,

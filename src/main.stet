@@ -38,6 +38,7 @@ data Init {
 data Dense {
   date: time.Date,  // the day of the survey
   at: Cell,         // the rectangle's top left cell
+  to: Cell?,        // the bottom right cell, where the rows have to end
 }
 
 data Scattered {
@@ -66,7 +67,7 @@ data Joining {
 
 Command is cli.Cli
 Init is cli.Cli
-Dense is cli.Cli { at as "--at X,Y" }
+Dense is cli.Cli { at as "--at X,Y", to as "--to X,Y" }
 Scattered is cli.Cli
 
 Consolidation is cli.Cli {
@@ -102,7 +103,7 @@ fn run(command: Command) {
   match command {
     :init(map, options) => store.create(map.path(), options.width, options.height)
     :submit_dense(map, file, options) => submit(map.path(), options.date, land => {
-      survey.read_dense(io.reader_or_stdin(file.path()), options.at, land)
+      survey.read_dense(io.reader_or_stdin(file.path()), options.at, options.to, land)
     })
     :submit_scattered(map, file, options) => submit(map.path(), options.date, land => {
       survey.read_scattered(io.reader_or_stdin(file.path()), land)

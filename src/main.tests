@@ -74,7 +74,7 @@ fn scattered(day: Int, lines: Str) {
 
 test "each survey becomes a patch, and they're listed by date" with scenarios {
   with_map(() => {
-    write_file("rows", "# north ridge\r\n1 2.5 .\r\n\r\n0\t100  3\r\n")
+    write_file("rows", "# north ridge\r\n1 2.5 .\r\n0\t100  3\r\n\r\n")
     expect output_of("submit-dense m rows --date 2020-06-10 --at 31,5")
       == "patch 1: 5 cells in 31,5 to 33,6, surveyed 2020-06-10\n"
     scattered(20, "x,y,cover\n99,99,1\n0, 70, 2\n")
@@ -90,11 +90,16 @@ test "each survey becomes a patch, and they're listed by date" with scenarios {
   })
 }
 
+const blank_row = "a row can't be blank, and needs dots if it wasn't surveyed"
+
 test "a survey with a mistake is refused whole" with scenarios {
   bad_cover = "a cover is a percentage from 0 to 100, with at most two decimal places"
   (command, input, message) = each(
     ("submit-dense --at 0,0", "1 2\n3 101\n", "line 2: {bad_cover}"),
-    ("submit-dense --at 0,0", "1 2\n\n3\n", "line 3: this row isn't as long as the first"),
+    ("submit-dense --at 0,0", "\n1 2\n3\n", "line 3: this row isn't as long as the first"),
+    ("submit-dense --at 0,0", "1 2\n\n3\n", "line 2: {blank_row}"),
+    ("submit-dense --at 0,0 --to 5,5", "1 2\n3 101\n", "line 2: {bad_cover}"),
+    ("submit-dense --at 0,0 --to 5,5", ". .\n", "the survey has no values"),
     ("submit-dense --at 99,0", "1 2\n", "line 1: this goes outside the map"),
     ("submit-dense --at 0,99", "1\n2\n", "line 2: this goes outside the map"),
     ("submit-dense --at 0,0", ". .\n", "the survey has no values"),
@@ -139,7 +144,7 @@ test "a row that would put a value in the wrong cell is refused" with scenarios 
 test "a blank line in place of a row doesn't move the later rows north" with scenarios {
   with_map(() => {
     expect run_command("submit-dense m - --date 2020-06-01 --at 0,0", "1 2\n\n3 4\n")
-      == failure(1, "line 2: a row can't be blank, and needs dots if it wasn't surveyed")
+      == failure(1, "line 2: {blank_row}")
   })
 }
 
@@ -151,14 +156,23 @@ test "a survey whose rows don't end at --to is refused" with scenarios {
   })
 }
 
+test "--to has to be a cell" with scenarios {
+  with_map(() => {
+    to = each("3", "3,", "3,4,5", "3.5,4", "x,y")
+    expect run_command("submit-dense m - --date 2020-06-01 --at 3,4 --to {to}", "1\n").exit_code
+      == 2
+  })
+}
+
 test "blanks and comments that can't move a value are still skipped" with scenarios {
   with_map(() => {
-    dense("0,0", 1, "#\n  #\tnorth\t\tridge\n  1 \t 2\t\r\r\n  \n3   4\r")
+    dense("0,0", 1, "#\n  #\tnorth\t\tridge\n  1 \t 2\t\r\r\n3   4\r\n  \r")
+    dense("0,2", 1, "5\r")
     scattered(1, "#9,9,9\n\t\n\t2,0,5\n")
     expect output_of("read m --format csv")
         .lines()[1..]
         .map(line => line.trim_suffix(",2020-06-01"))
-      == ["0,0,1", "1,0,2", "2,0,5", "0,1,3", "1,1,4"]
+      == ["0,0,1", "1,0,2", "2,0,5", "0,1,3", "1,1,4", "0,2,5"]
   })
 }
 
@@ -223,10 +237,7 @@ test "a survey is refused for its first gap between rows, or else keeps each row
 
   with_map_of(1_000_000_000, () => {
     outcome = run_command("submit-dense m - --date 2020-06-01 --at 0,0", sheet)
-    if gaps.first() is some(gap) {
-      expect outcome
-        == failure(1, "line {gap}: a row can't be blank, and needs dots if it wasn't surveyed")
-    }
+    if gaps.first() is some(gap) { expect outcome == failure(1, "line {gap}: {blank_row}") }
 
     shown = if gaps.is_empty() { cells } else { "" }
     expect outcome.exit_code == if shown.is_empty() { 1 } else { 0 }

@@ -19,6 +19,7 @@ data Sample { cell: Cell, cover: Cover, line_number: Int }
 pub table Problem | message: Str {
   bad_cover       | "a cover is a percentage from 0 to 100, with at most two decimal places"
   ragged          | "this row isn't as long as the first"
+  blank_row       | "a row can't be blank, and needs dots if it wasn't surveyed"
   empty_cell      | "a cell that wasn't surveyed needs a dot, and can't be left empty"
   hash_in_row     | "a row can't begin with #, and a comment needs a space after its #"
   lone_cr         | "lines have to end with LF or CR LF, and not with CR alone"
@@ -27,23 +28,38 @@ pub table Problem | message: Str {
   repeated_cell   | "this cell is already in the survey"
 }
 
-pub type BadSurvey = at_line(Int, Problem) | no_cells
+pub type BadSurvey = at_line(Int, Problem) | no_cells | wrong_end(found: Cell, stated: Cell)
 
 pub BadSurvey is Shown {
   fn text(self) -> Text {
     match self {
       :at_line(line_number, problem) => "line {line_number}: {problem.message}"
       :no_cells => "the survey has no values"
+      :wrong_end(found, stated) => "the rows end at {found}, and not at {stated}"
     }
   }
 }
 
-// Reads a rectangle whose first cell is `corner`. Each line is a row of covers with spaces between
-// them, in which a dot is a cell that wasn't surveyed.
-pub fn read_dense(take input: io.Reader, corner: Cell, land: Area) -> Survey {
+// Reads a rectangle whose first cell is `corner`, and whose last is `end` if that's given. Each
+// line is a row of covers with spaces between them, in which a dot is a cell that wasn't surveyed.
+pub fn read_dense(take input: io.Reader, corner: Cell, end: Cell?, land: Area) -> Survey {
+  // The survey has just the stated rectangle, with a cover or a dot for each of its cells.
+  claim if succeeds {
+    bounds = result.bounds
+    Cell { x: bounds.left, y: bounds.top } == corner
+      and (end is none or end == Cell { x: bounds.right, y: bounds.bottom })
+      and result.values is :dense(cells)
+      and cells.size == bounds.width() * bounds.height()
+  }
+
   var covers = List<Cover?>(), width = 0, height = 0
+  var first_blank: Int? = none  // Blank lines before the first row don't count.
   each_line(input, (line, line_number) => {
+    invariant covers.size == width * height
+
+    if height > 0 and line.trim().is_empty() { first_blank = first_blank else line_number }
     if not is_row(line, line_number) { return }
+    if first_blank is some(blank) { fail BadSurvey.at_line(blank, :blank_row) }
     row_start = covers.size
     for word in line.words() {
       covers.push(if word == ".".bytes { none } else { read_cover(word, line_number) })
@@ -61,6 +77,8 @@ pub fn read_dense(take input: io.Reader, corner: Cell, land: Area) -> Survey {
   if covers.all(value => value is none) { fail BadSurvey.no_cells }
   right = Coordinate(corner.x + width - 1)
   bottom = Coordinate(corner.y + height - 1)
+  found = Cell { x: right, y: bottom }
+  if end is some(stated) and stated != found { fail BadSurvey.wrong_end(found, stated) }
   Survey { bounds: Area { left: corner.x, top: corner.y, right, bottom }, values: :dense(covers) }
 }
 
