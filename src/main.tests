@@ -289,6 +289,13 @@ test "a survey may be from today, but not from the future" with scenarios {
   })
 }
 
+test "a survey with a mistyped year isn't laid under all the others" with scenarios {
+  with_map(() => {
+    expect run_command("submit-dense m - --date 0026-01-01 --at 0,0", "5\n")
+      == failure(1, "0026-01-01 is before 1900")
+  })
+}
+
 test "a read shows the newest cover and its date, and tells zero from unsurveyed" with scenarios {
   with_map(() => {
     dense("31,31", 10, "0 12.5\n99.99 .\n")
