@@ -100,6 +100,9 @@ fn run(command: Command) {
     }
   }
 
+  // No command stores a survey from before 1900.
+  claim before store.submit(_, _, date) { date.year >= 1900 }
+
   match command {
     :init(map, options) => store.create(map.path(), options.width, options.height)
     :submit_dense(map, file, options) => submit(map.path(), options.date, land => {

@@ -296,6 +296,21 @@ test "a survey with a mistyped year isn't laid under all the others" with scenar
   })
 }
 
+test "both kinds of survey may be from 1900 on, and a refused one takes no number" with scenarios {
+  (command, input) =
+    each(("submit-dense m - --at 5,5", "80\n"), ("submit-scattered m -", "5,5,80\n"))
+  with_map(() => {
+    before = back_up()
+    for early in ["0001-01-01", "0202-06-01", "1026-12-31", "1899-12-31"] {
+      expect run_command("{command} --date {early}", input) == failure(1, "{early} is before 1900")
+    }
+
+    expect back_up() == before
+    expect output_of("{command} --date 1900-01-01", input)
+      == "patch 1: 1 cell in 5,5 to 5,5, surveyed 1900-01-01\n"
+  })
+}
+
 test "a read shows the newest cover and its date, and tells zero from unsurveyed" with scenarios {
   with_map(() => {
     dense("31,31", 10, "0 12.5\n99.99 .\n")
@@ -1001,13 +1016,16 @@ const first_version: List<(Text, Text)> = [
   ),
 ]
 
+fn write_map(files: [(Text, Text)]) {
+  for (name, hex) in files {
+    write_file("m/{name}", codec.from_hex(hex.replace("\n", "")) else panic("it's hex"))
+  }
+}
+
 // The other tests would miss a change that's made to both the writer and the reader.
 test "a map that the first version wrote can still be read and joined" with scenarios {
   with_map(() => {
-    for (name, hex) in first_version {
-      write_file("m/{name}", codec.from_hex(hex.replace("\n", "")) else panic("it's hex"))
-    }
-
+    write_map(first_version)
     cells = """
       x,y,cover,date
       31,0,0,2020-06-01
@@ -1021,5 +1039,35 @@ test "a map that the first version wrote can still be read and joined" with scen
     expect output_of("join m 3 4 --max-padding 100")
       == "joined 3, 4 into patch 5: 70 cells in 31,0 to 84,45, 2,414 empty\n"
     expect output_of("read m --format csv") == cells
+  })
+}
+
+// A map in which the first version accepted the row `5 6`, dated 0026-01-01.
+const mistyped_year: List<(Text, Text)> = [
+  (
+    "catalog",
+    """
+      6675656c6d617020636174616c6f6720310a06396a50840b3cff6ea4a898fb021864a108dc1e1924503bd85d
+      5e971c9c9fa2d8a4822b08057c3a8ed50a0183ad4287abfcfa18451bdcc5724e1819c07e7c01848d2506552c
+      7b3afe0001000002822b08057c3a8ed50a01011864
+      """,
+  ),
+  (
+    "patches/000001.patch",
+    """
+      6675656c6d617020706174636820310af401580281dca1a103e81edf277c78a102c60df812822b08057c3a8e
+      d50a01c46e56000001000083ad4287abfcfa101bee5fbeed0481d355a102d32d2b7b0083ad4287abfcfa141b
+      bf8851f11831
+      """,
+  ),
+]
+
+test "a patch that was stored with a date before 1900 can still be read and joined" with scenarios {
+  with_map(() => {
+    write_map(mistyped_year)
+    dense("1,0", 1, "7\n")
+    expect output_of("read m --to 1,0") == "     5@0026-01-01     7@2020-06-01\n"
+    expect output_of("join m 1 2") == "joined 1, 2 into patch 3: 2 cells in 0,0 to 1,0, 0 empty\n"
+    expect output_of("read m --to 1,0") == "     5@0026-01-01     7@2020-06-01\n"
   })
 }
