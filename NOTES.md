@@ -46,6 +46,8 @@
 - `--to` is compared last, so a survey with another mistake is refused for that one.
 - A survey can't be dated later than today in the time zone that's furthest ahead. A patch can't be
   withdrawn, so a mistyped year would bury every real survey until then.
+- A survey can't be dated before 1900-01-01. Patches that were stored with such a date still read and
+  join.
 - A dot in a dense survey leaves the older value of that cell showing, and so does a join's padding.
 - A joined patch takes the place in the pile of its newest member, and each cell keeps its own date.
   So a report that comes in later can land between the surveys of a joined patch.

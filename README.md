@@ -25,7 +25,7 @@ Build it with `stet release -o out/fuelmap`, and put out/ on your PATH.
         3  dense  10,20 to 12,21      5      1  2026-04-02 to 2026-06-15
 
 A cell is `X,Y`, counted from 0,0 at the top left. A dot is a cell that wasn't surveyed. In place of
-`-`, a submission can name a file.
+`-`, a submission can name a file. Its date can't be before 1900-01-01, or in the future.
 
 - `submit-dense` refuses a blank line between rows, so write dots for a row that wasn't surveyed. If
   you give `--to`, the bottom right cell, it also refuses rows that end at any other cell. Without
@@ -99,6 +99,7 @@ proved that the check can't be skipped, and only passes if all of that holds of 
 reads with the same code as any read, and that a good file passes is only tested.
 
 **Proved of the catalog:**
+- No survey that's dated before 1900 is submitted to it.
 - A submission saves a catalog with the new patch and all the old ones before it succeeds.
 - Joins are planned on a pile that has every listed patch, with its kind, rectangle and place. That
   each patch's whole index is loaded into it is only tested.

@@ -29,6 +29,7 @@ type Command =
 type PatchIds = List<PatchId> where it.size > 0
 
 const default_padding = 25
+const first_year = 1900
 
 data Init {
   width: Extent,   // cells from west to east
@@ -77,11 +78,16 @@ Consolidation is cli.Cli {
 Joining is cli.Cli { max_padding as "--max-padding PERCENT" }
 Read is cli.Cli { from as "--from X,Y", to as "--to X,Y", format as "--format" }
 
-type BadRequest = future_date(time.Date) | backward_area | outside_map(land: Area)
+type BadRequest =
+  | early_date(time.Date)
+  | future_date(time.Date)
+  | backward_area
+  | outside_map(land: Area)
 
 BadRequest is Shown {
   fn text(self) -> Text {
     match self {
+      :early_date(date) => "{date} is before {first_year}"
       :future_date(date) => "{date} is in the future"
       :backward_area => "--from is below or to the right of --to"
       :outside_map(land) => "the map only goes from {land}"
@@ -128,6 +134,9 @@ spec fn is_padded_within(joined: Patch, limit: Int) -> Bool {
 }
 
 fn submit<E>(folder: Path, date: time.Date, read_survey: fn(Area) -> Survey fails E) {
+  // A year that was mistyped as 0026 would put the survey under all the others.
+  if date.year < first_year { fail BadRequest.early_date(date) }
+
   // A patch can't be taken back, so a mistyped year would bury every real survey until then. No
   // time zone is more than 14 hours ahead of UTC.
   if date > time.date(Clock.now() + 14h) { fail BadRequest.future_date(date) }
