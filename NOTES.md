@@ -1,23 +1,14 @@
 # Notes
 
 ## Open questions about the spec
-- **What is a value?** SPEC.md says "how much dry brush covers each cell", so it's a percentage from
-  0 to 100, with up to two decimal places. A load in tonnes would need a wider tile slot.
-- **Does "newest" mean surveyed last, or handed in last?** Here it's the survey date, so a late
-  report of an old survey goes under the newer ones. On one date, the later submission wins.
-- **What is "the chosen limit" on padding?** Here it's the share of the joined patch's rectangle that
-  holds no surveyed cell.
-- **Should a patch be withdrawable?** Here it isn't. A wrong survey stays until its cells are surveyed
-  again. And a patch whose index is damaged stops every join, and every read that reaches that index,
-  even if all its tiles are buried.
-- **Does the map have to outlive its catalog?** Here it doesn't, since a patch's file can't be read
-  without its entry. Patches that describe themselves would let the catalog be rebuilt.
 - **Is a survey accepted if its submission never reported it?** Here it's only safe from an older
   catalog once it's sealed, which is before its number is printed. If a submission stops between
   saving the catalog and sealing, reads show the survey, and the next change seals it. But if the
   catalog from just before it is put back first, it's cleared like any other crashed change.
-- **Should a survey that's sent twice be recognized?** Here it's a new patch, so it also goes over
-  any correction of the same date that came in between.
+- **Should a catalog from another history of the map be recognized?** Here patches are only compared
+  by number, and numbers are given out again once later files have been moved out. If the map is then
+  changed, and the abandoned catalog is put back, reads may fail, and a change may take a new patch
+  for one that was joined and remove it. README.md warns of this.
 
 ## Rules that must always hold
 1. Every cell shows its newest surveyed value, with the date of that survey.
@@ -34,6 +25,17 @@
 10. A dense survey accepted with `--to` fills exactly the rectangle that was stated.
 
 ## Other rules
+- A value is percent cover, from 0 to 100, with up to two decimal places.
+- Newest goes by survey date, and then by submission. So a late report of an old survey goes under
+  the newer ones.
+- The padding limit is the share of the joined patch's rectangle that holds no surveyed cell.
+- A survey that's sent twice is a new patch, so it also goes over any correction of the same date
+  that came in between.
+- A lost catalog isn't rebuilt, and a patch's file can't be read without its entry there.
+- A patch can't be withdrawn, for now. A wrong survey stays until its cells are surveyed again. A
+  patch whose index is damaged stops every join, and every read that reaches that index, even if all
+  its tiles are buried.
+- Joins may hold every patch's index in memory. What that takes, as README.md gives it, is acceptable.
 - A map's size is fixed by `init`, at up to 1,000,000,000 cells on a side. A survey or a read that
   goes outside it is refused.
 - A survey with any mistake is refused whole: a bad cover, a ragged row, a cell given twice, lines
@@ -66,7 +68,6 @@
   the patches. `init` doesn't use the map, so it refuses such a folder as it does any other map's.
 - A change that fails removes the files that it wrote. Each change begins by removing what earlier
   ones left, so that files which the map doesn't use can't keep a survey off a nearly full disk.
-- A submission that's killed, or can't print its patch number, may still have been saved. Sending it
-  again adds a second patch with the same values.
+- A submission that's killed, meets a disk error or can't print its patch number, may still have been saved.
 - A read that meets a damaged file may have printed some rows before it fails. Damage to a buried
   tile isn't noticed, since that tile is never opened.
