@@ -11,7 +11,7 @@ square() {
   }'
 }
 
-square 2000 3 | "$PROGRAM" submit-dense map - --date 2020-06-01 --at 7,7
+square 2000 3 | "$PROGRAM" submit-dense map - --date 2020-06-01 --at 7,7 --to 2006,2006
 square 1000 5 | "$PROGRAM" submit-dense map - --date 2020-06-02 --at 1024,1024
 for day in 3 4; do
   awk -v day="$day" 'BEGIN {

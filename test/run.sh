@@ -39,3 +39,16 @@ for x in 1 2 3 4 5 6 7 8; do
 done
 wait
 test "$("$PROGRAM" read map --from 0,500 --format csv | wc -l)" = 9
+
+# An older backup that's copied over the map is refused, until the matching catalog is back.
+cp -R map backup
+echo 9,500,9 | "$PROGRAM" submit-scattered map - --date 2020-06-04 > /dev/null
+cp map/catalog newest
+cp -R backup/. map
+status=0
+"$PROGRAM" consolidate map > printed 2> message || status=$?
+test "$status" = 3
+test ! -s printed
+grep -q 'older than the patches, starting with 000311.patch' message
+cp newest map/catalog
+"$PROGRAM" read map --format csv | grep -qx 9,500,9,2020-06-04
