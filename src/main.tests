@@ -912,6 +912,27 @@ test "whenever a backup was made, restoring it loses nothing and can be undone o
   })
 }
 
+test "a catalog that was abandoned doesn't destroy a survey that was accepted since"
+    with scenarios {
+  with_busy_map(() => {
+    older = back_up()
+    dense("33,0", 13, "9\n")
+    _ = output_of("join m 1 3 4")
+    abandoned = back_up()
+
+    // The map goes back to the backup, so the number 4 is given out again.
+    restore(older, :whole_folder)
+    remove_file("m/patches/000005.patch")
+    scattered(20, "0,0,1\n")
+    (newest, newest_map) = (back_up(), shown_map())
+
+    restore(abandoned, :catalog_alone)
+    expect run_command("consolidate m").exit_code == 3
+    restore(newest, :catalog_alone)
+    expect shown_map() == newest_map
+  })
+}
+
 // Makes a change that writes nothing, and expects only the catalog and its patches to be left.
 fn expect_no_leftovers() {
   before = shown_map()
