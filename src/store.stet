@@ -17,7 +17,7 @@ import ./join_check
 import ./joining
 import ./layers { PatchId, Stamp }
 import ./patch { Patch }
-import ./patch_reader { Damaged }
+import ./patch_reader { Damaged, Reader }
 import ./patch_writer
 import ./pile { PaddingLimit, Pile }
 import ./survey { Survey }
@@ -183,6 +183,12 @@ fn change<T: Owned, E>(folder: Path, work: fn(edit Catalog) -> T fails E) -> T {
   // longer lists it. So it's never removed for being later than the catalog.
   claim before remove_patch(_, id) {
     last save_catalog(_, saved) returned _ and id < saved.next_id and not saved.lists(id)
+  }
+
+  // And only once each patch of that catalog has been found, with the checksum that it expects.
+  claim before remove_patch(_) {
+    last save_catalog(_, saved) returned _
+      and every listed in saved.patches { Reader.bands(_, listed) returned _ }
   }
 
   claim never uses io.remove except [remove_patch, remove_draft, file_changes.remove_temps]
