@@ -7,8 +7,8 @@
   catalog from just before it is put back first, it's cleared like any other crashed change.
 - **Should a catalog from another history of the map be recognized?** Here patches are only compared
   by number, and numbers are given out again once later files have been moved out. If the map is then
-  changed, and the abandoned catalog is put back, reads may fail, and a change may take a new patch
-  for one that was joined and remove it. README.md warns of this.
+  changed, and both the abandoned catalog and its files are put back, a change may take a new patch
+  for one that was joined, and remove it. README.md warns of this.
 
 ## Rules that must always hold
 1. Every cell shows its newest surveyed value, with the date of that survey.
@@ -68,6 +68,9 @@
   the patches. `init` doesn't use the map, so it refuses such a folder as it does any other map's.
 - A change that fails removes the files that it wrote. Each change begins by removing what earlier
   ones left, so that files which the map doesn't use can't keep a survey off a nearly full disk.
-- A submission that's killed, meets a disk error or can't print its patch number, may still have been saved.
+  But joined files are kept, with a warning, while a listed patch is missing or doesn't match the
+  catalog.
+- A submission that's killed, meets a disk error or can't print its patch number, may still have
+  been saved.
 - A read that meets a damaged file may have printed some rows before it fails. Damage to a buried
   tile isn't noticed, since that tile is never opened.

@@ -109,7 +109,8 @@ reads with the same code as any read, and that a good file passes is only tested
   dry run.
 - A new patch never takes the number of one that's listed.
 - A patch's file is only removed after a catalog has been saved that gave out its number and no
-  longer lists it. None is removed between writing a new one and saving the catalog.
+  longer lists it, and the directory of each patch that it does list has been read. None is removed
+  between writing a new one and saving the catalog.
 - A catalog is only loaded if no `.patch` that was found in the folder is later, and a change saves
   and clears nothing until one has been. Finding those files is only tested.
 - A draft only becomes a `.patch` after a catalog that lists it has been saved, and a listed one is

@@ -242,7 +242,7 @@ fn awaits_seal(folder: Path, current: Catalog, draft: PatchId) -> Bool {
 
 fn is_sealed(folder: Path, id: PatchId) -> Bool { io.exists(patch_path(folder, id)) }
 
-fn warn_of_leftovers(e: io.Error) { Log.line("fuelmap: unused patches weren't removed: {e}") }
+fn warn_of_leftovers<E: Shown>(e: E) { Log.line("fuelmap: unused patches weren't removed: {e}") }
 
 fn commit(folder: Path, current: Catalog) {
   claim before save_catalog(_, saved) { saved == current }
@@ -252,7 +252,10 @@ fn commit(folder: Path, current: Catalog) {
 
   // A patch's file is only removed once a catalog that doesn't list it is safely on disk.
   claim before remove_patch(_, id) {
-    last save_catalog(_, saved) returned _ and id < saved.next_id and not saved.lists(id)
+    last save_catalog(_, saved) returned _
+      and id < saved.next_id
+      and not saved.lists(id)
+      and every listed in saved.patches { Reader.bands(_, listed) returned _ }
   }
 
   save_catalog(folder, current)
@@ -272,6 +275,11 @@ fn commit(folder: Path, current: Catalog) {
 fn sweep(folder: Path, current: Catalog) {
   joined = joined_ids(folder, current)
   if joined.is_empty() { return }
+
+  // A catalog that doesn't match its own patches can't be trusted on which others were joined.
+  var reader = Reader(patches_folder(folder))
+  for listed in current.patches { _ = reader.bands(listed) }
+
   _no_reads = io.lock("{patches_folder(folder)}/", 0s) catch io.Error { reason: :busy, .. } {
     return
   }
@@ -303,6 +311,10 @@ fn stored_ids(folder: Path, ending: Str) -> List<PatchId> {
 
 // Returns the patches that have been joined into others, and still have their files.
 fn joined_ids(folder: Path, current: Catalog) -> List<PatchId> {
+  claim if succeeds {
+    every id in result { id < current.next_id and not current.lists(id) }
+  }
+
   listed = Set.of(current.patches.map(each => each.id))
   sealed_ids(folder).filter(id => id < current.next_id and not listed.has(id))
 }
