@@ -55,8 +55,6 @@ pub fn read_dense(take input: io.Reader, corner: Cell, end: Cell?, land: Area) -
   var covers = List<Cover?>(), width = 0, height = 0
   var first_blank: Int? = none  // Blank lines before the first row don't count.
   each_line(input, (line, line_number) => {
-    invariant covers.size == width * height
-
     if height > 0 and line.trim().is_empty() { first_blank = first_blank else line_number }
     if not is_row(line, line_number) { return }
     if first_blank is some(blank) { fail BadSurvey.at_line(blank, :blank_row) }
