@@ -64,7 +64,7 @@ There are two ways to go on:
   the moved files or their catalog back in its folder. Submit those surveys again.
 
 A `.draft` is a change's unfinished file. Leave it for the next change, which finishes or removes it.
-But a crash of the first version may have left a `.patch` that can't be told from a later survey.
+But a crash of an earlier version may have left a `.patch` that can't be told from a later survey.
 That's kept and reported as above, so move it out.
 
 ## What's proved, checked and tested
@@ -118,8 +118,8 @@ reads with the same code as any read, and that a good file passes is only tested
   before its number is printed, is only tested.
 
 **Proved of a dense survey:** once it's been read, its rectangle starts at `--at` and ends at any
-`--to`, and it has a cover or a dot for each cell of that. That they're the file's, and that a good
-file is accepted, is only tested.
+`--to`, and it has a cover or a dot for each cell of that. That the options reach that check, that
+the covers are the file's, and that a good file is accepted, are only tested.
 
 **Proved of one tile:** cut from a survey's rows or cells, it has the survey's date, and each value
 in its own cell. A dot or padding never becomes a value. A tile's values, and its set of cells,

@@ -191,6 +191,12 @@ fn change<T: Owned, E>(folder: Path, work: fn(edit Catalog) -> T fails E) -> T {
       and every listed in saved.patches { Reader.bands(_, listed) returned _ }
   }
 
+  // A listed patch never loses its only file.
+  claim before remove_draft(_, id) {
+    last load_catalog(_) returned stored
+      and (not stored.lists(id) or last is_sealed(_, id) returned true)
+  }
+
   claim never uses io.remove except [remove_patch, remove_draft, file_changes.remove_temps]
 
   // Nothing is touched until the catalog has been found to be as late as the patches.
@@ -223,9 +229,6 @@ fn change<T: Owned, E>(folder: Path, work: fn(edit Catalog) -> T fails E) -> T {
 // Removes the drafts of changes that never took effect, and those that came back with a backup. No
 // read can be using them, and a power cut can't bring back a catalog that needs them.
 fn discard_unfinished(folder: Path, stored: Catalog) {
-  // A listed patch never loses its only file.
-  claim before remove_draft(_, id) { not stored.lists(id) or last is_sealed(_, id) returned true }
-
   {
     _ = file_changes.remove_temps(patches_folder(folder))
     for id in draft_ids(folder) {
