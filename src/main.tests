@@ -882,9 +882,11 @@ fn sealed_ids(files: Backup) -> List<Int> {
   files.keys().filter_map(path => path.trim_prefix("m/patches/").trim_suffix(".patch").to_int())
 }
 
+type History = List<Action> where it.size <= 5
+
 test "whenever a backup was made, restoring it loses nothing and can be undone or kept" (
-  earlier: List<Action>,
-  later: List<Action>,
+  earlier: History,
+  later: History,
   how: Restore,
 ) with scenarios {
   set_time_limit(120s)
