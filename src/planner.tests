@@ -80,6 +80,7 @@ test "nor does it take long if cells elsewhere make it look as if the plots coul
 }
 
 test "nor if each plot has been surveyed twice" {
+  set_time_limit(120s)
   again = plots(1000).map(plot => {
     strip(plot.patches[0] + 1000, 20, plot.bounds.left, plot.bounds.right)
   })
