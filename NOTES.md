@@ -1,17 +1,11 @@
 # Notes
 
 ## Open questions about the spec
-- **Is a survey accepted if its submission never reported it?** Here it's only safe from an older
-  catalog once it's sealed, which is before its number is printed. If a submission stops between
-  saving the catalog and sealing, reads show the survey, and the next change seals it. But if the
-  catalog from just before it is put back first, it's cleared like any other crashed change.
-- **Should a catalog from another history of the map be recognized?** Here patches are only compared
-  by number, and numbers are given out again once later files have been moved out. If the map is then
-  changed, and both the abandoned catalog and its files are put back, a change may take a new patch
-  for one that was joined, and remove it. README.md warns of this.
+None.
 
 ## Rules that must always hold
-1. Every cell shows its newest surveyed value, with the date of that survey.
+1. Every cell shows its newest standing survey's value, with the date of that survey. A survey is
+   standing unless it's withdrawn.
 2. A cell that nobody surveyed is never reported as zero, or as any other value.
 3. A read never opens a tile that's buried under newer surveys.
 4. Joining patches never changes the map, now or after a late report of an old survey.
@@ -23,6 +17,10 @@
    catalog is older than the patches beside it.
 9. A refused survey changes no cell and uses up no patch number.
 10. A dense survey accepted with `--to` fills exactly the rectangle that was stated.
+11. Every cell shows just what it would if the withdrawn surveys had never been submitted, whatever
+    was joined before or since. A cell that only they surveyed is unsurveyed again.
+12. Withdrawing destroys nothing: any withdrawn survey can be reinstated exactly, unless its file is
+    damaged.
 
 ## Other rules
 - A value is percent cover, from 0 to 100, with up to two decimal places.
@@ -31,10 +29,26 @@
 - The padding limit is the share of the joined patch's rectangle that holds no surveyed cell.
 - A survey that's sent twice is a new patch, so it also goes over any correction of the same date
   that came in between.
+- A survey is accepted once its number is printed. If a submission stops before that, reads may show
+  the survey and the next change keeps it, but an older catalog that's put back first may clear it.
+  The same goes for a withdrawal or a reinstatement that hasn't printed its lines.
+- A catalog from another history of the map needn't be recognized. Files are only compared by number,
+  so a change under such a catalog may remove a survey. README.md's warning is enough.
+- A catalog from before a withdrawal or a reinstatement counts as older than the patches, even if a
+  later command undid that one.
 - A lost catalog isn't rebuilt, and a patch's file can't be read without its entry there.
-- A patch can't be withdrawn, for now. A wrong survey stays until its cells are surveyed again. A
-  patch whose index is damaged stops every join, and every read that reaches that index, even if all
-  its tiles are buried.
+- A listed patch whose index is damaged stops every join, and every read that reaches that index,
+  even if all its tiles are buried. A file that isn't listed stops neither.
+- `withdraw` and `reinstate` change all the named surveys or none, and use up no patch number. They
+  refuse the lowest number that `surveys` doesn't list, 0 included, or that's already as asked.
+- Withdrawing a survey takes apart the listed patch that holds it, even if it's wholly buried there,
+  and even if either file is damaged or missing. All the joins inside that patch are undone.
+- Each patch that would come back is read in full first. If any is damaged or missing, the lowest is
+  named and nothing changes. So a damaged survey has to be restored, or withdrawn too, before another
+  in its joined patch can be withdrawn.
+- A patch that was joined before surveys were kept stands in for its surveys. They can't be
+  withdrawn, only `surveys --at` shows them, and the patch is never taken apart.
+- `surveys --at` reads each survey's own file, and prints nothing if one that it needs is damaged.
 - Joins may hold every patch's index in memory. What that takes, as README.md gives it, is acceptable.
 - A map's size is fixed by `init`, at up to 1,000,000,000 cells on a side. A survey or a read that
   goes outside it is refused.
@@ -46,8 +60,8 @@
   And it's refused for a line that's blank or has only spaces, anywhere between its first and last
   rows. The message gives the first such line.
 - `--to` is compared last, so a survey with another mistake is refused for that one.
-- A survey can't be dated later than today in the time zone that's furthest ahead. A patch can't be
-  withdrawn, so a mistyped year would bury every real survey until then.
+- A survey can't be dated later than today in the time zone that's furthest ahead. A mistyped year
+  would bury every real survey until someone noticed it.
 - A survey can't be dated before 1900-01-01. Patches that were stored with such a date still read and
   join.
 - A dot in a dense survey leaves the older value of that cell showing, and so does a join's padding.
@@ -55,7 +69,9 @@
   So a report that comes in later can land between the surveys of a joined patch.
 - Rule 5 is kept to the letter. A join is refused even if the newer value outside the group is itself
   buried, or already lies under one of the members.
-- A join drops the values that are buried within its group, for good.
+- A joined patch leaves out the values that are buried within its group. One copy of every survey is
+  kept beside the listed patches, and nothing more: a joined patch's file goes once it's joined again
+  or taken apart. Joins ignore withdrawn surveys.
 - Scattered patches join into a scattered one, which has no padding. A group with any dense member
   joins into one rectangle. All of that rectangle's empty cells count as padding, even in tiles that
   are wholly empty and so aren't written.
@@ -70,7 +86,7 @@
   ones left, so that files which the map doesn't use can't keep a survey off a nearly full disk.
   But joined files are kept, with a warning, while a listed patch is missing or doesn't match the
   catalog.
-- A submission that's killed, meets a disk error or can't print its patch number, may still have
-  been saved.
+- A submission, withdrawal or reinstatement that's killed, meets a disk error or can't print its
+  result, may still have been saved.
 - A read that meets a damaged file may have printed some rows before it fails. Damage to a buried
   tile isn't noticed, since that tile is never opened.
