@@ -1,4 +1,7 @@
-// The list of a map's patches. A patch's file only counts once it's listed here.
+// The list of a map's patches. A patch's file only counts once it's named here.
+//
+// Reads and joins only use the listed patches. An *original* is a patch that can't be taken apart:
+// a survey as it was submitted, or a join from before surveys were kept. Its file is never removed.
 import bytes { Bytes }
 import ./grid { Area, Extent }
 import ./layers { PatchId }
@@ -9,9 +12,12 @@ pub type Catalog {
   pub readonly height: Extent,
   pub readonly next_id: PatchId = 1,
   pub readonly patches: List<Patch> = [],
+  // The originals in each listed join, however many joins deep they lie.
+  pub readonly parts: Map<PatchId, List<Patch>> = Map(),
 }
-  // So a new patch's file never takes the name of one that's listed.
+  // So a new patch's file never takes the name of one that's kept.
   claim every listed in @patches { listed.id < @next_id }
+  claim every _, inside in @parts, part in inside { part.id < @next_id }
 
 pub Catalog is Bytes { is_saved = true }
 
@@ -44,15 +50,30 @@ pub fn Catalog.replace(edit self, members: [Patch], joined: Patch) {
   }
 
   ids = Set.of(members.map(member => member.id))
-  @patches.retain(listed => not ids.has(listed.id))
+  inside = @unlist(ids)
+  @parts[joined.id] = inside
   @patches.push(joined)
 }
 
-pub fn Catalog.lists(self, id: Int) -> Bool {
-  claim result == any listed in @patches { listed.id == id }
-
-  @patches.any(listed => listed.id == id)
+// Takes these patches off the list, and returns the originals that they held.
+fn Catalog.unlist(edit self, ids: Set<PatchId>) -> List<Patch> {
+  inside = @patches.filter(listed => ids.has(listed.id)).flat_map(listed => @originals_in(listed))
+  @patches.retain(listed => not ids.has(listed.id))
+  @parts.retain((id, _) => not ids.has(id))
+  inside
 }
+
+pub fn Catalog.originals_in(self, listed: Patch) -> List<Patch> {
+  @parts.get(listed.id) else [listed]
+}
+
+// Returns the numbers of the files that the map needs.
+pub fn Catalog.kept_ids(self) -> Set<PatchId> {
+  originals = @patches.flat_map(listed => @originals_in(listed))
+  Set.of((@patches + originals).map(kept => kept.id))
+}
+
+pub fn Catalog.keeps(self, id: PatchId) -> Bool { @kept_ids().has(id) }
 
 pub fn Catalog.newest_first(self) -> List<Patch> {
   @patches.sorted_by(listed => listed.newest).reversed()

@@ -397,21 +397,32 @@ test "a join keeps each cell's date, and its padding hides nothing" with scenari
       == "joined 2, 3 into patch 4: 3 cells in 0,0 to 4,0, 2 empty\n"
     expect output_of("read m --to 5,0") == before
     expect output_of("patches m").contains("2020-06-10 to 2020-06-20")
-    expect [1, 2, 3, 4].filter(id => has_patch_file(id)) == [1, 4]
   })
 }
 
-fn has_patch_file(id: Int) -> Bool {
-  read_file_bytes("m/patches/{id.zero_pad(6)}.patch") is not none
+test "however often surveys are joined, one copy of each is kept beside the listed patches"
+    with scenarios {
+  with_map(() => {
+    dense("0,0", 1, "1\n")
+    for day in 2..=4 {
+      dense("0,0", day, "2\n")
+      _ = output_of("consolidate m")
+    }
+
+    // Patches 3 and 5 were the earlier joins.
+    expect patch_files() == [1, 2, 4, 6, 7]
+  })
 }
+
+fn patch_files() -> List<Int> { sealed_ids(back_up()) }
 
 test "a dry run leaves the map's files as they were" with scenarios {
   with_busy_map(() => {
     before = read_file_bytes("m/catalog")
-    expect output_of("{each("join m 1 3", "consolidate m")} --dry-run")
-      == "would join 1, 3: 3 cells in 31,0 to 33,0, 0 empty\n"
+    expect output_of("{each("join m 3 5", "consolidate m")} --dry-run")
+      == "would join 3, 5: 3 cells in 31,0 to 33,0, 0 empty\n"
     expect read_file_bytes("m/catalog") == before
-    expect [1, 2, 3, 4].filter(id => has_patch_file(id)) == [1, 2, 3]
+    expect patch_files() == [1, 2, 3, 4, 5]
   })
 }
 
@@ -684,9 +695,12 @@ test "one scattered survey may have cells in every corner of the largest map" wi
 }
 
 // A map with two patches that are worth joining and one that isn't, and two surveys to submit.
+// Patch 3 is a join already, so joining it to patch 5 removes a file.
 fn with_busy_map(scene: fn()) {
   with_map(() => {
-    dense("31,0", 10, "1 2\n")
+    dense("31,0", 9, "1 6\n")
+    dense("32,0", 10, "2\n")
+    _ = output_of("join m 1 2")
     dense("90,90", 11, "3\n")
     dense("32,0", 12, "4 0\n")
     write_file("rows", "5 6\n")
@@ -699,13 +713,13 @@ table Action       | arguments: Str {
   submit_dense     | "submit-dense m rows --date 2020-06-11 --at 31,0"
   submit_scattered | "submit-scattered m cells --date 2020-06-11"
   consolidate      | "consolidate m"
-  join             | "join m 1 3"
+  join             | "join m 3 5"
   read             | "read m --format csv"
 }
 
 test "whichever part of a map is lost, no command says that there's no map" with scenarios {
   with_busy_map(() => {
-    lost = each("m/catalog", "m/patches/000001.patch", "m/patches")
+    lost = each("m/catalog", "m/patches/000003.patch", "m/patches")
     for path in files_on_disk() {
       if not path.starts_with("m/") or path.starts_with(lost) { continue }
       write_file("n/{path}", read_file_bytes(path) else panic("it was just listed"))
@@ -749,7 +763,7 @@ test "whatever fails, a map is started whole or not at all" with scenarios {
 test "the next change removes a draft that a crash left unlisted, and no other file"
     with scenarios {
   with_busy_map(() => {
-    for name in ["000004.draft", "000009.draft", "9.patch", "9.draft", "notes"] {
+    for name in ["000006.draft", "000009.draft", "9.patch", "9.draft", "notes"] {
       write_file("m/patches/{name}", "left")
     }
 
@@ -763,7 +777,7 @@ test "the next change removes a draft that a crash left unlisted, and no other f
 // The first version wrote a patch under its own name before it saved the catalog.
 test "a patch that the first version left unlisted is kept, and reported" with scenarios {
   with_busy_map(() => {
-    for name in ["999999.patch", "1000000.patch", "000004.draft", Leftover.half_written.name] {
+    for name in ["999999.patch", "1000000.patch", "000006.draft", Leftover.half_written.name] {
       write_file("m/patches/{name}", "left")
     }
 
@@ -817,20 +831,23 @@ test "a change that runs out of room gives back all that it took" with scenarios
   })
 }
 
-// What may be in the folder once patches 1 and 2 have been joined into patch 5.
+// What may be in the folder once patches 1 and 2 have been joined into 5, and that with 6 into 7.
 table Leftover              | name: Str {
-  kept_for_a_read           | "000001.patch"
-  first_of_a_killed_change  | "000006.draft"
-  second_of_a_killed_change | "000007.draft"
-  half_written              | ".000007.patch.757787a1dae1a754.saving~"
-  half_written_draft        | ".000007.draft.757787a1dae1a754.saving~"
-  sealed_since_a_backup     | "000005.draft"
+  kept_for_a_read           | "000005.patch"
+  first_of_a_killed_change  | "000008.draft"
+  second_of_a_killed_change | "000009.draft"
+  half_written              | ".000009.patch.757787a1dae1a754.saving~"
+  half_written_draft        | ".000009.draft.757787a1dae1a754.saving~"
+  sealed_since_a_backup     | "000007.draft"
   joined_since_a_backup     | "000001.draft"
+  removed_since_a_backup    | "000005.draft"
 }
 
 test "no file that the map doesn't use keeps a change out" with scenarios {
   with_two_pairs(() => {
     _ = output_of("join m 1 2")
+    dense("0,0", 2, "2\n")
+    _ = output_of("join m 5 6")
     write_file("rows", square_of(30))
     write_file("m/patches/{each(Leftover.all).name}", "x".repeat(5000))
     leave_room(1000)  // This is enough for a catalog, and too little for a patch.
@@ -874,7 +891,7 @@ test "an older catalog is reported, and the later surveys outlast it" with scena
 }
 
 const uses_of_the_map: List<Text> = Action.all.map(action => "{action.arguments}")
-  + ["patches m", "join m 1 9", "join m 1 3 --dry-run", "consolidate m --dry-run"]
+  + ["patches m", "join m 1 9", "join m 3 5 --dry-run", "consolidate m --dry-run"]
 
 fn shown_map() -> List<Text> { state.map(command => output_of(command)) }
 
@@ -918,13 +935,14 @@ test "a catalog that was abandoned doesn't destroy a survey that was accepted si
     with scenarios {
   with_busy_map(() => {
     older = back_up()
+    _ = output_of("join m 3 5")
     dense("33,0", 13, "9\n")
-    _ = output_of("join m 1 3 4")
+    _ = output_of("join m 6 7")
     abandoned = back_up()
 
-    // The map goes back to the backup, so the number 4 is given out again.
+    // The map goes back to the backup, so the number 6 is given out again.
     restore(older, :whole_folder)
-    remove_file("m/patches/000005.patch")
+    for id in [7, 8] { remove_file("m/patches/{id.zero_pad(6)}.patch") }
     scattered(20, "0,0,1\n")
     (newest, newest_map) = (back_up(), shown_map())
 
@@ -935,14 +953,16 @@ test "a catalog that was abandoned doesn't destroy a survey that was accepted si
   })
 }
 
-// Makes a change that writes nothing, and expects only the catalog and its patches to be left.
+// Makes a change that writes nothing, and expects only the surveys and the listed patches to be
+// left.
 fn expect_no_leftovers() {
   before = shown_map()
   expect run_command("join m 1 1").exit_code == 1
   expect shown_map() == before
   listed = output_of("patches m").lines()[2..].map(row => words_of(row)[0].pad_start(6, '0'))
+  joined: List<Text> = ["000001", "000002", "000005"]
   expect files_on_disk().filter(path => path.starts_with("m/patches/"))
-    == listed.map(id => "m/patches/{id}.patch").sorted()
+    == Set.of(listed + joined).map(id => "m/patches/{id}.patch").sorted()
 }
 
 test "a backup of whatever a failed change left can't pass a later survey off as a leftover"
@@ -981,8 +1001,8 @@ test "a change that's under way holds up no read, and a backup made then can't u
       1m,
       () => run_command(action.arguments),
       _ => {
-        // Once a join has taken effect, it keeps reads out while it removes its members' files.
-        may_be_sweeping = action is :join and has_patch_file(4)
+        // Once a join has taken effect, it keeps reads out while it removes the earlier join.
+        may_be_sweeping = action is :join and patch_files().has(6)
         (back_up(), if may_be_sweeping { [] } else { shown_map() })
       },
     )
@@ -995,7 +1015,7 @@ test "a change that's under way holds up no read, and a backup made then can't u
     power_loss()
     restore(older, :whole_folder)
     if older.get("m/catalog") != newer.get("m/catalog") {
-      expect run_command("consolidate m") == older_than(4)
+      expect run_command("consolidate m") == older_than(6)
       restore(newer, :catalog_alone)
     }
 

@@ -64,7 +64,7 @@ pub fn view<T: Owned, E>(folder: Path, look: fn(Catalog) -> T fails E) -> T {
 
 // Seals a survey as a new patch.
 pub fn submit(folder: Path, submitted: Survey, date: time.Date) -> Patch {
-  claim before patch_writer.write(_, id) { last load_catalog(_) returned was and not was.lists(id) }
+  claim before patch_writer.write(_, id) { last load_catalog(_) returned was and not was.keeps(id) }
   claim before save_catalog(_) { keeps_new_files() }
 
   // It only succeeds once the catalog has been saved with the new patch and all the old ones.
@@ -109,7 +109,7 @@ pub data Join { footprint: Frozen<Footprint>, id: PatchId? }
 
 // Makes all of the joins that `choose` makes in the pile, or none of them.
 pub fn join<E>(folder: Path, limit: PaddingLimit, choose: fn(edit Pile) fails E) -> List<Join> {
-  claim before patch_writer.write(_, id) { last load_catalog(_) returned was and not was.lists(id) }
+  claim before patch_writer.write(_, id) { last load_catalog(_) returned was and not was.keeps(id) }
   claim before save_catalog(_) { keeps_new_files() }
 
   // Joins are judged against the whole catalog.
@@ -180,9 +180,9 @@ fn plan<E>(
 // Every change goes through here. `work` writes any new patches, and lists them in the catalog.
 fn change<T: Owned, E>(folder: Path, work: fn(edit Catalog) -> T fails E) -> T {
   // A patch's file is only removed once a catalog has been saved that gave out its number, and no
-  // longer lists it. So it's never removed for being later than the catalog.
+  // longer keeps it. So it's never removed for being later than the catalog.
   claim before remove_patch(_, id) {
-    last save_catalog(_, saved) returned _ and id < saved.next_id and not saved.lists(id)
+    last save_catalog(_, saved) returned _ and id < saved.next_id and not saved.keeps(id)
   }
 
   // And only once each patch of that catalog has been found, with the checksum that it expects.
@@ -191,10 +191,10 @@ fn change<T: Owned, E>(folder: Path, work: fn(edit Catalog) -> T fails E) -> T {
       and every listed in saved.patches { Reader.bands(_, listed) returned _ }
   }
 
-  // A listed patch never loses its only file.
+  // A patch that's kept never loses its only file.
   claim before remove_draft(_, id) {
     last load_catalog(_) returned stored
-      and (not stored.lists(id) or last is_sealed(_, id) returned true)
+      and (not stored.keeps(id) or last is_sealed(_, id) returned true)
   }
 
   claim never uses io.remove except [remove_patch, remove_draft, file_changes.remove_temps]
@@ -203,9 +203,9 @@ fn change<T: Owned, E>(folder: Path, work: fn(edit Catalog) -> T fails E) -> T {
   claim before discard_unfinished(_, stored) { last load_catalog(_) returned was and stored == was }
   claim before save_catalog(_) { load_catalog returned _ }
 
-  // A patch is only sealed once a catalog that lists it is safely on disk. So wherever a change
+  // A patch is only sealed once a catalog that keeps it is safely on disk. So wherever a change
   // stops, it leaves no patch that's later than the catalog.
-  claim before seal(_, id) { last save_catalog(_, saved) returned _ and saved.lists(id) }
+  claim before seal(_, id) { last save_catalog(_, saved) returned _ and saved.keeps(id) }
 
   if not holds_map(folder) { fail FolderError.no_map }
   _turn = io.lock("{folder}/")
@@ -213,7 +213,7 @@ fn change<T: Owned, E>(folder: Path, work: fn(edit Catalog) -> T fails E) -> T {
 
   // What earlier changes left behind goes first, since this one may need the room.
   discard_unfinished(folder, current)
-  if not (joined_ids(folder, current) + draft_ids(folder)).is_empty() { commit(folder, current) }
+  if not (unused_ids(folder, current) + draft_ids(folder)).is_empty() { commit(folder, current) }
 
   {
     outcome = work(edit current)
@@ -240,7 +240,7 @@ fn discard_unfinished(folder: Path, stored: Catalog) {
 }
 
 fn awaits_seal(folder: Path, current: Catalog, draft: PatchId) -> Bool {
-  current.lists(draft) and not is_sealed(folder, draft)
+  current.keeps(draft) and not is_sealed(folder, draft)
 }
 
 fn is_sealed(folder: Path, id: PatchId) -> Bool { io.exists(patch_path(folder, id)) }
@@ -253,11 +253,11 @@ fn commit(folder: Path, current: Catalog) {
     after seal(_) returned _ { io.sync returned _ }
   }
 
-  // A patch's file is only removed once a catalog that doesn't list it is safely on disk.
+  // A patch's file is only removed once a catalog that doesn't keep it is safely on disk.
   claim before remove_patch(_, id) {
     last save_catalog(_, saved) returned _
       and id < saved.next_id
-      and not saved.lists(id)
+      and not saved.keeps(id)
       and every listed in saved.patches { Reader.bands(_, listed) returned _ }
   }
 
@@ -274,10 +274,10 @@ fn commit(folder: Path, current: Catalog) {
   sweep(folder, current) catch e { warn_of_leftovers(e) }
 }
 
-// Removes the patches that were joined. If a read is under way, they're left for the next change.
+// Removes the joins that are no longer used. If a read is under way, they wait for the next change.
 fn sweep(folder: Path, current: Catalog) {
-  joined = joined_ids(folder, current)
-  if joined.is_empty() { return }
+  unused = unused_ids(folder, current)
+  if unused.is_empty() { return }
 
   // A catalog that doesn't match its own patches can't be trusted on which others were joined.
   var reader = Reader(patches_folder(folder))
@@ -287,7 +287,7 @@ fn sweep(folder: Path, current: Catalog) {
     return
   }
 
-  for id in joined { remove_patch(folder, id) }
+  for id in unused { remove_patch(folder, id) }
 }
 
 // The draft's contents are already durable. Its new name isn't until the folder has been synced.
@@ -312,14 +312,14 @@ fn stored_ids(folder: Path, ending: Str) -> List<PatchId> {
     .filter_map(name => patch_reader.id_in_file_name(name, ending))
 }
 
-// Returns the patches that have been joined into others, and still have their files.
-fn joined_ids(folder: Path, current: Catalog) -> List<PatchId> {
+// Returns the patches that the catalog has let go of, and that still have their files.
+fn unused_ids(folder: Path, current: Catalog) -> List<PatchId> {
   claim if succeeds {
-    every id in result { id < current.next_id and not current.lists(id) }
+    every id in result { id < current.next_id and not current.keeps(id) }
   }
 
-  listed = Set.of(current.patches.map(each => each.id))
-  sealed_ids(folder).filter(id => id < current.next_id and not listed.has(id))
+  kept = current.kept_ids()
+  sealed_ids(folder).filter(id => id < current.next_id and not kept.has(id))
 }
 
 fn load_catalog(folder: Path) -> Catalog {

@@ -14,24 +14,25 @@ ulimit -n 200
 test "$(wc -l < before)" = 30001
 
 # A read that's stalled on its pipe doesn't hold up a consolidation, and still sees the whole map.
+"$PROGRAM" join map 1 2 | grep -q 'into patch 301'
 mkfifo pipe
 "$PROGRAM" read map --format csv > pipe &
 reader=$!
 exec 3< pipe
 read -r heading <&3
-"$PROGRAM" consolidate map | grep -q 'into patch 301: 30,000 cells in 0,0 to 299,99, 0 empty'
-test "$(ls map/patches | wc -l)" = 301
+"$PROGRAM" consolidate map | grep -q 'into patch 302: 30,000 cells in 0,0 to 299,99, 0 empty'
+test "$(ls map/patches | wc -l)" = 302
 { echo "$heading"; cat <&3; } | cmp - before
 wait "$reader"
 
-# The next change removes the files that the read was using.
+# The next change removes the join that the read was using, and keeps the surveys.
 "$PROGRAM" consolidate map | grep -q 'no patches are worth joining'
-test "$(ls map/patches)" = 000301.patch
+test "$(ls map/patches)" = "$(printf '%06d.patch\n' $(seq 1 300) 302)"
 "$PROGRAM" read map --format csv | cmp - before
 
 # A read can be piped into a submission to the same map.
 "$PROGRAM" read map --format csv | cut -d, -f1-3 |
-  "$PROGRAM" submit-scattered map - --date 2020-06-02 | grep -q 'patch 302: 30,000 cells'
+  "$PROGRAM" submit-scattered map - --date 2020-06-02 | grep -q 'patch 303: 30,000 cells'
 
 # Crews who submit at once each get a patch of their own.
 for x in 1 2 3 4 5 6 7 8; do
@@ -49,6 +50,6 @@ status=0
 "$PROGRAM" consolidate map > printed 2> message || status=$?
 test "$status" = 3
 test ! -s printed
-grep -q 'older than the patches, starting with 000311.patch' message
+grep -q 'older than the patches, starting with 000312.patch' message
 cp newest map/catalog
 "$PROGRAM" read map --format csv | grep -qx 9,500,9,2020-06-04
