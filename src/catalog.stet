@@ -67,10 +67,18 @@ pub fn Catalog.originals_in(self, listed: Patch) -> List<Patch> {
   @parts.get(listed.id) else [listed]
 }
 
+// `holder` is the listed patch that holds the original, which may be itself.
+pub data Original { patch: Patch, holder: PatchId }
+
+pub fn Catalog.originals(self) -> List<Original> {
+  @patches.flat_map(listed => {
+    @originals_in(listed).map(inside => Original { patch: inside, holder: listed.id })
+  })
+}
+
 // Returns the numbers of the files that the map needs.
 pub fn Catalog.kept_ids(self) -> Set<PatchId> {
-  originals = @patches.flat_map(listed => @originals_in(listed))
-  Set.of((@patches + originals).map(kept => kept.id))
+  Set.of(@patches.map(listed => listed.id) + @originals().map(kept => kept.patch.id))
 }
 
 pub fn Catalog.keeps(self, id: PatchId) -> Bool { @kept_ids().has(id) }

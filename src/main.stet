@@ -23,6 +23,7 @@ type Command =
   | submit_scattered(map: cli.File, file: cli.FileOrDash, Scattered)  // add lines of x,y,cover
   | read(map: cli.File, Read)  // print each cell's newest cover and its date
   | patches(map: cli.File)  // list the patches, newest first
+  | surveys(map: cli.File)  // list the surveys as CSV, newest first
   | consolidate(map: cli.File, Consolidation)  // join the patches that are worth joining
   | join(map: cli.File, patches: PatchIds, Joining)  // join these patches, if the rules allow it
 
@@ -119,6 +120,7 @@ fn run(command: Command) {
     })
     :read(map, options) => read_area(map.path(), options)
     :patches(map) => store.view(map.path(), current => io.write_stdout(report.patch_list(current)))
+    :surveys(map) => store.view(map.path(), current => io.write_stdout(report.survey_list(current)))
     :consolidate(map, options) => {
       joining = Joining { max_padding: options.max_padding, dry_run: options.dry_run }
       join(map.path(), joining, (edit pile) => planner.consolidate(edit pile, options.read_cost))

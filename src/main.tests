@@ -491,6 +491,27 @@ test "consolidation takes fewer reads to show the same map" with scenarios {
   })
 }
 
+const survey_heading = "survey,date,left,top,right,bottom,cells,patch"
+
+test "surveys are listed as they were submitted, with the patch that holds each" with scenarios {
+  with_map(() => {
+    expect output_of("surveys m") == "{survey_heading}\n"
+    dense("0,0", 2, square_of(40))
+    dense("5,5", 1, ". 7\n")
+    _ = output_of("join m 1 2")
+    scattered(2, "9,3,1\n2,8,1\n")
+    _ = output_of("join m 3 4")
+    dense("99,99", 1, "0\n")
+    expect output_of("surveys m").lines() == [
+      survey_heading,
+      "4,2020-06-02,2,3,9,8,2,5",
+      "1,2020-06-02,0,0,39,39,1600,5",
+      "6,2020-06-01,99,99,99,99,1,6",
+      "2,2020-06-01,5,5,6,5,1,5",
+    ]
+  })
+}
+
 data Corners { x: (Place, Place), y: (Place, Place) }
 
 const all_places = Corners { x: (:first, :seventh), y: (:first, :seventh) }
@@ -550,14 +571,14 @@ fn Trial.submit_dense(edit self, day: Day, area: Rectangle, dots: Dots) {
   }
 
   _ = output_of(command, rows)
-  @model.add(model.Patch { is_dense: true, bounds: area, samples })
+  @model.submit(model.Patch { is_dense: true, bounds: area, samples })
 }
 
 fn Trial.submit_scattered(edit self, day: Day, places: [(Place, Place)]) {
   cells = Set.of(places).map(((x, y)) => cell_at(@region, x, y))
   samples = cells.map(((x, y)) => @sample(x, y, day))
   scattered(day, samples.map(sample => "{sample.x},{sample.y},{sample.cover()}").join("\n"))
-  @model.add(model.Patch { is_dense: false, bounds: Rectangle.around(cells), samples })
+  @model.submit(model.Patch { is_dense: false, bounds: Rectangle.around(cells), samples })
 }
 
 // Each pick chooses one of the patches that are left. The join has to be refused just when the
@@ -618,6 +639,7 @@ fn Trial.expect_same_everywhere(self) {
 
   rows = output_of("patches m").lines().map(line => words_of(line).join(" "))
   expect rows[min(2, rows.size)..] == @model.listing()
+  expect output_of("surveys m") == @model.survey_list()
 }
 
 fn words_of(line: Str) -> List<Text> { line.words().map(word => "{word}") }
@@ -735,7 +757,7 @@ test "whichever part of a map is lost, no command says that there's no map" with
   })
 }
 
-const state: List<Text> = ["read m --format csv", "patches m"]
+const state: List<Text> = ["read m --format csv", "patches m", "surveys m"]
 
 test "two commands at once act as if one ran after the other" (first: Action, second: Action)
     with scenarios {
@@ -891,7 +913,7 @@ test "an older catalog is reported, and the later surveys outlast it" with scena
 }
 
 const uses_of_the_map: List<Text> = Action.all.map(action => "{action.arguments}")
-  + ["patches m", "join m 1 9", "join m 3 5 --dry-run", "consolidate m --dry-run"]
+  + ["patches m", "surveys m", "join m 1 9", "join m 3 5 --dry-run", "consolidate m --dry-run"]
 
 fn shown_map() -> List<Text> { state.map(command => output_of(command)) }
 
@@ -960,9 +982,9 @@ fn expect_no_leftovers() {
   expect run_command("join m 1 1").exit_code == 1
   expect shown_map() == before
   listed = output_of("patches m").lines()[2..].map(row => words_of(row)[0].pad_start(6, '0'))
-  joined: List<Text> = ["000001", "000002", "000005"]
+  surveys = output_of("surveys m").lines()[1..].map(row => row.cut(',').0.pad_start(6, '0'))
   expect files_on_disk().filter(path => path.starts_with("m/patches/"))
-    == Set.of(listed + joined).map(id => "m/patches/{id}.patch").sorted()
+    == Set.of(listed + surveys).map(id => "m/patches/{id}.patch").sorted()
 }
 
 test "a backup of whatever a failed change left can't pass a later survey off as a leftover"
@@ -1082,6 +1104,15 @@ test "a map that the first version wrote can still be read and joined" with scen
     expect output_of("join m 3 4 --max-padding 100")
       == "joined 3, 4 into patch 5: 70 cells in 31,0 to 84,45, 2,414 empty\n"
     expect output_of("read m --format csv") == cells
+  })
+}
+
+test "surveys that the first version joined aren't listed, and its others are" with scenarios {
+  with_map(() => {
+    write_map(first_version)
+    expect output_of("surveys m").lines() == [survey_heading, "4,2020-06-02,64,40,84,45,66,4"]
+    _ = output_of("join m 3 4 --max-padding 100")
+    expect output_of("surveys m").lines() == [survey_heading, "4,2020-06-02,64,40,84,45,66,5"]
   })
 }
 

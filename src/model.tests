@@ -57,8 +57,12 @@ fn Patch.slot_count(self) -> Int {
 
 fn Patch.empty_count(self) -> Int { @slot_count() - @cell_count() }
 
-// Every sample that was ever submitted, and the patch that it's in now.
-pub data Model { patches: Map<Int, Patch> = Map(), next_id: Int = 1 }
+// Every survey as it was submitted, and the patch that each of its samples is in now.
+pub data Model {
+  surveys: Map<Int, Patch> = Map(),
+  patches: Map<Int, Patch> = Map(),
+  next_id: Int = 1,
+}
 
 fn is_newer(a: Sample, b: Sample) -> Bool {
   a.day > b.day or (a.day == b.day and a.order > b.order)
@@ -76,7 +80,12 @@ fn newest_by_cell(samples: [Sample]) -> Map<(Int, Int), Sample> {
 
 fn Model.samples(self) -> List<Sample> { @patches.values().flat_map(patch => patch.samples) }
 
-pub fn Model.add(edit self, take patch: Patch) {
+pub fn Model.submit(edit self, survey: Patch) {
+  @surveys[@next_id] = survey
+  @add(survey)
+}
+
+fn Model.add(edit self, take patch: Patch) {
   @patches[@next_id] = patch
   @next_id += 1
 }
@@ -115,6 +124,27 @@ pub fn Model.listing(self) -> List<Text> {
   })
 
   rows.sorted().reversed().map(((_, row)) => row)
+}
+
+fn Model.holder(self, survey: Int) -> Int? {
+  @patches.filter((_, patch) => patch.samples.any(sample => sample.order == survey)).keys().first()
+}
+
+fn Model.newest_surveys_first(self) -> List<(Int, Patch)> {
+  @surveys
+    .map((id, survey) => (id, survey))
+    .sorted_by(((id, survey)) => (-survey.samples[0].day, -id))
+}
+
+// Returns what `surveys` should print.
+pub fn Model.survey_list(self) -> Text {
+  lines = @newest_surveys_first().map(((id, survey)) => {
+    corners = survey.bounds.words().replace(" to ", ",")
+    holder = @holder(id) else panic("every survey is in a patch")
+    "{id},{survey.samples[0].date()},{corners},{survey.samples.size},{holder}\n"
+  })
+
+  "survey,date,left,top,right,bottom,cells,patch\n" + lines.join("")
 }
 
 // Returns what `--stats` should say. Of the tiles with a cell in the area, only those that have the

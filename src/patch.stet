@@ -32,6 +32,9 @@ pub data Patch {
   directory: Block,
 }
 
+// A join gets its number after all of its surveys, so only a survey is stamped with its own.
+pub fn Patch.is_survey(self) -> Bool { @newest.survey == @id }
+
 pub data Block { at: Size, size: Size, checksum: u32 }
 
 pub data Directory { bands: List<BandEntry> }

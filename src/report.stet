@@ -24,6 +24,18 @@ pub fn patch_list(current: Catalog) -> Text {
   heading + unicode.format_table(rows, [:right, :left, :left, :right, :right])
 }
 
+pub fn survey_list(current: Catalog) -> Text {
+  surveys = current.originals().filter(kept => kept.patch.is_survey())
+  var lines = "survey,date,left,top,right,bottom,cells,patch\n"
+  for kept in reverse surveys.sorted_by(each => each.patch.newest) {
+    (submitted, area) = (kept.patch, kept.patch.bounds)
+    corners = "{area.left},{area.top},{area.right},{area.bottom}"
+    lines.add("{submitted.id},{dates(submitted)},{corners},{submitted.cell_count},{kept.holder}\n")
+  }
+
+  lines
+}
+
 pub fn sealed(added: Patch) -> Text {
   "patch {added.id}: {added.cell_count.with_noun("cell", "cells")} in {added.bounds}, surveyed {dates(added)}\n"
 }
