@@ -4,6 +4,7 @@ import io
 import system
 import time
 import ./catalog { Catalog }
+import ./cell_history
 import ./grid { Area, Cell, Extent }
 import ./layers { PatchId }
 import ./map_text { Format }
@@ -23,7 +24,7 @@ type Command =
   | submit_scattered(map: cli.File, file: cli.FileOrDash, Scattered)  // add lines of x,y,cover
   | read(map: cli.File, Read)  // print each cell's newest cover and its date
   | patches(map: cli.File)  // list the patches, newest first
-  | surveys(map: cli.File)  // list the surveys as CSV, newest first
+  | surveys(map: cli.File, Surveys)  // list the surveys as CSV, newest first
   | consolidate(map: cli.File, Consolidation)  // join the patches that are worth joining
   | join(map: cli.File, patches: PatchIds, Joining)  // join these patches, if the rules allow it
 
@@ -54,6 +55,23 @@ data Read {
   stats: Bool,  // say on standard error how many tiles were opened
 }
 
+data Surveys {
+  at: Position?,  // list the surveys that have a value in this cell, buried or not
+}
+
+// Unlike a Cell, this takes any two numbers, so every cell outside the map is refused alike.
+data Position { x: Int, y: Int }
+
+Position is Shown {
+  fn text(self) -> Text { "{@x},{@y}" }
+}
+
+Position is FromText {
+  misfit = "must be a cell, such as 40,25"
+
+  fn read(text: Str) -> Position? { grid.read_pair(text).map(((x, y)) => Position { x, y }) }
+}
+
 data Consolidation {
   // the percentage of a joined patch that may be empty
   max_padding: PaddingLimit = default_padding,
@@ -71,6 +89,7 @@ Command is cli.Cli
 Init is cli.Cli
 Dense is cli.Cli { at as "--at X,Y", to as "--to X,Y" }
 Scattered is cli.Cli
+Surveys is cli.Cli { at as "--at X,Y" }
 
 Consolidation is cli.Cli {
   max_padding as "--max-padding PERCENT", read_cost as "--read-cost CELLS"
@@ -120,7 +139,7 @@ fn run(command: Command) {
     })
     :read(map, options) => read_area(map.path(), options)
     :patches(map) => store.view(map.path(), current => io.write_stdout(report.patch_list(current)))
-    :surveys(map) => store.view(map.path(), current => io.write_stdout(report.survey_list(current)))
+    :surveys(map, options) => list_surveys(map.path(), options)
     :consolidate(map, options) => {
       joining = Joining { max_padding: options.max_padding, dry_run: options.dry_run }
       join(map.path(), joining, (edit pile) => planner.consolidate(edit pile, options.read_cost))
@@ -166,6 +185,17 @@ fn chosen_area(options: Read, land: Area) -> Area {
   if not land.contains(first.area().around(last.area())) { fail BadRequest.outside_map(land) }
   if first.x > last.x or first.y > last.y { fail BadRequest.backward_area }
   Area { left: first.x, top: first.y, right: last.x, bottom: last.y }
+}
+
+fn list_surveys(folder: Path, options: Surveys) {
+  lines = store.view(folder, current => {
+    at = options.at else return report.survey_list(current)
+    if not current.area().has(at.x, at.y) { fail BadRequest.outside_map(current.area()) }
+    cell = Cell { x: at.x, y: at.y }
+    report.history(cell_history.find(store.patches_folder(folder), current, cell))
+  })
+
+  io.write_stdout(lines)
 }
 
 fn join<E>(folder: Path, options: Joining, choose: fn(edit Pile) fails E) {

@@ -512,6 +512,35 @@ test "surveys are listed as they were submitted, with the patch that holds each"
   })
 }
 
+const history_heading = "survey,date,cover,patch"
+
+test "a cell's surveys are found even where a join buried them, and a dot is none" with scenarios {
+  with_map(() => {
+    dense("31,0", 2, "1 20.5\n")
+    dense("31,0", 3, "2 .\n")
+    scattered(2, "32,0,0\n")
+    _ = output_of("join m 1 2 3")
+    dense("32,0", 1, "9\n")
+    expect output_of("surveys m --at 32,0").lines()
+      == [history_heading, "3,2020-06-02,0,4", "1,2020-06-02,20.5,4", "5,2020-06-01,9,5"]
+    expect output_of("surveys m --at 99,99") == "{history_heading}\n"
+
+    damage_first_tile("m/patches/000001.patch")
+    expect run_command("surveys m --at 31,0") == failure(3, "000001.patch is damaged")
+  })
+}
+
+test "--at has to be a cell of the map" with scenarios {
+  with_map(() => {
+    for cell in ["100,0", "0,100", "-1,0", "0,1000000000"] {
+      expect run_command("surveys m --at {cell}")
+        == failure(1, "the map only goes from 0,0 to 99,99")
+    }
+
+    expect run_command("surveys m --at 5").exit_code == 2
+  })
+}
+
 data Corners { x: (Place, Place), y: (Place, Place) }
 
 const all_places = Corners { x: (:first, :seventh), y: (:first, :seventh) }
@@ -626,6 +655,8 @@ fn Trial.expect_same_map(self, view: Corners) {
   area = view.area(@region)
   expect @read(area, "grid").lines().map(line => words_of(line)) == @model.grid(area)
   expect @read(area, "csv") == @model.csv(area)
+  (x, y) = cell_at(@region, view.x.0, view.y.0)
+  expect output_of("surveys m --at {x},{y}") == @model.history(x, y)
 }
 
 fn Trial.expect_same_everywhere(self) {
@@ -912,8 +943,14 @@ test "an older catalog is reported, and the later surveys outlast it" with scena
   })
 }
 
-const uses_of_the_map: List<Text> = Action.all.map(action => "{action.arguments}")
-  + ["patches m", "surveys m", "join m 1 9", "join m 3 5 --dry-run", "consolidate m --dry-run"]
+const uses_of_the_map: List<Text> = Action.all.map(action => "{action.arguments}") + [
+  "patches m",
+  "surveys m",
+  "surveys m --at 31,0",
+  "join m 1 9",
+  "join m 3 5 --dry-run",
+  "consolidate m --dry-run",
+]
 
 fn shown_map() -> List<Text> { state.map(command => output_of(command)) }
 
@@ -1113,6 +1150,18 @@ test "surveys that the first version joined aren't listed, and its others are" w
     expect output_of("surveys m").lines() == [survey_heading, "4,2020-06-02,64,40,84,45,66,4"]
     _ = output_of("join m 3 4 --max-padding 100")
     expect output_of("surveys m").lines() == [survey_heading, "4,2020-06-02,64,40,84,45,66,5"]
+  })
+}
+
+test "--at gives the value that the first version's join kept, even once that's buried"
+    with scenarios {
+  with_map(() => {
+    write_map(first_version)
+    expect output_of("surveys m --at 32,0").lines() == [history_heading, "2,2020-06-03,99.99,3"]
+    dense("32,0", 4, "5\n")
+    _ = output_of("join m 3 5 --max-padding 100")
+    expect output_of("surveys m --at 32,0").lines()
+      == [history_heading, "5,2020-06-04,5,6", "2,2020-06-03,99.99,6"]
   })
 }
 

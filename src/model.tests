@@ -147,6 +147,16 @@ pub fn Model.survey_list(self) -> Text {
   "survey,date,left,top,right,bottom,cells,patch\n" + lines.join("")
 }
 
+// Returns what `surveys --at` should print.
+pub fn Model.history(self, x: Int, y: Int) -> Text {
+  lines = @newest_surveys_first().filter_map(((id, survey)) => {
+    sample = try survey.samples.first_where(each => (each.x, each.y) == (x, y))
+    "{id},{sample.date()},{sample.cover()},{try @holder(id)}\n"
+  })
+
+  "survey,date,cover,patch\n" + lines.join("")
+}
+
 // Returns what `--stats` should say. Of the tiles with a cell in the area, only those that have the
 // newest sample of such a cell are opened.
 pub fn Model.stats(self, area: Rectangle) -> Text {

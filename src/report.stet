@@ -1,6 +1,8 @@
 // The text that the commands print.
 import unicode
 import ./catalog { Catalog }
+import ./cell_history { Entry }
+import ./cover
 import ./patch { Patch }
 import ./scan { Scan }
 import ./store { Join }
@@ -31,6 +33,16 @@ pub fn survey_list(current: Catalog) -> Text {
     (submitted, area) = (kept.patch, kept.patch.bounds)
     corners = "{area.left},{area.top},{area.right},{area.bottom}"
     lines.add("{submitted.id},{dates(submitted)},{corners},{submitted.cell_count},{kept.holder}\n")
+  }
+
+  lines
+}
+
+pub fn history(entries: [Entry]) -> Text {
+  var lines = "survey,date,cover,patch\n"
+  for entry in entries {
+    stamp = entry.reading.stamp
+    lines.add("{stamp.survey},{stamp.date},{cover.text(entry.reading.cover)},{entry.holder}\n")
   }
 
   lines
