@@ -14,10 +14,12 @@ pub type Catalog {
   pub readonly patches: List<Patch> = [],
   // The originals in each listed join, however many joins deep they lie.
   pub readonly parts: Map<PatchId, List<Patch>> = Map(),
+  pub readonly withdrawn: List<Patch> = [],
 }
   // So a new patch's file never takes the name of one that's kept.
   claim every listed in @patches { listed.id < @next_id }
   claim every _, inside in @parts, part in inside { part.id < @next_id }
+  claim every survey in @withdrawn { survey.id < @next_id }
 
 pub Catalog is Bytes { is_saved = true }
 
@@ -55,6 +57,37 @@ pub fn Catalog.replace(edit self, members: [Patch], joined: Patch) {
   @patches.push(joined)
 }
 
+pub type Refusal = unknown(Int) | already_withdrawn(Int)
+
+pub Refusal is Shown {
+  fn text(self) -> Text {
+    match self {
+      :unknown(number) => "there's no survey {number}"
+      :already_withdrawn(number) => "survey {number} is already withdrawn"
+    }
+  }
+}
+
+// Returns the joined patches that this took apart, or fails with a Refusal.
+pub fn Catalog.withdraw(edit self, numbers: Set<Int>) -> List<PatchId> {
+  named = @standing().filter(kept => kept.patch.is_survey() and numbers.has(kept.patch.id))
+  if lowest_missing(numbers, named.map(kept => kept.patch)) is some(number) {
+    if @withdrawn.any(survey => survey.id == number) { fail Refusal.already_withdrawn(number) }
+    fail Refusal.unknown(number)
+  }
+
+  holders = Set.of(named.map(kept => kept.holder))
+  inside = @unlist(holders)
+  @withdrawn.append(inside.filter(original => numbers.has(original.id)))
+  @patches.append(inside.filter(original => not numbers.has(original.id)))
+  holders.keys().filter(id => not numbers.has(id))
+}
+
+fn lowest_missing(numbers: Set<Int>, found: [Patch]) -> Int? {
+  ids = Set<Int>.of(found.map(survey => survey.id))
+  numbers.keys().filter(number => not ids.has(number)).min()
+}
+
 // Takes these patches off the list, and returns the originals that they held.
 fn Catalog.unlist(edit self, ids: Set<PatchId>) -> List<Patch> {
   inside = @patches.filter(listed => ids.has(listed.id)).flat_map(listed => @originals_in(listed))
@@ -70,7 +103,8 @@ pub fn Catalog.originals_in(self, listed: Patch) -> List<Patch> {
 // `holder` is the listed patch that holds the original, which may be itself.
 pub data Original { patch: Patch, holder: PatchId }
 
-pub fn Catalog.originals(self) -> List<Original> {
+// Returns the originals that aren't withdrawn.
+pub fn Catalog.standing(self) -> List<Original> {
   @patches.flat_map(listed => {
     @originals_in(listed).map(inside => Original { patch: inside, holder: listed.id })
   })
@@ -78,7 +112,7 @@ pub fn Catalog.originals(self) -> List<Original> {
 
 // Returns the numbers of the files that the map needs.
 pub fn Catalog.kept_ids(self) -> Set<PatchId> {
-  Set.of(@patches.map(listed => listed.id) + @originals().map(kept => kept.patch.id))
+  Set.of((@patches + @standing().map(kept => kept.patch) + @withdrawn).map(kept => kept.id))
 }
 
 pub fn Catalog.keeps(self, id: PatchId) -> Bool { @kept_ids().has(id) }

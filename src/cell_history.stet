@@ -12,7 +12,7 @@ pub data Entry { reading: Reading, holder: PatchId }
 // itself.
 pub fn find(folder: Path, current: Catalog, cell: Cell) -> List<Entry> {
   var found = List<Entry>()
-  for kept in current.originals() {
+  for kept in current.standing() {
     var tiles = Scan(folder, [kept.patch], cell.area())
     shown = tiles.next() else continue
     reading = shown.reading(spot_of(cell.x, cell.y)) else panic("it's the only cell of the area")

@@ -27,8 +27,10 @@ type Command =
   | surveys(map: cli.File, Surveys)  // list the surveys as CSV, newest first
   | consolidate(map: cli.File, Consolidation)  // join the patches that are worth joining
   | join(map: cli.File, patches: PatchIds, Joining)  // join these patches, if the rules allow it
+  | withdraw(map: cli.File, surveys: SurveyNumbers)  // take these surveys off the map
 
 type PatchIds = List<PatchId> where it.size > 0
+type SurveyNumbers = List<Int> where it.size > 0
 
 const default_padding = 25
 const first_year = 1900
@@ -146,6 +148,10 @@ fn run(command: Command) {
     }
     :join(map, patches, options) =>
       join(map.path(), options, (edit pile) => pile.join(Set.of(patches)))
+    :withdraw(map, surveys) => {
+      taken_apart = store.withdraw(map.path(), Set.of(surveys))
+      io.write_stdout(report.withdrawal(Set.of(surveys), taken_apart))
+    }
   }
 }
 
@@ -158,8 +164,8 @@ fn submit<E>(folder: Path, date: time.Date, read_survey: fn(Area) -> Survey fail
   // A year that was mistyped as 0026 would put the survey under all the others.
   if date.year < first_year { fail BadRequest.early_date(date) }
 
-  // A patch can't be taken back, so a mistyped year would bury every real survey until then. No
-  // time zone is more than 14 hours ahead of UTC.
+  // A mistyped year would bury every real survey until someone noticed it. No time zone is more
+  // than 14 hours ahead of UTC.
   if date > time.date(Clock.now() + 14h) { fail BadRequest.future_date(date) }
 
   // The input is read with no lock held, so that a slow pipe holds up nobody else.

@@ -541,6 +541,135 @@ test "--at has to be a cell of the map" with scenarios {
   })
 }
 
+test "a survey that was joined can be found and withdrawn" with scenarios {
+  with_map_of(10, () => {
+    _ = output_of("submit-dense m - --at 0,0 --date 2026-04-02", "10 20.5\n30 40\n")
+    _ = output_of("submit-dense m - --at 1,0 --date 2026-06-15", "90 91\n92 0\n")
+    expect output_of("consolidate m")
+      == "joined 1, 2 into patch 3: 6 cells in 0,0 to 2,1, 0 empty\n"
+    expect output_of("surveys m --at 1,0").lines()
+      == [history_heading, "2,2026-06-15,90,3", "1,2026-04-02,20.5,3"]
+    expect output_of("withdraw m 2 2") == "withdrew survey 2\ntook apart patch 3\n"
+    expect output_of("read m --format csv").lines() == [
+      "x,y,cover,date",
+      "0,0,10,2026-04-02",
+      "1,0,20.5,2026-04-02",
+      "0,1,30,2026-04-02",
+      "1,1,40,2026-04-02",
+    ]
+    expect output_of("surveys m").lines()
+      == [survey_heading, "2,2026-06-15,1,0,2,1,4,withdrawn", "1,2026-04-02,0,0,1,1,4,1"]
+  })
+}
+
+// Patch 5 holds surveys 1, 2 and 4, of which 1 is buried and two joins deep. Patch 8 holds 6 and 7,
+// and survey 9 hasn't been joined.
+fn with_deep_joins(scene: fn()) {
+  with_map(() => {
+    dense("31,0", 1, "1 1\n")
+    dense("31,0", 2, "2 2\n")
+    _ = output_of("join m 1 2")
+    dense("33,0", 3, "4\n")
+    _ = output_of("join m 3 4")
+    scattered(4, "0,50,6\n")
+    scattered(5, "1,50,7\n")
+    _ = output_of("join m 6 7")
+    dense("90,90", 6, "9\n")
+    scene()
+  })
+}
+
+fn listed_ids() -> List<Int> {
+  output_of("patches m").lines()[1..].filter_map(row => words_of(row)[0].to_int()).sorted()
+}
+
+test "a withdrawal takes apart just the patches that hold its surveys" with scenarios {
+  (numbers, lines, listed) = each(
+    ("9", "withdrew survey 9\n", "[5, 8]"),
+    ("1", "withdrew survey 1\ntook apart patch 5\n", "[2, 4, 8, 9]"),
+    (
+      "7 4 6",
+      "withdrew survey 4\nwithdrew survey 6\nwithdrew survey 7\ntook apart patch 5\ntook apart patch 8\n",
+      "[1, 2, 9]",
+    ),
+  )
+
+  with_deep_joins(() => {
+    expect output_of("withdraw m {numbers}") == lines
+    expect "{listed_ids()}" == listed
+    expect patch_files() == Set.of([1, 2, 4, 6, 7, 9] + listed_ids()).keys().sorted()
+    expect output_of("submit-scattered m - --date 2020-06-01", "0,0,1").starts_with("patch 10:")
+  })
+}
+
+test "a withdrawal that's refused names the lowest wrong number, and changes nothing"
+    with scenarios {
+  (numbers, message) = each(
+    ("10 1 5", "there's no survey 5"),
+    ("10 9 1", "survey 9 is already withdrawn"),
+    ("9 3", "there's no survey 3"),
+    ("1 0", "there's no survey 0"),
+  )
+
+  with_deep_joins(() => {
+    _ = output_of("withdraw m 9")
+    before = back_up()
+    expect run_command("withdraw m {numbers}") == failure(1, message)
+    expect run_command("withdraw m").exit_code == 2
+    expect back_up() == before
+  })
+}
+
+type Harm = lost | emptied | last_tile_damaged
+
+// The patch has to have two tiles, each with one cell.
+fn harm(id: Int, how: Harm) {
+  path = "m/patches/{id.zero_pad(6)}.patch"
+  var contents = read_file_bytes(path) else panic("{path} is missing")
+  contents[patch.magic.size + 2] ^= 1
+  match how {
+    :lost => remove_file(path)
+    :emptied => write_file(path, "")
+    :last_tile_damaged => write_file(path, contents)
+  }
+}
+
+fn Harm.failure(self, id: Int) -> CommandResult {
+  name = "{id.zero_pad(6)}.patch"
+  if self is :lost {
+    return failure(3, "\"m/patches/{name}\": no such file or folder")
+  }
+
+  failure(3, "{name} is damaged")
+}
+
+test "a survey can be withdrawn though its file or its patch is damaged" with scenarios {
+  with_deep_joins(() => {
+    how = each(Harm.all)
+    for id in each<List<Int>>([2], [5], [2, 5]) { harm(id, how) }
+    expect output_of("withdraw m 2") == "withdrew survey 2\ntook apart patch 5\n"
+    expect output_of("join m 1 4")
+      == "joined 1, 4 into patch 10: 3 cells in 31,0 to 33,0, 0 empty\n"
+    expect words_of(output_of("read m --from 31,0 --to 33,0"))
+      == ["1@2020-06-01", "1@2020-06-01", "4@2020-06-03"]
+    expect output_of("surveys m --at 32,0").lines() == [history_heading, "1,2020-06-01,1,10"]
+  })
+}
+
+test "a patch isn't taken apart while a survey that would come back is damaged" with scenarios {
+  with_deep_joins(() => {
+    how = each(Harm.all)
+    for id in [2, 1] {
+      harm(id, how)
+      before = back_up()
+      expect run_command("withdraw m 4 9") == how.failure(id)
+      expect back_up() == before
+    }
+
+    _ = output_of("withdraw m 1 2 4")
+  })
+}
+
 data Corners { x: (Place, Place), y: (Place, Place) }
 
 const all_places = Corners { x: (:first, :seventh), y: (:first, :seventh) }
@@ -1018,10 +1147,9 @@ fn expect_no_leftovers() {
   before = shown_map()
   expect run_command("join m 1 1").exit_code == 1
   expect shown_map() == before
-  listed = output_of("patches m").lines()[2..].map(row => words_of(row)[0].pad_start(6, '0'))
-  surveys = output_of("surveys m").lines()[1..].map(row => row.cut(',').0.pad_start(6, '0'))
+  surveys = output_of("surveys m").lines().filter_map(row => row.cut(',').0.to_int())
   expect files_on_disk().filter(path => path.starts_with("m/patches/"))
-    == Set.of(listed + surveys).map(id => "m/patches/{id}.patch").sorted()
+    == Set.of(listed_ids() + surveys).map(id => "m/patches/{id.zero_pad(6)}.patch").sorted()
 }
 
 test "a backup of whatever a failed change left can't pass a later survey off as a leftover"
@@ -1162,6 +1290,24 @@ test "--at gives the value that the first version's join kept, even once that's 
     _ = output_of("join m 3 5 --max-padding 100")
     expect output_of("surveys m --at 32,0").lines()
       == [history_heading, "5,2020-06-04,5,6", "2,2020-06-03,99.99,6"]
+  })
+}
+
+test "the first version's join can't be taken apart, and comes back whole" with scenarios {
+  with_map(() => {
+    write_map(first_version)
+    before = output_of("read m --to 40,5")
+    _ = output_of("join m 3 4 --max-padding 100")
+    dense("32,0", 4, "5\n")
+    _ = output_of("join m 5 6 --max-padding 100")
+    for id in 1..=3 {
+      expect run_command("withdraw m {id}") == failure(1, "there's no survey {id}")
+    }
+
+    expect output_of("withdraw m 6") == "withdrew survey 6\ntook apart patch 7\n"
+    expect output_of("withdraw m 4") == "withdrew survey 4\n"
+    expect listed_ids() == [3]
+    expect output_of("read m --to 40,5") == before
   })
 }
 

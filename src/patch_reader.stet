@@ -86,6 +86,13 @@ pub fn Reader.open_tile(edit self, source: Patch, listed: ListedTile) -> Covers 
   patch.decode_tile(encoded, slots, cells) else fail damaged(source.id)
 }
 
+// Opens every tile of a patch, so it fails if any part of the file is damaged.
+pub fn Reader.verify(edit self, source: Patch) {
+  for band in @bands(source) {
+    for listed in @list_tiles(source, band) { _ = @open_tile(source, listed) }
+  }
+}
+
 fn Reader.read_block(edit self, id: PatchId, block: Block) -> List<u8> {
   if not @files.has(id) { @open_file(id) }
   file = @files.get(id) else panic("the file was just opened")

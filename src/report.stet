@@ -3,6 +3,7 @@ import unicode
 import ./catalog { Catalog }
 import ./cell_history { Entry }
 import ./cover
+import ./layers { PatchId }
 import ./patch { Patch }
 import ./scan { Scan }
 import ./store { Join }
@@ -27,12 +28,14 @@ pub fn patch_list(current: Catalog) -> Text {
 }
 
 pub fn survey_list(current: Catalog) -> Text {
-  surveys = current.originals().filter(kept => kept.patch.is_survey())
+  standing = current.standing().filter(kept => kept.patch.is_survey())
+  surveys = standing.map(kept => (kept.patch, "{kept.holder}"))
+    + current.withdrawn.map(survey => (survey, "withdrawn"))
   var lines = "survey,date,left,top,right,bottom,cells,patch\n"
-  for kept in reverse surveys.sorted_by(each => each.patch.newest) {
-    (submitted, area) = (kept.patch, kept.patch.bounds)
+  for (survey, place) in reverse surveys.sorted_by(((each, _)) => each.newest) {
+    area = survey.bounds
     corners = "{area.left},{area.top},{area.right},{area.bottom}"
-    lines.add("{submitted.id},{dates(submitted)},{corners},{submitted.cell_count},{kept.holder}\n")
+    lines.add("{survey.id},{dates(survey)},{corners},{survey.cell_count},{place}\n")
   }
 
   lines
@@ -68,6 +71,15 @@ fn join_line(join: Join) -> Text {
 
   cells = joined.cell_count.with_noun("cell", "cells")
   "{action}: {cells} in {joined.bounds}, {joined.empty_count().with_commas()} empty\n"
+}
+
+pub fn withdrawal(surveys: Set<Int>, taken_apart: [PatchId]) -> Text {
+  numbered_lines("withdrew survey", surveys.keys())
+    + numbered_lines("took apart patch", taken_apart)
+}
+
+fn numbered_lines(words: Str, numbers: [Int]) -> Text {
+  numbers.sorted().map(number => "{words} {number}\n").join("")
 }
 
 pub fn read_stats(finished: Scan) -> Text {

@@ -177,6 +177,24 @@ fn plan<E>(
   stored.joins()
 }
 
+// Withdraws all of these surveys or none. Returns the joined patches that were taken apart.
+pub fn withdraw(folder: Path, numbers: Set<Int>) -> List<PatchId> {
+  relist(folder, (edit current) => current.withdraw(numbers))
+}
+
+// Makes a change that may put patches back on the list. Those are read in full first, since the
+// joined patch that they replace may have the only good copy of their values.
+fn relist<T: Owned, E>(folder: Path, work: fn(edit Catalog) -> T fails E) -> T {
+  change(folder, (edit current) => {
+    earlier = Set.of(current.patches)
+    outcome = work(edit current)
+    returning = current.patches.filter(listed => not earlier.has(listed))
+    var reader = Reader(patches_folder(folder))
+    for listed in returning.sorted_by(each => each.id) { reader.verify(listed) }
+    outcome
+  })
+}
+
 // Every change goes through here. `work` writes any new patches, and lists them in the catalog.
 fn change<T: Owned, E>(folder: Path, work: fn(edit Catalog) -> T fails E) -> T {
   // A patch's file is only removed once a catalog has been saved that gave out its number, and no
