@@ -57,13 +57,14 @@ pub fn Catalog.replace(edit self, members: [Patch], joined: Patch) {
   @patches.push(joined)
 }
 
-pub type Refusal = unknown(Int) | already_withdrawn(Int)
+pub type Refusal = unknown(Int) | already_withdrawn(Int) | not_withdrawn(Int)
 
 pub Refusal is Shown {
   fn text(self) -> Text {
     match self {
       :unknown(number) => "there's no survey {number}"
       :already_withdrawn(number) => "survey {number} is already withdrawn"
+      :not_withdrawn(number) => "survey {number} isn't withdrawn"
     }
   }
 }
@@ -72,8 +73,7 @@ pub Refusal is Shown {
 pub fn Catalog.withdraw(edit self, numbers: Set<Int>) -> List<PatchId> {
   named = @standing().filter(kept => kept.patch.is_survey() and numbers.has(kept.patch.id))
   if lowest_missing(numbers, named.map(kept => kept.patch)) is some(number) {
-    if @withdrawn.any(survey => survey.id == number) { fail Refusal.already_withdrawn(number) }
-    fail Refusal.unknown(number)
+    fail @refusal(number)
   }
 
   holders = Set.of(named.map(kept => kept.holder))
@@ -81,6 +81,22 @@ pub fn Catalog.withdraw(edit self, numbers: Set<Int>) -> List<PatchId> {
   @withdrawn.append(inside.filter(original => numbers.has(original.id)))
   @patches.append(inside.filter(original => not numbers.has(original.id)))
   holders.keys().filter(id => not numbers.has(id))
+}
+
+// Lists each of these surveys as its own patch again, or fails with a Refusal.
+pub fn Catalog.reinstate(edit self, numbers: Set<Int>) {
+  named = @withdrawn.filter(survey => numbers.has(survey.id))
+  if lowest_missing(numbers, named) is some(number) { fail @refusal(number) }
+
+  @withdrawn.retain(survey => not numbers.has(survey.id))
+  @patches.append(named)
+}
+
+// Says why a number can't be changed as asked: it's no survey's, or that survey already is so.
+fn Catalog.refusal(self, number: Int) -> Refusal {
+  if @withdrawn.any(survey => survey.id == number) { return :already_withdrawn(number) }
+  is_standing = @standing().any(kept => kept.patch.is_survey() and kept.patch.id == number)
+  if is_standing { :not_withdrawn(number) } else { :unknown(number) }
 }
 
 fn lowest_missing(numbers: Set<Int>, found: [Patch]) -> Int? {

@@ -28,6 +28,7 @@ type Command =
   | consolidate(map: cli.File, Consolidation)  // join the patches that are worth joining
   | join(map: cli.File, patches: PatchIds, Joining)  // join these patches, if the rules allow it
   | withdraw(map: cli.File, surveys: SurveyNumbers)  // take these surveys off the map
+  | reinstate(map: cli.File, surveys: SurveyNumbers)  // put withdrawn surveys back
 
 type PatchIds = List<PatchId> where it.size > 0
 type SurveyNumbers = List<Int> where it.size > 0
@@ -151,6 +152,10 @@ fn run(command: Command) {
     :withdraw(map, surveys) => {
       taken_apart = store.withdraw(map.path(), Set.of(surveys))
       io.write_stdout(report.withdrawal(Set.of(surveys), taken_apart))
+    }
+    :reinstate(map, surveys) => {
+      store.reinstate(map.path(), Set.of(surveys))
+      io.write_stdout(report.reinstatement(Set.of(surveys)))
     }
   }
 }

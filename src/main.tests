@@ -670,6 +670,38 @@ test "a patch isn't taken apart while a survey that would come back is damaged" 
   })
 }
 
+test "a reinstated survey has its old place, whatever was submitted and joined since"
+    with scenarios {
+  with_map(() => {
+    dense("0,0", 1, "1 1 1\n")
+    dense("1,0", 1, "2 2\n")
+    dense("3,0", 2, "3\n")
+    _ = output_of("withdraw m 2 3")
+    dense("2,0", 1, "4\n")
+    expect output_of("consolidate m")
+      == "joined 1, 4 into patch 5: 3 cells in 0,0 to 2,0, 0 empty\n"
+    expect output_of("reinstate m 3 2 3") == "reinstated survey 2\nreinstated survey 3\n"
+    expect words_of(output_of("read m --to 3,0"))
+      == ["1@2020-06-01", "2@2020-06-01", "4@2020-06-01", "3@2020-06-02"]
+    expect listed_ids() == [2, 3, 5]
+    expect output_of("consolidate m").contains("into patch 6")
+  })
+}
+
+test "a reinstatement that's refused or meets damage changes nothing" with scenarios {
+  with_deep_joins(() => {
+    _ = output_of("withdraw m 2 9")
+    how = each(Harm.all)
+    harm(2, how)
+    before = back_up()
+    expect run_command("reinstate m 9 8 6") == failure(1, "survey 6 isn't withdrawn")
+    expect run_command("reinstate m 10 8 2") == failure(1, "there's no survey 8")
+    expect run_command("reinstate m").exit_code == 2
+    expect run_command("reinstate m 9 2") == how.failure(2)
+    expect back_up() == before
+  })
+}
+
 data Corners { x: (Place, Place), y: (Place, Place) }
 
 const all_places = Corners { x: (:first, :seventh), y: (:first, :seventh) }

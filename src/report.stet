@@ -78,6 +78,10 @@ pub fn withdrawal(surveys: Set<Int>, taken_apart: [PatchId]) -> Text {
     + numbered_lines("took apart patch", taken_apart)
 }
 
+pub fn reinstatement(surveys: Set<Int>) -> Text {
+  numbered_lines("reinstated survey", surveys.keys())
+}
+
 fn numbered_lines(words: Str, numbers: [Int]) -> Text {
   numbers.sorted().map(number => "{words} {number}\n").join("")
 }

@@ -182,6 +182,10 @@ pub fn withdraw(folder: Path, numbers: Set<Int>) -> List<PatchId> {
   relist(folder, (edit current) => current.withdraw(numbers))
 }
 
+pub fn reinstate(folder: Path, numbers: Set<Int>) {
+  relist(folder, (edit current) => current.reinstate(numbers))
+}
+
 // Makes a change that may put patches back on the list. Those are read in full first, since the
 // joined patch that they replace may have the only good copy of their values.
 fn relist<T: Owned, E>(folder: Path, work: fn(edit Catalog) -> T fails E) -> T {
