@@ -15,6 +15,8 @@ pub type Catalog {
   // The originals in each listed join, however many joins deep they lie.
   pub readonly parts: Map<PatchId, List<Patch>> = Map(),
   pub readonly withdrawn: List<Patch> = [],
+  // Counts the withdrawals and reinstatements, which `next_id` doesn't.
+  pub readonly revision: Size = 0,
 }
   // So a new patch's file never takes the name of one that's kept.
   claim every listed in @patches { listed.id < @next_id }
@@ -80,6 +82,7 @@ pub fn Catalog.withdraw(edit self, numbers: Set<Int>) -> List<PatchId> {
   inside = @unlist(holders)
   @withdrawn.append(inside.filter(original => numbers.has(original.id)))
   @patches.append(inside.filter(original => not numbers.has(original.id)))
+  @revision += 1
   holders.keys().filter(id => not numbers.has(id))
 }
 
@@ -90,6 +93,7 @@ pub fn Catalog.reinstate(edit self, numbers: Set<Int>) {
 
   @withdrawn.retain(survey => not numbers.has(survey.id))
   @patches.append(named)
+  @revision += 1
 }
 
 // Says why a number can't be changed as asked: it's no survey's, or that survey already is so.

@@ -35,7 +35,7 @@ test "a map starts empty, and isn't started twice" with scenarios {
 
 test "a new map isn't started over the patches of a lost catalog" with scenarios {
   with_map(() => {
-    write_file("lost/patches/000001.{each("patch", "draft")}", "a survey")
+    write_file("lost/patches/000001.{each("patch", "draft", "revision")}", "a survey")
     expect run_command("init lost --width 5 --height 5")
       == failure(1, "that folder already holds a map")
   })
@@ -1086,8 +1086,8 @@ fn restore(backup: Backup, how: Restore) {
   }
 }
 
-fn older_than(id: Int) -> CommandResult {
-  failure(3, "the catalog is older than the patches, starting with {id.zero_pad(6)}.patch")
+fn older_than(id: Int, ending: Str = "patch") -> CommandResult {
+  failure(3, "the catalog is older than the patches, starting with {id.zero_pad(6)}.{ending}")
 }
 
 test "an older catalog is reported, and the later surveys outlast it" with scenarios {
@@ -1104,10 +1104,47 @@ test "an older catalog is reported, and the later surveys outlast it" with scena
   })
 }
 
+test "a catalog from before a withdrawal or a reinstatement is reported, and can be kept or undone"
+    with scenarios {
+  with_busy_map(() => {
+    _ = output_of("withdraw m 4")
+    (older, older_map) = (back_up(), shown_map())
+    commands =
+      each<List<Text>>(["withdraw m 1"], ["reinstate m 4"], ["withdraw m 2", "reinstate m 2"])
+    for command in commands { _ = output_of(command) }
+    (newer, newer_map) = (back_up(), shown_map())
+
+    restore(older, each(Restore.all))
+    restored = back_up()
+    for command in uses_of_the_map { expect run_command(command) == older_than(2, "revision") }
+    expect back_up() == restored
+    restore(newer, :catalog_alone)
+    expect shown_map() == newer_map
+
+    restore(older, :whole_folder)
+    for later in 2..=1 + commands.size { remove_file("m/patches/{later.zero_pad(6)}.revision") }
+    expect shown_map() == older_map
+    _ = output_of("reinstate m 4")
+  })
+}
+
+test "a withdrawal that stopped before its mark is sealed by the next change" with scenarios {
+  with_busy_map(() => {
+    older = back_up()
+    _ = output_of("withdraw m 4")
+    remove_file("m/patches/000001.revision")
+    expect run_command("withdraw m 4") == failure(1, "survey 4 is already withdrawn")
+    restore(older, :catalog_alone)
+    expect run_command("read m") == older_than(1, "revision")
+  })
+}
+
 const uses_of_the_map: List<Text> = Action.all.map(action => "{action.arguments}") + [
   "patches m",
   "surveys m",
   "surveys m --at 31,0",
+  "withdraw m 1",
+  "reinstate m 4",
   "join m 1 9",
   "join m 3 5 --dry-run",
   "consolidate m --dry-run",

@@ -3,7 +3,8 @@
 // A change writes its new patches as drafts, and takes effect all at once, when the catalog is
 // replaced. Only then are the drafts sealed, by giving them patches' names. So all that a crash can
 // leave unlisted is a draft, and a sealed patch that's later than the catalog shows that an older
-// catalog has been put back.
+// catalog has been put back. A withdrawal or a reinstatement writes no patch, so it's sealed by an
+// empty file, a mark, that's named for the catalog's revision.
 //
 // Changes take turns by a lock on the map's folder. Reads don't wait for them. They share a lock on
 // `patches`, which only puts off the removal of files that they may still need.
@@ -17,7 +18,7 @@ import ./join_check
 import ./joining
 import ./layers { PatchId, Stamp }
 import ./patch { Patch }
-import ./patch_reader { Damaged, Reader }
+import ./patch_reader { Damaged, Reader, id_in_file_name }
 import ./patch_writer
 import ./pile { PaddingLimit, Pile }
 import ./survey { Survey }
@@ -31,11 +32,11 @@ pub FolderError is Shown {
   fn text(self) -> Text { @message }
 }
 
-pub data OlderCatalog { first_later: PatchId }
+pub data OlderCatalog { first_later: Text }
 
 pub OlderCatalog is Shown {
   fn text(self) -> Text {
-    "the catalog is older than the patches, starting with {patch_reader.file_name(@first_later)}"
+    "the catalog is older than the patches, starting with {@first_later}"
   }
 }
 
@@ -51,8 +52,7 @@ pub fn create(folder: Path, width: Extent, height: Extent) {
 // A map that has lost its catalog still counts, or a new one would have its patches swept away.
 fn holds_map(folder: Path) -> Bool {
   io.exists("{folder}/catalog")
-    or (io.exists(patches_folder(folder))
-      and not (sealed_ids(folder) + draft_ids(folder)).is_empty())
+    or (io.exists(patches_folder(folder)) and list_files(folder) != Files {})
 }
 
 // Passes on the catalog as it is now. Its patches stay readable until `look` returns.
@@ -229,13 +229,21 @@ fn change<T: Owned, E>(folder: Path, work: fn(edit Catalog) -> T fails E) -> T {
   // stops, it leaves no patch that's later than the catalog.
   claim before seal(_, id) { last save_catalog(_, saved) returned _ and saved.keeps(id) }
 
+  // The same goes for a mark.
+  claim before mark(_, revision) {
+    last save_catalog(_, saved) returned _ and saved.revision == revision
+  }
+
   if not holds_map(folder) { fail FolderError.no_map }
   _turn = io.lock("{folder}/")
   var current = load_catalog(folder)
 
   // What earlier changes left behind goes first, since this one may need the room.
   discard_unfinished(folder, current)
-  if not (unused_ids(folder, current) + draft_ids(folder)).is_empty() { commit(folder, current) }
+  left = list_files(folder)
+  if not (unused_ids(left, current) + left.drafts).is_empty() or lacks_mark(left, current) {
+    commit(folder, current)
+  }
 
   {
     outcome = work(edit current)
@@ -253,7 +261,7 @@ fn change<T: Owned, E>(folder: Path, work: fn(edit Catalog) -> T fails E) -> T {
 fn discard_unfinished(folder: Path, stored: Catalog) {
   {
     _ = file_changes.remove_temps(patches_folder(folder))
-    for id in draft_ids(folder) {
+    for id in list_files(folder).drafts {
       if not awaits_seal(folder, stored, id) { remove_draft(folder, id) }
     }
   } catch e {
@@ -263,6 +271,10 @@ fn discard_unfinished(folder: Path, stored: Catalog) {
 
 fn awaits_seal(folder: Path, current: Catalog, draft: PatchId) -> Bool {
   current.keeps(draft) and not is_sealed(folder, draft)
+}
+
+fn lacks_mark(found: Files, current: Catalog) -> Bool {
+  current.revision > 0 and not found.marks.any(revision => revision == current.revision)
 }
 
 fn is_sealed(folder: Path, id: PatchId) -> Bool { io.exists(patch_path(folder, id)) }
@@ -285,11 +297,13 @@ fn commit(folder: Path, current: Catalog) {
 
   save_catalog(folder, current)
 
-  // Until it's sealed for good, a patch isn't safe from an older catalog, so this has to succeed.
-  for id in draft_ids(folder) {
+  // Until it's sealed for good, a change isn't safe from an older catalog, so this has to succeed.
+  found = list_files(folder)
+  for id in found.drafts {
     if awaits_seal(folder, current, id) { seal(folder, id) }
   }
 
+  if lacks_mark(found, current) { mark(folder, current.revision) }
   io.sync(patches_folder(folder))
 
   // The catalog has been saved, so this mustn't be reported as failed.
@@ -298,7 +312,7 @@ fn commit(folder: Path, current: Catalog) {
 
 // Removes the joins that are no longer used. If a read is under way, they wait for the next change.
 fn sweep(folder: Path, current: Catalog) {
-  unused = unused_ids(folder, current)
+  unused = unused_ids(list_files(folder), current)
   if unused.is_empty() { return }
 
   // A catalog that doesn't match its own patches can't be trusted on which others were joined.
@@ -317,6 +331,12 @@ fn seal(folder: Path, id: PatchId) {
   io.rename_new(draft_path(folder, id), patch_path(folder, id), durable: false)
 }
 
+fn mark(folder: Path, revision: Int) {
+  io.save("{patches_folder(folder)}/{mark_name(revision)}", "")
+}
+
+fn mark_name(revision: Int) -> Text { "{revision.zero_pad(6)}.revision" }
+
 fn remove_draft(folder: Path, id: PatchId) { io.remove(draft_path(folder, id), durable: false) }
 fn remove_patch(folder: Path, id: PatchId) { io.remove(patch_path(folder, id), durable: false) }
 
@@ -326,35 +346,43 @@ fn draft_path(folder: Path, id: PatchId) -> Path {
   patch_reader.draft_path(patches_folder(folder), id)
 }
 
-fn sealed_ids(folder: Path) -> List<PatchId> { stored_ids(folder, ".patch") }
-fn draft_ids(folder: Path) -> List<PatchId> { stored_ids(folder, ".draft") }
+// The numbers of each kind of file in the folder `patches`.
+data Files { sealed: List<PatchId> = [], drafts: List<PatchId> = [], marks: List<Int> = [] }
 
-fn stored_ids(folder: Path, ending: Str) -> List<PatchId> {
-  io.list_names(patches_folder(folder))
-    .filter_map(name => patch_reader.id_in_file_name(name, ending))
+fn list_files(folder: Path) -> Files {
+  names = io.list_names(patches_folder(folder))
+  Files {
+    sealed: names.filter_map(name => id_in_file_name(name, ".patch")),
+    drafts: names.filter_map(name => id_in_file_name(name, ".draft")),
+    marks: names.filter_map(name => id_in_file_name(name, ".revision")),
+  }
 }
 
 // Returns the patches that the catalog has let go of, and that still have their files.
-fn unused_ids(folder: Path, current: Catalog) -> List<PatchId> {
-  claim if succeeds {
-    every id in result { id < current.next_id and not current.keeps(id) }
-  }
+fn unused_ids(found: Files, current: Catalog) -> List<PatchId> {
+  claim every id in result { id < current.next_id and not current.keeps(id) }
 
   kept = current.kept_ids()
-  sealed_ids(folder).filter(id => id < current.next_id and not kept.has(id))
+  found.sealed.filter(id => id < current.next_id and not kept.has(id))
 }
 
 fn load_catalog(folder: Path) -> Catalog {
-  // No command gets a catalog that's older than a patch in the folder.
+  // No command gets a catalog that's older than a patch or a mark in the folder.
   claim if succeeds {
-    last sealed_ids(_) returned found and every id in found { id < result.next_id }
+    last list_files(_) returned found
+      and every id in found.sealed { id < result.next_id }
+      and every revision in found.marks { revision <= result.revision }
   }
 
   // The folder is listed first, or a change that ended in between would make the catalog look old.
-  sealed = sealed_ids(folder)
+  found = list_files(folder)
   stored = catalog.decode(io.read("{folder}/catalog")) else fail Damaged { file: "the catalog" }
-  if sealed.filter(id => id >= stored.next_id).min() is some(first_later) {
-    fail OlderCatalog { first_later }
+  if found.sealed.filter(id => id >= stored.next_id).min() is some(id) {
+    fail OlderCatalog { first_later: patch_reader.file_name(id) }
+  }
+
+  if found.marks.filter(revision => revision > stored.revision).min() is some(revision) {
+    fail OlderCatalog { first_later: mark_name(revision) }
   }
 
   stored
