@@ -731,6 +731,8 @@ type Step =
   | scattered(Day, (Place, Place), more: List<(Place, Place)>)
   | join(first: u8, second: u8, more: List<u8>, PaddingLimit)
   | consolidate(PaddingLimit, ReadCost)
+  | withdraw(first: u8, more: List<u8>)
+  | reinstate(first: u8, more: List<u8>)
   | move_to(Region)
 
 // The real map in the folder m, its model, and the region where the crews are working.
@@ -780,7 +782,7 @@ fn Trial.join(edit self, picks: [u8], limit: PaddingLimit) {
   var joined = copy @model
   line = joined.join(members)
   objections = joined.objections(@model.next_id, limit)
-  outcome = run_command("join m {members.map(id => "{id}").join(" ")} --max-padding {limit}")
+  outcome = run_command("join m {spaced(members)} --max-padding {limit}")
   if objections.is_empty() {
     expect outcome == CommandResult { stdout: "{line}\n" }
     @model = joined
@@ -802,6 +804,31 @@ fn Trial.consolidate(edit self, limit: PaddingLimit, read_cost: ReadCost) {
   for id in first_id..@model.next_id { expect @model.objections(id, limit) == [] }
 
   expect output_of(command) == "no patches are worth joining\n"
+}
+
+// Each pick chooses one of the candidates, so two may choose the same.
+fn pick_from(candidates: [Int], picks: [u8]) -> List<Int> {
+  if candidates.is_empty() {
+    []
+  } else {
+    picks.map(pick => candidates[Int(pick) % candidates.size])
+  }
+}
+
+fn spaced(ids: [Int]) -> Text { ids.map(id => "{id}").join(" ") }
+
+fn Trial.withdraw(edit self, picks: [u8]) {
+  ids = pick_from(@model.standing(), picks)
+  if not ids.is_empty() {
+    expect output_of("withdraw m {spaced(ids)}") == @model.withdraw(ids)
+  }
+}
+
+fn Trial.reinstate(edit self, picks: [u8]) {
+  ids = pick_from(@model.withdrawn.keys(), picks)
+  if not ids.is_empty() {
+    expect output_of("reinstate m {spaced(ids)}") == @model.reinstate(ids)
+  }
 }
 
 // Reads an area, and checks which tiles that took.
@@ -832,6 +859,7 @@ fn Trial.expect_same_everywhere(self) {
   rows = output_of("patches m").lines().map(line => words_of(line).join(" "))
   expect rows[min(2, rows.size)..] == @model.listing()
   expect output_of("surveys m") == @model.survey_list()
+  expect patch_files() == Set.of(@model.surveys.keys() + @model.patches.keys()).keys().sorted()
 }
 
 fn words_of(line: Str) -> List<Text> { line.words().map(word => "{word}") }
@@ -846,6 +874,8 @@ fn compare_with_model(start: Region, steps: [(Step, Corners)]) {
         :scattered(day, place, more) => trial.submit_scattered(day, more + [place])
         :join(first, second, more, limit) => trial.join([first, second] + more, limit)
         :consolidate(limit, read_cost) => trial.consolidate(limit, read_cost)
+        :withdraw(first, more) => trial.withdraw([first] + more)
+        :reinstate(first, more) => trial.reinstate([first] + more)
         :move_to(region) => trial.region = region
       }
 
@@ -856,12 +886,34 @@ fn compare_with_model(start: Region, steps: [(Step, Corners)]) {
   })
 }
 
-test "the map matches a plain model, whatever is submitted and joined" (
+test "the map matches a plain model, whatever is submitted, joined and withdrawn" (
   start: Region,
   steps: List<(Step, Corners)>,
 ) with scenarios {
   set_time_limit(120s)
   compare_with_model(start, steps)
+}
+
+// Few generated histories get as far as a join of a join, so these start with one.
+test "the model agrees on whatever follows a join of a join" (
+  days: [Day; 4],
+  first: u8,
+  later: List<Step>,
+) with scenarios {
+  set_time_limit(120s)
+  view = Corners { x: (:third, :fifth), y: (:third, :fourth) }
+  steps: List<Step> = [
+    :dense(days[0], view, :speckled),
+    :scattered(days[1], (:third, :third), [(:sixth, :fourth)]),
+    :join(0, 0, [], 100),
+    :dense(days[2], Corners { x: (:second, :fourth), y: (:third, :third) }, :nowhere),
+    :scattered(days[3], (:third, :third), []),
+    :join(0, 0, [0], 100),
+    :withdraw(first, []),
+    :consolidate(100, 1024),
+  ]
+
+  compare_with_model(:near, (steps + later).map(step => (step, view)))
 }
 
 test "the model agrees on each kind of dots, before and after a join of three" with scenarios {

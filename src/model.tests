@@ -61,6 +61,7 @@ fn Patch.empty_count(self) -> Int { @slot_count() - @cell_count() }
 pub data Model {
   surveys: Map<Int, Patch> = Map(),
   patches: Map<Int, Patch> = Map(),
+  withdrawn: Set<Int> = Set(),
   next_id: Int = 1,
 }
 
@@ -78,7 +79,10 @@ fn newest_by_cell(samples: [Sample]) -> Map<(Int, Int), Sample> {
   newest
 }
 
-fn Model.samples(self) -> List<Sample> { @patches.values().flat_map(patch => patch.samples) }
+// The map is as if the withdrawn surveys had never been submitted, whatever the patches are.
+fn Model.samples(self) -> List<Sample> { @standing().flat_map(id => @surveys[id].samples) }
+
+pub fn Model.standing(self) -> List<Int> { @surveys.keys().filter(id => not @withdrawn.has(id)) }
 
 pub fn Model.submit(edit self, survey: Patch) {
   @surveys[@next_id] = survey
@@ -140,7 +144,7 @@ fn Model.newest_surveys_first(self) -> List<(Int, Patch)> {
 pub fn Model.survey_list(self) -> Text {
   lines = @newest_surveys_first().map(((id, survey)) => {
     corners = survey.bounds.words().replace(" to ", ",")
-    holder = @holder(id) else panic("every survey is in a patch")
+    holder = @holder(id).map(patch => "{patch}") else "withdrawn"
     "{id},{survey.samples[0].date()},{corners},{survey.samples.size},{holder}\n"
   })
 
@@ -191,6 +195,31 @@ pub fn Model.join(edit self, ids: [Int]) -> Text {
   cells = "{joined.cell_count().with_noun("cell")} in {joined.bounds.words()}"
   @add(joined)
   "joined {names} into patch {@next_id - 1}: {cells}, {joined.empty_count().with_commas()} empty"
+}
+
+// Returns what the withdrawal should print.
+pub fn Model.withdraw(edit self, ids: [Int]) -> Text {
+  named = Set.of(ids).keys().sorted()
+  holders = Set.of(named.filter_map(id => @holder(id))).keys().sorted()
+  @withdrawn.extend(named)
+  for id in @standing() {
+    if @holder(id) is some(holder) and holders.has(holder) { @patches[id] = @surveys[id] }
+  }
+
+  @patches.retain((id, _) => not holders.has(id))
+  named.map(id => "withdrew survey {id}\n").join("")
+    + holders.filter(id => not @surveys.has(id)).map(id => "took apart patch {id}\n").join("")
+}
+
+// Returns what the reinstatement should print.
+pub fn Model.reinstate(edit self, ids: [Int]) -> Text {
+  named = Set.of(ids).keys().sorted()
+  for id in named {
+    _ = @withdrawn.swap_remove(id)
+    @patches[id] = @surveys[id]
+  }
+
+  named.map(id => "reinstated survey {id}\n").join("")
 }
 
 // Returns each reason that could be given for refusing the join that made this patch.
