@@ -414,7 +414,11 @@ test "however often surveys are joined, one copy of each is kept beside the list
   })
 }
 
-fn patch_files() -> List<Int> { sealed_ids(back_up()) }
+fn patch_files() -> List<Int> { ids_in(files_on_disk(), "patch") }
+
+fn ids_in(paths: [Text], ending: Str) -> List<Int> {
+  paths.filter_map(path => path.trim_prefix("m/patches/").trim_suffix(".{ending}").to_int())
+}
 
 test "a dry run leaves the map's files as they were" with scenarios {
   with_busy_map(() => {
@@ -980,22 +984,31 @@ table Action       | arguments: Str {
   submit_scattered | "submit-scattered m cells --date 2020-06-11"
   consolidate      | "consolidate m"
   join             | "join m 3 5"
+  withdraw         | "withdraw m 1 4"
+  reinstate        | "reinstate m 4"
   read             | "read m --format csv"
+}
+
+// Gives the action something to do on the busy map.
+fn Action.prepare(self) {
+  if self is :reinstate { _ = output_of("withdraw m 4") }
 }
 
 test "whichever part of a map is lost, no command says that there's no map" with scenarios {
   with_busy_map(() => {
+    action = each(Action.all)
+    action.prepare()
     lost = each("m/catalog", "m/patches/000003.patch", "m/patches")
     for path in files_on_disk() {
       if not path.starts_with("m/") or path.starts_with(lost) { continue }
       write_file("n/{path}", read_file_bytes(path) else panic("it was just listed"))
     }
 
-    action = each(Action.all)
     outcome = run_command(action.arguments.replace(" m", " n/m"))
 
-    // A submission opens no other patch.
-    is_unaffected = lost.ends_with(".patch") and action is :submit_dense | :submit_scattered
+    // A submission opens no other patch, and the last two only open those that come back.
+    is_unaffected = lost.ends_with(".patch")
+      and action is :submit_dense | :submit_scattered | :withdraw | :reinstate
     expect outcome.exit_code == if is_unaffected { 0 } else { 3 }
     expect run_command("init n/m --width 5 --height 5").exit_code == 1
   })
@@ -1006,7 +1019,10 @@ const state: List<Text> = ["read m --format csv", "patches m", "surveys m"]
 test "two commands at once act as if one ran after the other" (first: Action, second: Action)
     with scenarios {
   set_time_limit(120s)
-  with_busy_map(() => check_concurrent(first.arguments, second.arguments, reads: state))
+  with_busy_map(() => {
+    for action in Set.of([first, second]) { action.prepare() }
+    check_concurrent(first.arguments, second.arguments, reads: state)
+  })
 }
 
 test "whatever fails, a survey is added whole or not at all" with scenarios {
@@ -1019,6 +1035,15 @@ test "whatever fails, a consolidation is made whole or not at all" with scenario
   with_busy_map(() => {
     dense("91,90", 13, "9\n")  // Now there are two groups.
     check_all_or_nothing("consolidate m", reads: state)
+  })
+}
+
+test "whatever fails, all the named surveys are withdrawn or reinstated, or none" with scenarios {
+  set_time_limit(120s)
+  with_busy_map(() => {
+    command = each("withdraw m 1 4", "reinstate m 1 4")
+    if command.starts_with("reinstate") { _ = output_of("withdraw m 1 4") }
+    check_all_or_nothing(command, reads: state + ["surveys m --at 32,0"])
   })
 }
 
@@ -1195,18 +1220,12 @@ const uses_of_the_map: List<Text> = Action.all.map(action => "{action.arguments}
   "patches m",
   "surveys m",
   "surveys m --at 31,0",
-  "withdraw m 1",
-  "reinstate m 4",
   "join m 1 9",
   "join m 3 5 --dry-run",
   "consolidate m --dry-run",
 ]
 
 fn shown_map() -> List<Text> { state.map(command => output_of(command)) }
-
-fn sealed_ids(files: Backup) -> List<Int> {
-  files.keys().filter_map(path => path.trim_prefix("m/patches/").trim_suffix(".patch").to_int())
-}
 
 type History = List<Action> where it.size <= 5
 
@@ -1224,9 +1243,13 @@ test "whenever a backup was made, restoring it loses nothing and can be undone o
 
     restore(older, how)
     restored = back_up()
-    later_ids = sealed_ids(newer).filter(id => not sealed_ids(older).has(id))
-    if later_ids.min() is some(first) {
-      for command in uses_of_the_map { expect run_command(command) == older_than(first) }
+    added = newer.keys().filter(path => not older.has(path))
+    later_files = ["patch", "revision"].flat_map(ending => {
+      ids_in(added, ending).map(id => (id, "{ending}"))
+    })
+
+    if later_files.first() is some((id, ending)) {
+      for command in uses_of_the_map { expect run_command(command) == older_than(id, ending) }
     }
 
     expect back_up() == restored
@@ -1234,7 +1257,7 @@ test "whenever a backup was made, restoring it loses nothing and can be undone o
     expect shown_map() == newer_map
 
     restore(older, :whole_folder)
-    for id in later_ids { remove_file("m/patches/{id.zero_pad(6)}.patch") }
+    for (id, ending) in later_files { remove_file("m/patches/{id.zero_pad(6)}.{ending}") }
     expect shown_map() == older_map
     scattered(20, "0,0,1\n")
   })
@@ -1264,13 +1287,15 @@ test "a catalog that was abandoned doesn't destroy a survey that was accepted si
 
 // Makes a change that writes nothing, and expects only the surveys and the listed patches to be
 // left.
-fn expect_no_leftovers() {
+fn expect_no_leftovers(revisions: Int = 0) {
   before = shown_map()
   expect run_command("join m 1 1").exit_code == 1
   expect shown_map() == before
   surveys = output_of("surveys m").lines().filter_map(row => row.cut(',').0.to_int())
+  patches = Set.of(listed_ids() + surveys).map(id => "m/patches/{id.zero_pad(6)}.patch")
+  marks = List.filled_by(revisions, at => "m/patches/{(at + 1).zero_pad(6)}.revision")
   expect files_on_disk().filter(path => path.starts_with("m/patches/"))
-    == Set.of(listed_ids() + surveys).map(id => "m/patches/{id.zero_pad(6)}.patch").sorted()
+    == (patches + marks).sorted()
 }
 
 test "a backup of whatever a failed change left can't pass a later survey off as a leftover"
@@ -1297,11 +1322,30 @@ test "a backup of whatever a failed change left can't pass a later survey off as
   })
 }
 
+test "a withdrawal that failed is either sealed by the next change or leaves no trace"
+    with scenarios {
+  set_time_limit(120s)
+  with_busy_map(() => {
+    (older, older_map) = (back_up(), shown_map())
+    _ = simulate(except: [:power_loss], () => run_command(Action.withdraw.arguments))
+    if each(false, true) { power_loss() }
+    took_effect = shown_map() != older_map
+    expect_no_leftovers(revisions: Int(took_effect))
+    restore(older, :whole_folder)
+    expect run_command("surveys m --at 0,0")
+      == if took_effect {
+        older_than(1, "revision")
+      } else {
+        CommandResult { stdout: "{history_heading}\n" }
+      }
+  })
+}
+
 test "a change that's under way holds up no read, and a backup made then can't undo it"
     with scenarios {
   set_time_limit(120s)
   with_busy_map(() => {
-    action = each(Action.submit_scattered, Action.join)
+    action = each(Action.submit_scattered, Action.join, Action.withdraw)
     operation = each(1..=150)
     before = shown_map()
     (outcome, meanwhile) = sim.pause_at_file_operation(
@@ -1309,8 +1353,9 @@ test "a change that's under way holds up no read, and a backup made then can't u
       1m,
       () => run_command(action.arguments),
       _ => {
-        // Once a join has taken effect, it keeps reads out while it removes the earlier join.
-        may_be_sweeping = action is :join and patch_files().has(6)
+        // Once it has been sealed, a change keeps reads out while it removes patch 3.
+        may_be_sweeping = (action is :join and patch_files().has(6))
+          or files_on_disk().has("m/patches/000001.revision")
         (back_up(), if may_be_sweeping { [] } else { shown_map() })
       },
     )
@@ -1323,11 +1368,12 @@ test "a change that's under way holds up no read, and a backup made then can't u
     power_loss()
     restore(older, :whole_folder)
     if older.get("m/catalog") != newer.get("m/catalog") {
-      expect run_command("consolidate m") == older_than(6)
+      expect run_command("consolidate m")
+        == if action is :withdraw { older_than(1, "revision") } else { older_than(6) }
       restore(newer, :catalog_alone)
     }
 
-    expect_no_leftovers()
+    expect_no_leftovers(revisions: Int(action is :withdraw))
     expect shown_map() == after
   })
 }
