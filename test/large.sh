@@ -36,3 +36,13 @@ grep -qx '1025,1025,6,2020-06-02' before
 # With no limit on padding, one patch can span the whole map.
 "$PROGRAM" join map 5 6 --max-padding 100
 "$PROGRAM" read map --format csv | cmp - before
+
+# The second square is two joins deep by now, and the values that it buried come back.
+test "$("$PROGRAM" surveys map --at 1025,1025 | tr '\n' ' ')" = \
+  'survey,date,cover,patch 2,2020-06-02,6,7 1,2020-06-01,32,7 '
+"$PROGRAM" withdraw map 2
+"$PROGRAM" read map --format csv > without
+test "$(wc -l < without)" = $((1 + 2000 * 2000 + 199999))
+grep -qx '1025,1025,32,2020-06-01' without
+"$PROGRAM" reinstate map 2
+"$PROGRAM" read map --format csv | cmp - before

@@ -53,3 +53,19 @@ test ! -s printed
 grep -q 'older than the patches, starting with 000312.patch' message
 cp newest map/catalog
 "$PROGRAM" read map --format csv | grep -qx 9,500,9,2020-06-04
+
+# A stalled read doesn't hold up a withdrawal either, and still sees the patch that it takes apart.
+"$PROGRAM" withdraw map 303 > /dev/null
+"$PROGRAM" read map --format csv > before
+"$PROGRAM" read map --format csv > pipe &
+reader=$!
+exec 3< pipe
+read -r heading <&3
+"$PROGRAM" withdraw map 1 | grep -qx 'took apart patch 302'
+test -f map/patches/000302.patch
+{ echo "$heading"; cat <&3; } | cmp - before
+wait "$reader"
+test "$("$PROGRAM" read map --format csv | wc -l)" = $(($(wc -l < before) - 100))
+"$PROGRAM" reinstate map 1 > /dev/null
+test ! -f map/patches/000302.patch
+"$PROGRAM" read map --format csv | cmp - before
