@@ -116,9 +116,7 @@ fn Catalog.unlist(edit self, ids: Set<PatchId>) -> List<Patch> {
   inside
 }
 
-pub fn Catalog.originals_in(self, listed: Patch) -> List<Patch> {
-  @parts.get(listed.id) else [listed]
-}
+fn Catalog.originals_in(self, listed: Patch) -> List<Patch> { @parts.get(listed.id) else [listed] }
 
 // `holder` is the listed patch that holds the original, which may be itself.
 pub data Original { patch: Patch, holder: PatchId }
@@ -132,10 +130,17 @@ pub fn Catalog.standing(self) -> List<Original> {
 
 // Returns the numbers of the files that the map needs.
 pub fn Catalog.kept_ids(self) -> Set<PatchId> {
-  Set.of((@patches + @standing().map(kept => kept.patch) + @withdrawn).map(kept => kept.id))
+  claim every id: PatchId { result.has(id) == @keeps(id) }
+
+  joined = @parts.values().flat_map(inside => inside)
+  Set.of((@patches + joined + @withdrawn).map(kept => kept.id))
 }
 
-pub fn Catalog.keeps(self, id: PatchId) -> Bool { @kept_ids().has(id) }
+pub fn Catalog.keeps(self, id: PatchId) -> Bool {
+  @patches.any(listed => listed.id == id)
+    or @parts.any((_, inside) => inside.any(part => part.id == id))
+    or @withdrawn.any(survey => survey.id == id)
+}
 
 pub fn Catalog.newest_first(self) -> List<Patch> {
   @patches.sorted_by(listed => listed.newest).reversed()

@@ -307,12 +307,12 @@ fn commit(folder: Path, current: Catalog) {
   io.sync(patches_folder(folder))
 
   // The catalog has been saved, so this mustn't be reported as failed.
-  sweep(folder, current) catch e { warn_of_leftovers(e) }
+  sweep(folder, found, current) catch e { warn_of_leftovers(e) }
 }
 
 // Removes the joins that are no longer used. If a read is under way, they wait for the next change.
-fn sweep(folder: Path, current: Catalog) {
-  unused = unused_ids(list_files(folder), current)
+fn sweep(folder: Path, found: Files, current: Catalog) {
+  unused = unused_ids(found, current)
   if unused.is_empty() { return }
 
   // A catalog that doesn't match its own patches can't be trusted on which others were joined.
