@@ -1,5 +1,5 @@
 // Carries out the joins that a Pile has allowed.
-import ./catalog { Catalog }
+import ./catalog { Catalog, loses_nothing }
 import ./footprint { Footprint, Squares }
 import ./join_check { is_sound }
 import ./layers { PatchId }
@@ -45,12 +45,19 @@ fn load_footprint(edit reader: Reader, stored: Patch) -> Footprint {
     else fail Damaged { file: patch_reader.file_name(stored.id) }
 }
 
+pub spec fn is_laid_out_as(joined: Patch, planned: Footprint) -> Bool {
+  (joined.kind, joined.bounds, joined.cell_count)
+    == (planned.kind, planned.bounds, planned.cell_count)
+}
+
 // Writes the joined patch, and lists it in place of its members.
 pub fn carry_out(folder: Path, edit current: Catalog, planned: Footprint) -> PatchId {
   // The members' files will be removed, so the new one is first read back and checked.
   claim before Catalog.replace(_, members, joined) {
     last is_sound(_, plan, members, joined) returned true and identical(plan, planned)
   }
+
+  claim before Catalog.replace(_, _, joined) { is_laid_out_as(joined, planned) }
 
   // The joined patch takes the place of the plan's patches, and of no other.
   claim if succeeds {
@@ -64,6 +71,8 @@ pub fn carry_out(folder: Path, edit current: Catalog, planned: Footprint) -> Pat
             == (listed == joined or ((old current.patches).has(listed) and not members.has(listed)))
       }
   }
+
+  claim if succeeds { loses_nothing(old current, current) }
 
   ids = Set.of(planned.patches)
   members = current.patches.filter(stored => ids.has(stored.id))

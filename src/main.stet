@@ -8,13 +8,12 @@ import ./cell_history
 import ./grid { Area, Cell, Extent }
 import ./layers { PatchId }
 import ./map_text { Format }
-import ./patch { Patch }
 import ./patch_reader { Damaged }
 import ./pile { PaddingLimit, Pile }
 import ./planner { ReadCost }
 import ./report
 import ./scan { Scan }
-import ./store
+import ./store { is_padded_within }
 import ./survey { Survey }
 
 // Keeps a map of dry brush, as dated survey patches that are laid over each other.
@@ -158,11 +157,6 @@ fn run(command: Command) {
       io.write_stdout(report.reinstatement(Set.of(surveys)))
     }
   }
-}
-
-spec fn is_padded_within(joined: Patch, limit: Int) -> Bool {
-  slots = joined.bounds.width() * joined.bounds.height()
-  joined.kind is :scattered or 100 * (slots - joined.cell_count) <= limit * slots
 }
 
 fn submit<E>(folder: Path, date: time.Date, read_survey: fn(Area) -> Survey fails E) {

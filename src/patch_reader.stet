@@ -88,8 +88,34 @@ pub fn Reader.open_tile(edit self, source: Patch, listed: ListedTile) -> Covers 
 
 // Opens every tile of a patch, so it fails if any part of the file is damaged.
 pub fn Reader.verify(edit self, source: Patch) {
-  for band in @bands(source) {
-    for listed in @list_tiles(source, band) { _ = @open_tile(source, listed) }
+  claim if succeeds {
+    any Reader.bands(_, asked) returned bands {
+      asked == source and every band in bands { Reader.verify_band(_, source, band) returned _ }
+    }
+  }
+
+  bands = @bands(source)
+  for at, band in bands {
+    invariant every done in bands[..at] { Reader.verify_band(_, source, done) returned _ }
+
+    @verify_band(source, band)
+  }
+}
+
+fn Reader.verify_band(edit self, source: Patch, band: BandEntry) {
+  claim if succeeds {
+    any Reader.list_tiles(_, asked, entry) returned all {
+      asked == source
+        and entry == band
+        and every listed in all { Reader.open_tile(_, source, listed) returned _ }
+    }
+  }
+
+  tiles = @list_tiles(source, band)
+  for at, listed in tiles {
+    invariant every done in tiles[..at] { Reader.open_tile(_, source, done) returned _ }
+
+    _ = @open_tile(source, listed)
   }
 }
 

@@ -46,7 +46,7 @@ pub spec fn shows_the_same(a: [Frozen<Footprint>], b: [Frozen<Footprint>]) -> Bo
   }
 }
 
-spec fn is_lightly_padded(joined: Footprint, limit: Int) -> Bool {
+pub spec fn is_lightly_padded(joined: Footprint, limit: Int) -> Bool {
   joined.kind is :scattered
     or 100 * (joined.bounds.width() * joined.bounds.height() - joined.cell_count)
       <= limit * joined.bounds.width() * joined.bounds.height()

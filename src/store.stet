@@ -11,7 +11,7 @@
 import file_changes
 import io
 import time
-import ./catalog { Catalog }
+import ./catalog { Catalog, loses_nothing }
 import ./footprint { Footprint }
 import ./grid { Extent }
 import ./join_check
@@ -67,6 +67,10 @@ pub fn submit(folder: Path, submitted: Survey, date: time.Date) -> Patch {
   claim before patch_writer.write(_, id) { last load_catalog(_) returned was and not was.keeps(id) }
   claim before save_catalog(_) { keeps_new_files() }
 
+  claim before save_catalog(_, saved) {
+    last load_catalog(_) returned was and loses_nothing(was, saved)
+  }
+
   // It only succeeds once the catalog has been saved with the new patch and all the old ones.
   claim before save_catalog(_, saved) {
     last load_catalog(_) returned was
@@ -120,6 +124,12 @@ pub fn join<E>(folder: Path, limit: PaddingLimit, choose: fn(edit Pile) fails E)
     last load_catalog(_) returned was and keeps_or_joins(was, saved)
   }
 
+  claim before save_catalog(_, saved) {
+    last load_catalog(_) returned was and loses_nothing(was, saved)
+  }
+
+  claim before Catalog.replace(_, _, joined) { is_padded_within(joined, limit) }
+
   // Only joins that the pile has allowed are carried out.
   claim before joining.carry_out(_, _, planned) {
     last Pile.joins(_) returned allowed and any each in allowed { identical(each.value, planned) }
@@ -130,14 +140,25 @@ pub fn join<E>(folder: Path, limit: PaddingLimit, choose: fn(edit Pile) fails E)
   })
 }
 
+pub spec fn is_padded_within(joined: Patch, limit: Int) -> Bool {
+  slots = joined.bounds.width() * joined.bounds.height()
+  joined.kind is :scattered or 100 * (slots - joined.cell_count) <= limit * slots
+}
+
 fn carry_out_all(folder: Path, edit current: Catalog, plans: [Frozen<Footprint>]) -> List<Join> {
   // No plan takes in the result of another.
   require plans.all(planned => planned.patches.all(id => id < current.next_id))
-  claim if succeeds { keeps_or_joins(old current, current) }
+  claim if succeeds {
+    keeps_or_joins(old current, current) and loses_nothing(old current, current)
+  }
+
+  claim before Catalog.replace(_, _, joined) {
+    any planned in plans { joining.is_laid_out_as(joined, planned) }
+  }
 
   var made = List<Join>()
   for planned in plans {
-    invariant current.next_id >= old current.next_id
+    invariant current.next_id >= old current.next_id and loses_nothing(old current, current)
     invariant every listed in (old current).patches {
       current.patches.has(listed) or any join_check.is_sound(_, _, members, joined) returned true {
         members.has(listed) and current.patches.has(joined) and joined.id >= old current.next_id
@@ -172,6 +193,10 @@ fn plan<E>(
   limit: PaddingLimit,
   choose: fn(edit Pile) fails E,
 ) -> List<Frozen<Footprint>> {
+  claim if succeeds {
+    every planned in result { pile.is_lightly_padded(planned, limit) }
+  }
+
   var stored = joining.load_pile(patches_folder(folder), current, limit)
   choose(edit stored)
   stored.joins()
@@ -179,24 +204,46 @@ fn plan<E>(
 
 // Withdraws all of these surveys or none. Returns the joined patches that were taken apart.
 pub fn withdraw(folder: Path, numbers: Set<Int>) -> List<PatchId> {
+  claim before save_catalog(_, saved) {
+    last load_catalog(_) returned was and loses_nothing(was, saved)
+  }
+
   relist(folder, (edit current) => current.withdraw(numbers))
 }
 
 pub fn reinstate(folder: Path, numbers: Set<Int>) {
+  claim before save_catalog(_, saved) {
+    last load_catalog(_) returned was and loses_nothing(was, saved)
+  }
+
   relist(folder, (edit current) => current.reinstate(numbers))
 }
 
 // Makes a change that may put patches back on the list. Those are read in full first, since the
 // joined patch that they replace may have the only good copy of their values.
 fn relist<T: Owned, E>(folder: Path, work: fn(edit Catalog) -> T fails E) -> T {
+  claim before save_catalog(_, saved) {
+    last load_catalog(_) returned was and every listed in saved.patches {
+      was.patches.has(listed) or Reader.verify(_, listed) returned _
+    }
+  }
+
   change(folder, (edit current) => {
     earlier = Set.of(current.patches)
     outcome = work(edit current)
-    returning = current.patches.filter(listed => not earlier.has(listed))
-    var reader = Reader(patches_folder(folder))
-    for listed in returning.sorted_by(each => each.id) { reader.verify(listed) }
+    verify_all(folder, current.patches.filter(listed => not earlier.has(listed)))
     outcome
   })
+}
+
+// Fails for the lowest patch that's damaged or missing.
+fn verify_all(folder: Path, patches: [Patch]) {
+  claim if succeeds {
+    every each in patches { Reader.verify(_, each) returned _ }
+  }
+
+  var reader = Reader(patches_folder(folder))
+  for each in patches.sorted_by(listed => listed.id) { reader.verify(each) }
 }
 
 // Every change goes through here. `work` writes any new patches, and lists them in the catalog.
