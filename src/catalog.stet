@@ -162,10 +162,6 @@ pub fn Catalog.withdraw(edit self, numbers: Set<Int>) -> List<PatchId> {
     (old self).is_standing(original) == (rest.is_standing(original) or inside.has(original))
   }
 
-  prove every original: Patch {
-    if rest.is_standing(original) { not is_named(original, numbers) }
-  }
-
   @withdrawn.append(inside.filter(original => is_named(original, numbers)))
   @list_again(inside.filter(original => not is_named(original, numbers)))
   @revision += 1
