@@ -3,7 +3,7 @@
 `fuelmap` keeps a map of how much dry brush covers each cell of a district, as a percentage. Each
 survey is sealed in a file of 32 x 32 tiles, a *patch*, and laid over the older ones. A read shows
 each cell's newest value and the date of its survey. Consolidation joins patches, so that the same
-map takes fewer reads.
+map takes fewer reads. A mistaken survey can be withdrawn, even after it was joined.
 
 ## Running it
 
@@ -47,6 +47,43 @@ On one core, it submits or prints about 30 million dense cells a second, and rea
 `join` loads all the indexes too, however few patches it names. Choosing groups compares each pair of
 patches, which takes about 2 s for 8,000 of them.
 
+## Withdrawing a survey
+
+A survey's number is the patch number that its submission printed. Going on from above:
+
+    $ fuelmap surveys ridge --at 11,20
+    survey,date,cover,patch
+    2,2026-06-15,12.5,3
+    1,2026-04-02,55,3
+    $ fuelmap withdraw ridge 2
+    withdrew survey 2
+    took apart patch 3
+    $ fuelmap surveys ridge
+    survey,date,left,top,right,bottom,cells,patch
+    2,2026-06-15,11,20,12,21,3,withdrawn
+    1,2026-04-02,10,20,11,21,3,1
+    $ fuelmap reinstate ridge 2
+    reinstated survey 2
+
+- `surveys` lists every survey, newest first, with the patch that holds it now. With `--at`, it lists
+  those that have a value in that cell, buried or not, and aren't withdrawn.
+- `withdraw MAP N…` leaves the map as if those surveys had never been submitted. A joined patch that
+  holds one is taken apart, and its other surveys are listed again, to be joined afresh.
+- `reinstate MAP N…` brings each back as its own patch, with its old number, date and place.
+
+Both change all the named surveys or none. A survey can be withdrawn even if its file or its joined
+patch is damaged or missing. But each patch that would come back is read in full first, and if one is
+damaged or missing, they name it and exit with 3. Restore that file from a backup, or withdraw that
+survey too.
+
+So that this works, every survey's file stays in `MAP/patches`, beside the joined patches. Each adds a
+little to every command, joined or not: with 4,000 surveys, a small read takes about 6 ms, and a small
+submission 20 ms.
+
+Surveys that an earlier version joined can't be withdrawn, and only `--at` shows them, with the values
+that their patch kept. If that patch is joined again and taken apart, it comes back whole. Once this
+version has joined or withdrawn anything, an earlier one reports the catalog as damaged.
+
 ## If the catalog is older than the patches
 
 A map's folder holds the file `catalog` and the folder `patches`. Back up both together. If an older
@@ -55,13 +92,19 @@ exits with 3 and touches nothing:
 
     fuelmap: the catalog is older than the patches, starting with 000002.patch
 
+If the catalog is from before a withdrawal or a reinstatement, it may name a file such as
+`000001.revision`. Each of those commands leaves one, which is empty. They're numbered from 1, apart
+from the patches.
+
 There are two ways to go on:
-- **To keep the later surveys,** copy the catalog that matches them, the newest one, to `MAP/catalog`.
+- **To keep the later changes,** copy the catalog that matches them, the newest one, to `MAP/catalog`.
   It can't be rebuilt from the patches.
-- **To go back to the older map,** move the file that's named out of `MAP/patches`, and every `.patch`
-  with a higher number. If a read then misses a patch, that one had since been joined, so copy it from
-  the older backup. The numbers will be given out again, so once you've changed this map, never put
-  the moved files or their catalog back in its folder. Submit those surveys again.
+- **To go back to the older map,** move the file that's named out of `MAP/patches`, and every file
+  with the same ending and a higher number. After the `.patch` files, a `.revision` may be named, so do
+  the same for that. If a read then misses a patch, that one had since been joined or taken apart, so
+  copy it from the older backup. The numbers will be given out again, so once you've changed this map,
+  never put the moved files or their catalog back in its folder: that could destroy a survey. Submit,
+  withdraw or reinstate those surveys again.
 
 A `.draft` is a change's unfinished file. Leave it for the next change, which finishes or removes it.
 But a crash of an earlier version may have left a `.patch` that can't be told from a later survey.
@@ -107,15 +150,31 @@ reads with the same code as any read, and that a good file passes is only tested
   saved catalog lists.
 - A joined patch is only listed if it's within the `--max-padding` that was given, and never in a
   dry run.
-- A new patch never takes the number of one that's listed.
+- A new patch never takes the number of one that's kept: listed, inside a join or withdrawn.
 - A patch's file is only removed after a catalog has been saved that gave out its number and no
-  longer lists it, and the directory of each patch that it does list has been read. None is removed
+  longer keeps it, and the directory of each patch that it lists has been read. None is removed
   between writing a new one and saving the catalog.
-- A catalog is only loaded if no `.patch` that was found in the folder is later, and a change saves
-  and clears nothing until one has been. Finding those files is only tested.
-- A draft only becomes a `.patch` after a catalog that lists it has been saved, and a listed one is
-  only removed if its `.patch` is there. That each new patch is written as a draft, and is a `.patch`
-  before its number is printed, is only tested.
+- A catalog is only loaded if no `.patch` or `.revision` that was found in the folder is later, and a
+  change saves and clears nothing until one has been. Finding those files is only tested.
+- A draft only becomes a `.patch` after a catalog that keeps it has been saved, and a kept one is
+  only removed if its `.patch` is there. A `.revision` is only written after its catalog. That each new
+  patch is written as a draft, and that its `.patch` or a withdrawal's `.revision` is there before the
+  result is printed, is only tested.
+
+**Proved of withdrawals,** about the catalog's record of which patch holds each survey:
+- No submission, join, withdrawal or reinstatement saves a catalog that has lost a survey, or a patch
+  that an earlier version joined. The catalog keeps the files of all those.
+- A joined patch is recorded as holding just what its members held, so no join brings back a withdrawn
+  survey.
+- After a withdrawal, no listed patch holds a named survey, and every other survey that stood still
+  does. A patch that held none of them is still listed. It's refused just if a number isn't a standing
+  survey's, and then the record is unchanged.
+- A reinstatement lists just the named surveys, each with the entry that it was withdrawn with. It's
+  refused just if one of them isn't withdrawn, and then the record is unchanged.
+- Neither uses a patch number, or lists a patch again before all of its tiles have been read.
+
+That the cells then show what they would without the withdrawn surveys is only tested, by the model
+below. So are `surveys`, which number a refusal names, and what the commands print.
 
 **Proved of a dense survey:** once it's been read, its rectangle starts at `--at` and ends at any
 `--to`, and it has a cover or a dot for each cell of that. That the options reach that check, that
@@ -131,17 +190,18 @@ each patch's cells have to lie in its rectangle.
 
 **Only tested,** besides the above: reading surveys and command lines, a stored patch's place in the
 pile, which groups consolidation picks, and all that concerns locks and crashes. The whole command is
-compared with a plain model, on generated surveys, joins of any size and consolidations, in three
-regions of the largest map. That compares both read formats, the tiles opened, the list of patches,
-and each join's report or refusal. Simulations try kills, power cuts and disk failures during a
-submission or a consolidation, a disk that fills up, and two commands at once. Backups are restored
-from after generated histories, from after such faults and from each moment of a change. Other tests
-see that the planner's groups are worth joining, and that a map which the first version wrote still
-reads.
+compared with a plain model, on generated surveys, joins of any size, consolidations, withdrawals and
+reinstatements, in three regions of the largest map. That compares both read formats, the tiles
+opened, the lists of patches and surveys, the files that are kept, and each join's report or refusal.
+Simulations try kills, power cuts and disk failures during a submission, a consolidation, a withdrawal
+and a reinstatement, a disk that fills up, and two commands at once. Backups are restored from after
+generated histories, from after such faults and from each moment of a change. Other tests see that the
+planner's groups are worth joining, and that a map which the first version wrote still reads.
 
 ## Where things are
 
 All of it is in src/. `layers` and `tile` decide what a square shows, and `scan` walks an area.
 `footprint` and `pile` have the rules for joins, `planner` proposes them, `joining` writes them, and
-`join_check` reads them back. `patch` describes the file format, and `store` the folder and its
-locks. NOTES.md has the rules, and the choices made where SPEC.md is silent.
+`join_check` reads them back. `catalog` knows which patch holds each survey, and withdraws them, and
+`cell_history` finds a cell's. `patch` describes the file format, and `store` the folder and its locks.
+NOTES.md has the rules, and the choices made where SPEC.md is silent.
