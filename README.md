@@ -171,6 +171,7 @@ reads with the same code as any read, and that a good file passes is only tested
   survey's, and then the record is unchanged.
 - A reinstatement lists just the named surveys, each with the entry that it was withdrawn with. It's
   refused just if one of them isn't withdrawn, and then the record is unchanged.
+- Neither succeeds until it has saved a catalog in which the named surveys are as asked.
 - Neither uses a patch number, or lists a patch again before all of its tiles have been read.
 
 That the cells then show what they would without the withdrawn surveys is only tested, by the model

@@ -31,7 +31,7 @@ spec fn Catalog.holds(self, listed: Patch, original: Patch) -> Bool {
   if @parts.get(listed.id) is some(inside) { inside.has(original) } else { listed == original }
 }
 
-spec fn Catalog.is_standing(self, original: Patch) -> Bool {
+pub spec fn Catalog.is_standing(self, original: Patch) -> Bool {
   any listed in @patches { @holds(listed, original) }
 }
 
@@ -61,6 +61,7 @@ pub fn Catalog.area(self) -> Area {
 
 pub fn Catalog.new_id(edit self) -> PatchId {
   claim result == old @next_id and @next_id == result + 1 and @patches == old @patches
+  claim not @keeps(result)
 
   @next_id += 1
   @next_id - 1
@@ -75,7 +76,8 @@ pub fn Catalog.add(edit self, added: Patch) {
 }
 
 pub fn Catalog.replace(edit self, members: [Patch], joined: Patch) {
-  require joined.id < @next_id and not @keeps(joined.id)
+  require joined.id < @next_id
+  proved require not @keeps(joined.id)
   claim every listed: Patch {
     @patches.has(listed)
       == (listed == joined
@@ -288,6 +290,10 @@ pub fn Catalog.kept_ids(self) -> Set<PatchId> {
 }
 
 pub fn Catalog.keeps(self, id: PatchId) -> Bool {
+  claim every listed in @patches {
+    if listed.id == id { result }
+  }
+
   @patches.any(listed => listed.id == id)
     or @parts.any((_, inside) => inside.any(part => part.id == id))
     or @withdrawn.any(survey => survey.id == id)

@@ -208,12 +208,24 @@ pub fn withdraw(folder: Path, numbers: Set<Int>) -> List<PatchId> {
     last load_catalog(_) returned was and loses_nothing(was, saved)
   }
 
+  claim if succeeds {
+    last save_catalog(_, saved) returned _ and every survey: Patch {
+      if survey.is_survey() and numbers.has(survey.id) { not saved.is_standing(survey) }
+    }
+  }
+
   relist(folder, (edit current) => current.withdraw(numbers))
 }
 
 pub fn reinstate(folder: Path, numbers: Set<Int>) {
   claim before save_catalog(_, saved) {
     last load_catalog(_) returned was and loses_nothing(was, saved)
+  }
+
+  claim if succeeds {
+    last save_catalog(_, saved) returned _ and every number in numbers {
+      any listed in saved.patches { listed.id == number }
+    }
   }
 
   relist(folder, (edit current) => current.reinstate(numbers))
