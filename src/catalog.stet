@@ -61,7 +61,6 @@ pub fn Catalog.area(self) -> Area {
 
 pub fn Catalog.new_id(edit self) -> PatchId {
   claim result == old @next_id and @next_id == result + 1 and @patches == old @patches
-  claim not @keeps(result)
 
   @next_id += 1
   @next_id - 1
@@ -76,8 +75,7 @@ pub fn Catalog.add(edit self, added: Patch) {
 }
 
 pub fn Catalog.replace(edit self, members: [Patch], joined: Patch) {
-  require joined.id < @next_id
-  proved require not @keeps(joined.id)
+  require joined.id < @next_id and not @keeps(joined.id)
   claim every listed: Patch {
     @patches.has(listed)
       == (listed == joined

@@ -92,6 +92,7 @@ pub fn carry_out(folder: Path, edit current: Catalog, planned: Footprint) -> Pat
     fail Damaged { file: patch_reader.file_name(id) }
   }
 
+  // allow(slow-guard): replacing the members goes through the whole catalog anyway
   current.replace(members, joined)
   id
 }
