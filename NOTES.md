@@ -1,11 +1,15 @@
 # Notes
 
 ## Open questions about the spec
-None.
+- What should `read --as-of` show where a join from before surveys were kept dropped a buried value?
+  That value is gone, and nothing records which cells had one. For now the read uses what the patch
+  kept, as `surveys --at` does. So such a cell shows an older survey, with its true date, or a dot.
+  The other choice is to refuse the read wherever such a patch has a value from after the day.
 
 ## Rules that must always hold
 1. Every cell shows its newest standing survey's value, with the date of that survey. A survey is
-   standing unless it's withdrawn.
+   standing unless it's withdrawn. A read as of a day only counts the surveys dated on or before it,
+   here and in rule 3.
 2. A cell that nobody surveyed is never reported as zero, or as any other value.
 3. A read never opens a tile that's buried under newer surveys.
 4. Joining patches never changes the map, now or after a late report of an old survey.
@@ -21,6 +25,9 @@ None.
     was joined before or since. A cell that only they surveyed is unsurveyed again.
 12. Withdrawing destroys nothing: any withdrawn survey can be reinstated exactly, unless its file is
     damaged.
+13. A read as of a day never shows a value that was surveyed after that day, and changes nothing in
+    the map's folder.
+14. A read without `--as-of` uses just the listed patches, and does no work for the past.
 
 ## Other rules
 - A value is percent cover, from 0 to 100, with up to two decimal places.
@@ -38,7 +45,11 @@ None.
   later command undid that one.
 - A lost catalog isn't rebuilt, and a patch's file can't be read without its entry there.
 - A listed patch whose index is damaged stops every join, and every read that reaches that index,
-  even if all its tiles are buried. A file that isn't listed stops neither.
+  even if all its tiles are buried. A file that isn't listed stops neither, unless a read as of a
+  day uses it.
+- `read --as-of` uses a joined patch as it is if none of its surveys is later than the day. Otherwise
+  it uses the files of the surveys inside, and `--stats` counts their tiles. A file that holds only
+  later surveys isn't opened, so damage to it doesn't stop the read.
 - `withdraw` and `reinstate` change all the named surveys or none, and use up no patch number. They
   refuse the lowest number that `surveys` doesn't list, 0 included, or that's already as asked.
 - Withdrawing a survey takes apart the listed patch that holds it, even if it's wholly buried there,
@@ -47,7 +58,7 @@ None.
   named and nothing changes. So a damaged survey has to be restored, or withdrawn too, before another
   in its joined patch can be withdrawn.
 - A patch that was joined before surveys were kept stands in for its surveys. They can't be
-  withdrawn, only `surveys --at` shows them, and the patch is never taken apart.
+  withdrawn, only `surveys --at` lists them, and the patch is never taken apart.
 - `surveys --at` reads each survey's own file, and prints nothing if one that it needs is damaged.
 - Joins may hold every patch's index in memory. What that takes, as README.md gives it, is acceptable.
 - A map's size is fixed by `init`, at up to 1,000,000,000 cells on a side. A survey or a read that
