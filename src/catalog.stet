@@ -1,8 +1,10 @@
 // The list of a map's patches. A patch's file only counts once it's named here.
 //
-// Reads and joins only use the listed patches. An *original* is a patch that can't be taken apart:
-// a survey as it was submitted, or a join from before surveys were kept. Its file is never removed.
+// Joins and plain reads only use the listed patches. An *original* is a patch that can't be taken
+// apart: a survey as it was submitted, or a join from before surveys were kept. Its file is never
+// removed.
 import bytes { Bytes }
+import time
 import ./grid { Area, Extent }
 import ./layers { PatchId }
 import ./patch { Patch }
@@ -276,6 +278,15 @@ pub fn Catalog.standing(self) -> List<Original> {
 
   @patches.flat_map(listed => {
     @originals_in(listed).map(inside => Original { patch: inside, holder: listed.id })
+  })
+}
+
+// Returns the patches to read for the map as of this day. A join with a later survey may have left
+// out values that showed then, so its originals take its place.
+pub fn Catalog.patches_as_of(self, day: time.Date) -> List<Patch> {
+  @patches.flat_map(listed => {
+    if listed.newest.date <= day { return [listed] }
+    @originals_in(listed).filter(original => original.oldest.date <= day)
   })
 }
 

@@ -18,6 +18,11 @@ pub proof fn newer_means_surveyed_later(a: Stamp, b: Stamp) {
   claim (a > b) == (a.date > b.date or (a.date == b.date and a.survey > b.survey))
 }
 
+// Says that the survey is dated on or before the day. If there's no day, every survey counts.
+pub fn Stamp.counts_as_of(self, day: time.Date?) -> Bool {
+  if day is some(last) { @date <= last } else { true }
+}
+
 // The cells that one survey has in one square. `patch` is the patch whose tile holds their values.
 pub data Layer { patch: PatchId, stamp: Stamp, cells: Mask }
 

@@ -51,8 +51,9 @@ data Scattered {
 }
 
 data Read {
-  from: Cell?,  // the top left cell, if it isn't the map's
-  to: Cell?,    // the bottom right cell, if it isn't the map's
+  from: Cell?,        // the top left cell, if it isn't the map's
+  to: Cell?,          // the bottom right cell, if it isn't the map's
+  as_of: time.Date?,  // leave out the surveys that are dated after this day
   format: Format = :grid,
   stats: Bool,  // say on standard error how many tiles were opened
 }
@@ -98,7 +99,10 @@ Consolidation is cli.Cli {
 }
 
 Joining is cli.Cli { max_padding as "--max-padding PERCENT" }
-Read is cli.Cli { from as "--from X,Y", to as "--to X,Y", format as "--format" }
+
+Read is cli.Cli {
+  from as "--from X,Y", to as "--to X,Y", as_of as "--as-of DATE", format as "--format"
+}
 
 type BadRequest =
   | early_date(time.Date)
@@ -178,7 +182,8 @@ fn read_area(folder: Path, options: Read) {
 
   store.view(folder, current => {
     area = chosen_area(options, current.area())
-    var tiles = Scan(store.patches_folder(folder), current.patches, area)
+    patches = if options.as_of is some(day) { current.patches_as_of(day) } else { current.patches }
+    var tiles = Scan(store.patches_folder(folder), patches, area, options.as_of)
     io.with_stdout(out => map_text.print(edit tiles, area, options.format, out))
     if options.stats { io.print_error(report.read_stats(tiles)) }
   })

@@ -706,6 +706,89 @@ test "a reinstatement that's refused or meets damage changes nothing" with scena
   })
 }
 
+test "a read as of a day goes by the day of the survey, and not of its report" with scenarios {
+  with_map_of(10, () => {
+    _ = output_of("submit-dense m - --at 0,0 --date 2026-04-02", "10 20.5\n30 0\n")
+    _ = output_of("submit-scattered m - --date 2026-06-15", "1,0,90\n2,0,75\n")
+    _ = output_of("submit-scattered m - --date 2026-05-10", "0,1,35\n1,0,5\n")
+    if each(false, true) { _ = output_of("join m 1 2 3") }
+
+    before = back_up()
+    expect output_of("read m --as-of 2026-05-10 --format csv").lines() == [
+      "x,y,cover,date",
+      "0,0,10,2026-04-02",
+      "1,0,5,2026-05-10",
+      "0,1,35,2026-05-10",
+      "1,1,0,2026-04-02",
+    ]
+    expect output_of("read m --from 1,0 --to 2,1 --as-of 2026-05-09")
+      == "  20.5@2026-04-02                .\n     0@2026-04-02                .\n"
+    for early in ["2026-04-01", "1899-12-31", "0001-01-01"] {
+      expect output_of("read m --as-of {early} --format csv") == "x,y,cover,date\n"
+      expect words_of(output_of("read m --as-of {early}")) == List.filled(100, ".")
+    }
+
+    for late in ["2026-06-15", "9999-12-31"] {
+      expect run_command("read m --as-of {late} --stats") == run_command("read m --stats")
+    }
+
+    expect back_up() == before
+  })
+}
+
+test "--as-of has to be a date" with scenarios {
+  with_map(() => {
+    day = each("2026-02-30", "2026-6-1", "2026-06", "20260601", "2026-06-01T00:00:00Z", "today")
+    outcome = run_command("read m --as-of {day}")
+    expect (outcome.exit_code, outcome.stdout) == (2, "")
+    expect outcome.stderr.contains("date")
+    expect run_command("submit-scattered m - --date {day}", "0,0,1").exit_code == 2
+  })
+}
+
+// Returns the words that a read of this area prints as of a day in June, and then its counts.
+fn read_as_of(day: Int, area: Str) -> (Text, Text) {
+  outcome = run_command("read m {area} --as-of {june(day)} --stats")
+  expect outcome.exit_code == 0
+  (words_of(outcome.stdout).join(" "), outcome.stderr)
+}
+
+fn counts(opened: Int, buried: Int) -> Text {
+  "tiles opened: {opened}, buried and skipped: {buried}\n"
+}
+
+// Patch 5 has kept nothing of survey 1, not even its date.
+test "a read as of a day finds a survey that's buried two joins deep" with scenarios {
+  with_deep_joins(() => {
+    area = "--from 32,0 --to 33,0"
+    expect read_as_of(1, area) == ("1@2020-06-01 .", counts(1, 0))
+    expect read_as_of(2, area) == ("2@2020-06-02 .", counts(1, 1))
+    expect read_as_of(3, area) == ("2@2020-06-02 4@2020-06-03", counts(1, 0))
+  })
+}
+
+test "a withdrawn survey is in no day's map, until it's reinstated" with scenarios {
+  with_map(() => {
+    for (day, cover) in [(1, 1), (1, 2), (3, 3)] { dense("0,0", day, "{cover}\n") }
+    _ = output_of("consolidate m")
+    expect read_as_of(2, "--to 0,0") == ("2@2020-06-01", counts(1, 1))
+    _ = output_of("withdraw m 2")
+    expect read_as_of(2, "--to 0,0") == ("1@2020-06-01", counts(1, 0))
+    _ = output_of("reinstate m 2")
+    expect read_as_of(2, "--to 0,0") == ("2@2020-06-01", counts(1, 1))
+  })
+}
+
+test "damage only stops a read as of a day if it needs that file" with scenarios {
+  with_deep_joins(() => {
+    (how, area) = (each(Harm.all), "--from 32,0 --to 32,0")
+    harm(2, how)
+    expect read_as_of(1, area).0 == "1@2020-06-01"
+    expect run_command("read m {area} --as-of 2020-06-02") == how.failure(2)
+    expect read_as_of(3, area).0 == "2@2020-06-02"
+  })
+}
+
 data Corners { x: (Place, Place), y: (Place, Place) }
 
 const all_places = Corners { x: (:first, :seventh), y: (:first, :seventh) }
@@ -1478,6 +1561,24 @@ test "the first version's join can't be taken apart, and comes back whole" with 
   })
 }
 
+// Patch 3 has a tile with a cell from June 1, and a tile with that day's and June 3's.
+test "the first version's join only shows the values that it kept from a day or before"
+    with scenarios {
+  with_map(() => {
+    write_map(first_version)
+    if each(false, true) { _ = output_of("join m 3 4 --max-padding 100") }
+
+    expect read_as_of(2, "--from 31,0 --to 32,1")
+      == ("0@2020-06-01 . . 100@2020-06-01", counts(2, 0))
+    expect read_as_of(2, "--from 32,0 --to 33,0") == (". .", counts(0, 0))
+    expect read_as_of(3, "--from 32,0 --to 33,0") == ("99.99@2020-06-03 .", counts(1, 0))
+
+    // Its later value doesn't hide a late report either.
+    dense("32,0", 2, "5\n6\n")
+    expect read_as_of(2, "--from 32,0 --to 32,1") == ("5@2020-06-02 6@2020-06-02", counts(1, 1))
+  })
+}
+
 // A map in which the first version accepted the row `5 6`, dated 0026-01-01.
 const mistyped_year: List<(Text, Text)> = [
   (
@@ -1504,6 +1605,8 @@ test "a patch that was stored with a date before 1900 can still be read and join
     dense("1,0", 1, "7\n")
     expect output_of("read m --to 1,0") == "     5@0026-01-01     7@2020-06-01\n"
     expect output_of("join m 1 2") == "joined 1, 2 into patch 3: 2 cells in 0,0 to 1,0, 0 empty\n"
+    expect words_of(output_of("read m --to 1,0 --as-of 1899-12-31"))
+      == ["5@0026-01-01", "6@0026-01-01"]
     expect output_of("read m --to 1,0") == "     5@0026-01-01     7@2020-06-01\n"
   })
 }

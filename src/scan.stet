@@ -1,7 +1,8 @@
 // Reads what some patches show in an area, a square at a time. It only holds one band's pages.
+import time
 import ./cover { Cover }
 import ./grid { Area, Spot, Square, SquareIndex, side }
-import ./layers { Layer, PatchId, cells_of, comes_from, is_surveyed, none_newer, uncover }
+import ./layers { Layer, PatchId, comes_from, is_surveyed, none_newer, uncover }
 import ./mask { Mask }
 import ./patch { BandEntry, Patch }
 import ./patch_reader { ListedTile, Reader, is_from }
@@ -11,6 +12,8 @@ pub type Scan {
   reader: Reader,
   patches: List<Patch>,
   area: Area,
+  // Later surveys are passed over. An old join's tile may hold them beside earlier ones.
+  as_of: time.Date?,
   pages: Deque<PendingPage>,  // by band
   tiles: Deque<PendingTile>,  // of the current band, by column
   pub readonly opened_count: Size = 0,
@@ -41,7 +44,7 @@ spec fn is_in_order(tiles: [PendingTile]) -> Bool {
 data PendingPage { source: Size, entry: BandEntry }
 data PendingTile { source: Size, listed: ListedTile }
 
-pub fn Scan.new(folder: Path, patches: [Patch], area: Area) -> Scan {
+pub fn Scan.new(folder: Path, patches: [Patch], area: Area, as_of: time.Date? = none) -> Scan {
   claim if succeeds {
     result.patches == patches and result.area == area and result.tiles.is_empty()
   }
@@ -68,7 +71,7 @@ pub fn Scan.new(folder: Path, patches: [Patch], area: Area) -> Scan {
   }
 
   found.sort_by_int(page => page.entry.band)
-  Scan { reader, patches, area, pages: Deque.of(found), tiles: Deque() }
+  Scan { reader, patches, area, as_of, pages: Deque.of(found), tiles: Deque() }
 }
 
 spec fn has_pages(pages: [PendingPage], source: Int, candidate: Patch, area: Area) -> Bool {
@@ -250,7 +253,9 @@ fn Scan.read_square(edit self) -> Tile {
   square = @tiles[0].listed.square
   pile = take_square(edit @tiles, square)
   wanted = Mask.of_area(square, @area)
-  shown = uncover(pile.flat_map(pending => pending.listed.layers), wanted)
+  var counted = pile.flat_map(pending => pending.listed.layers)
+  counted.retain(layer => layer.stamp.counts_as_of(@as_of))
+  shown = uncover(counted, wanted)
   needed = tiles_to_open(shown)
   var opened = Map<PatchId, Covers>()
   for pending in pile {
@@ -260,12 +265,16 @@ fn Scan.read_square(edit self) -> Tile {
     if needed.has(source.id) {
       opened[source.id] = @reader.open_tile(source, pending.listed)
       @opened_count += 1
-    } else if cells_of(pending.listed.layers).overlaps(wanted) {
+    } else if has_any_of(pending.listed, wanted, @as_of) {
       @buried_count += 1
     }
   }
 
   assemble(square, shown, opened)
+}
+
+fn has_any_of(listed: ListedTile, wanted: Mask, as_of: time.Date?) -> Bool {
+  listed.layers.any(layer => layer.stamp.counts_as_of(as_of) and layer.cells.overlaps(wanted))
 }
 
 fn take_square(edit tiles: Deque<PendingTile>, square: Square) -> List<PendingTile> {
