@@ -919,17 +919,25 @@ fn Trial.reinstate(edit self, picks: [u8]) {
 }
 
 // Reads an area, and checks which tiles that took.
-fn Trial.read(self, area: Rectangle, format: Str) -> Text {
+fn read_like(expected: Model, area: Rectangle, options: Str) -> Text {
   corners = "--from {area.left},{area.top} --to {area.right},{area.bottom}"
-  outcome = run_command("read m {corners} --format {format} --stats")
-  expect (outcome.exit_code, outcome.stderr) == (0, @model.stats(area))
+  outcome = run_command("read m {corners} {options} --stats")
+  expect (outcome.exit_code, outcome.stderr) == (0, expected.stats(area))
   outcome.stdout
 }
 
+fn expect_both_formats(expected: Model, area: Rectangle, options: Str = "") {
+  rows = read_like(expected, area, "--format grid {options}").lines()
+  expect rows.map(line => words_of(line)) == expected.grid(area)
+  expect read_like(expected, area, "--format csv {options}") == expected.csv(area)
+}
+
+fn Trial.expect_same_past(self, view: Corners, day: Day) {
+  expect_both_formats(@model.as_of(day), view.area(@region), "--as-of {june(day)}")
+}
+
 fn Trial.expect_same_map(self, view: Corners) {
-  area = view.area(@region)
-  expect @read(area, "grid").lines().map(line => words_of(line)) == @model.grid(area)
-  expect @read(area, "csv") == @model.csv(area)
+  expect_both_formats(@model, view.area(@region))
   (x, y) = cell_at(@region, view.x.0, view.y.0)
   expect output_of("surveys m --at {x},{y}") == @model.history(x, y)
 }
@@ -941,7 +949,11 @@ fn Trial.expect_same_everywhere(self) {
 
   // This cuts through the first region and the last, and takes in all that's between.
   middle = Rectangle.around([cell_at(:near, :third, :fifth), cell_at(:far, :fifth, :third)])
-  expect @read(middle, "csv") == @model.csv(middle)
+  expect read_like(@model, middle, "--format csv") == @model.csv(middle)
+  for day in 1..=4 {
+    past = @model.as_of(day)
+    expect read_like(past, land, "--format csv --as-of {june(day)}") == past.csv(land)
+  }
 
   rows = output_of("patches m").lines().map(line => words_of(line).join(" "))
   expect rows[min(2, rows.size)..] == @model.listing()
@@ -951,11 +963,12 @@ fn Trial.expect_same_everywhere(self) {
 
 fn words_of(line: Str) -> List<Text> { line.words().map(word => "{word}") }
 
-// Takes each step on both maps, and then compares the area that comes with it.
+// Takes each step on both maps, and then compares the area that comes with it, as it is now and as
+// of each earlier day in turn.
 fn compare_with_model(start: Region, steps: [(Step, Corners)]) {
   with_map_of(1_000_000_000, () => {
     var trial = Trial { region: start }
-    for (step, view) in steps {
+    for at, (step, view) in steps {
       match step {
         :dense(day, corners, dots) => trial.submit_dense(day, corners.area(trial.region), dots)
         :scattered(day, place, more) => trial.submit_scattered(day, more + [place])
@@ -967,6 +980,7 @@ fn compare_with_model(start: Region, steps: [(Step, Corners)]) {
       }
 
       trial.expect_same_map(view)
+      trial.expect_same_past(view, 1 + at % 3)
     }
 
     trial.expect_same_everywhere()
@@ -1105,6 +1119,21 @@ test "two commands at once act as if one ran after the other" (first: Action, se
   with_busy_map(() => {
     for action in Set.of([first, second]) { action.prepare() }
     check_concurrent(first.arguments, second.arguments, reads: state)
+  })
+}
+
+test "a read as of a day sees all of a change that runs beside it, or none" with scenarios {
+  set_time_limit(120s)
+  with_busy_map(() => {
+    action = each(Action.all)
+    action.prepare()
+
+    // On June 9 it reads a survey inside patch 3, and on June 11 that patch, which may be removed.
+    check_concurrent(
+      action.arguments,
+      "read m --format csv --as-of {june(each(9, 11))}",
+      reads: state,
+    )
   })
 }
 
@@ -1300,6 +1329,7 @@ test "a withdrawal that stopped before its mark is sealed by the next change" wi
 }
 
 const uses_of_the_map: List<Text> = Action.all.map(action => "{action.arguments}") + [
+  "read m --as-of 2020-06-09",
   "patches m",
   "surveys m",
   "surveys m --at 31,0",

@@ -94,6 +94,18 @@ fn Model.add(edit self, take patch: Patch) {
   @next_id += 1
 }
 
+// Returns the map as if no survey were dated after this day. A join that holds such a survey gives
+// way to its others, which only matters to the count of tiles.
+pub fn Model.as_of(self, day: Day) -> Model {
+  var past = Model { ..self, surveys: @surveys.filter((_, survey) => survey.samples[0].day <= day) }
+  past.patches.retain((_, patch) => patch.samples.all(sample => sample.day <= day))
+  for id in past.standing() {
+    if past.holder(id) is none { past.patches[id] = @surveys[id] }
+  }
+
+  past
+}
+
 // Returns the words of each row, as a read of this area should print them.
 pub fn Model.grid(self, area: Rectangle) -> List<List<Text>> {
   newest = newest_by_cell(@samples())
