@@ -28,6 +28,9 @@ test "$(wc -l < before)" = $((1 + 2000 * 2000 + 1000 * 1000 - 983 * 983 + 199999
 grep -qx '999999999,999999999,4,2020-06-04' before
 grep -qx '1023,1024,27,2020-06-01' before
 grep -qx '1025,1025,6,2020-06-02' before
+"$PROGRAM" read map --format csv --as-of 2020-06-01 > first_day
+test "$(wc -l < first_day)" = $((1 + 2000 * 2000))
+grep -qx '1025,1025,32,2020-06-01' first_day
 
 "$PROGRAM" consolidate map
 "$PROGRAM" patches map | grep -q ', 2 patches'
@@ -36,6 +39,10 @@ grep -qx '1025,1025,6,2020-06-02' before
 # With no limit on padding, one patch can span the whole map.
 "$PROGRAM" join map 5 6 --max-padding 100
 "$PROGRAM" read map --format csv | cmp - before
+
+# The joins haven't changed the past.
+"$PROGRAM" read map --format csv --as-of 2020-06-01 | cmp - first_day
+"$PROGRAM" read map --format csv --as-of 2020-06-04 | cmp - before
 
 # The second square is two joins deep by now, and the values that it buried come back.
 test "$("$PROGRAM" surveys map --at 1025,1025 | tr '\n' ' ')" = \
