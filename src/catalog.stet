@@ -284,6 +284,20 @@ pub fn Catalog.standing(self) -> List<Original> {
 // Returns the patches to read for the map as of this day. A join with a later survey may have left
 // out values that showed then, so its originals take its place.
 pub fn Catalog.patches_as_of(self, day: time.Date) -> List<Patch> {
+  // Each standing original from that day or before is read, by itself or in a join that has nothing
+  // later to bury it under.
+  claim every listed in @patches, original: Patch {
+    if @holds(listed, original) and original.oldest.date <= day {
+      result.has(if listed.newest.date <= day { listed } else { original })
+    }
+  }
+
+  // Nothing else is, so a withdrawn survey stays out.
+  claim every chosen in result {
+    (@patches.has(chosen) and chosen.newest.date <= day)
+      or (@is_standing(chosen) and chosen.oldest.date <= day)
+  }
+
   @patches.flat_map(listed => {
     if listed.newest.date <= day { return [listed] }
     @originals_in(listed).filter(original => original.oldest.date <= day)

@@ -180,6 +180,19 @@ fn read_area(folder: Path, options: Read) {
   // So that function's claims, about which tiles it opens, cover the whole of a read.
   claim never uses patch_reader.Reader.open_tile except [Scan.read_square]
 
+  // No square that's printed has a value from after the day on the command line.
+  claim every Scan.next(_) returned found {
+    if found is some(shown) { scan.has_nothing_after(shown, options.as_of) }
+  }
+
+  // A plain read uses just the listed patches, and one as of a day those that were chosen for it.
+  claim before Scan.new(_, patches, _, as_of) {
+    as_of == options.as_of and last store.load_catalog(_) returned current and match as_of {
+      none => patches == current.patches
+      some(day) => patches == current.patches_as_of(day)
+    }
+  }
+
   store.view(folder, current => {
     area = chosen_area(options, current.area())
     patches = if options.as_of is some(day) { current.patches_as_of(day) } else { current.patches }

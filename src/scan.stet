@@ -22,7 +22,9 @@ pub type Scan {
   claim is_by_band(@pages.items())
   claim is_in_order(@tiles.items())
   claim every pending in @tiles.items() { has_its_source(pending, @patches) }
-  claim every method { @area == old @area and @patches == old @patches }
+  claim every method {
+    @area == old @area and @patches == old @patches and @as_of == old @as_of
+  }
 
 spec fn has_its_source(pending: PendingTile, patches: [Patch]) -> Bool {
   pending.source < patches.size and is_from(pending.listed, patches[pending.source].id)
@@ -46,7 +48,10 @@ data PendingTile { source: Size, listed: ListedTile }
 
 pub fn Scan.new(folder: Path, patches: [Patch], area: Area, as_of: time.Date? = none) -> Scan {
   claim if succeeds {
-    result.patches == patches and result.area == area and result.tiles.is_empty()
+    result.patches == patches
+      and result.area == area
+      and result.as_of == as_of
+      and result.tiles.is_empty()
   }
 
   // No page that may have a cell of the area is left out.
@@ -115,10 +120,19 @@ pub fn Scan.next(edit self) -> Tile? {
     }
   }
 
+  // It never shows a value that was surveyed after the day that was asked for.
+  claim if succeeds and result is some(shown) { has_nothing_after(shown, @as_of) }
+
   loop {
     while @tiles.is_empty() { @list_band((try @pages.first()).entry.band) }
     shown = @read_square()
     if not shown.layers.is_empty() { return shown }
+  }
+}
+
+pub spec fn has_nothing_after(shown: Tile, as_of: time.Date?) -> Bool {
+  every layer in shown.layers {
+    if as_of is some(day) { not (layer.stamp.date > day) }
   }
 }
 
@@ -194,10 +208,11 @@ spec fn crosses(index: Int, first: Int, last: Int) -> Bool {
   index * side <= last and first < index * side + side
 }
 
-spec fn layers_in(tiles: [PendingTile], square: Square) -> [Layer] {
+spec fn layers_in(tiles: [PendingTile], square: Square, as_of: time.Date?) -> [Layer] {
   tiles
     .filter(pending => pending.listed.square == square)
     .flat_map(pending => pending.listed.layers)
+    .filter(layer => not (as_of is some(day) and layer.stamp.date > day))
 }
 
 // Says that the patch's tile for this square was opened, and had this cover for the cell.
@@ -211,7 +226,7 @@ spec fn was_read(id: PatchId, square: Square, spot: Spot, cover: Cover?) -> Bool
 fn Scan.read_square(edit self) -> Tile {
   require not @tiles.is_empty()
   spec place = (old @tiles).items()[0].listed.square
-  spec stack = layers_in((old @tiles).items(), place)
+  spec stack = layers_in((old @tiles).items(), place, old @as_of)
   spec area = old @area
 
   claim if succeeds {
@@ -240,6 +255,8 @@ fn Scan.read_square(edit self) -> Tile {
       }
     }
   }
+
+  claim if succeeds { has_nothing_after(result, @as_of) }
 
   // A tile is only opened if it has the newest survey of a cell in the area.
   claim before Reader.open_tile(_, source, listed) {
