@@ -3,7 +3,8 @@
 `fuelmap` keeps a map of how much dry brush covers each cell of a district, as a percentage. Each
 survey is sealed in a file of 32 x 32 tiles, a *patch*, and laid over the older ones. A read shows
 each cell's newest value and the date of its survey. Consolidation joins patches, so that the same
-map takes fewer reads. A mistaken survey can be withdrawn, even after it was joined.
+map takes fewer reads. The map can be read as of a past day, and a mistaken survey can be withdrawn,
+even after it was joined.
 
 ## Running it
 
@@ -47,6 +48,23 @@ On one core, it submits or prints about 30 million dense cells a second, and rea
 `join` loads all the indexes too, however few patches it names. Choosing groups compares each pair of
 patches, which takes about 2 s for 8,000 of them.
 
+## Reading the map as of a past day
+
+`read --as-of DATE` shows each cell's newest survey that's dated on or before that day. Going on from
+above, this is the brush before June's survey:
+
+    $ fuelmap read ridge --from 10,20 --to 12,21 --as-of 2026-06-14
+        40@2026-04-02    55@2026-04-02                .
+         0@2026-04-02                .                .
+
+It goes by the day of the survey, so a late report counts. Withdrawn surveys stay out, whenever they
+were withdrawn. Any date will do, even in the future or before 1900. It works with `read`'s other
+options, and `--stats` doesn't count tiles that hold only later surveys.
+
+Joins don't change the past, since a patch that holds a later survey is read from its surveys' own
+files. But a version from before `withdraw` kept no such files, so the values that its joins buried
+are gone. As of a day when one of those showed, its cell has an older survey, or a dot.
+
 ## Withdrawing a survey
 
 A survey's number is the patch number that its submission printed. Going on from above:
@@ -80,7 +98,7 @@ So that this works, every survey's file stays in `MAP/patches`, beside the joine
 little to every command, joined or not: with 4,000 surveys, a small read takes about 6 ms, and a small
 submission 20 ms.
 
-Surveys that an earlier version joined can't be withdrawn, and only `--at` shows them, with the values
+Surveys that an earlier version joined can't be withdrawn, and only `--at` lists them, with the values
 that their patch kept. If that patch is joined again and taken apart, it comes back whole. Once this
 version has joined or withdrawn anything, an earlier one reports the catalog as damaged.
 
@@ -124,7 +142,17 @@ a later submission.
   square. A read has no other way to open one.
 
 These are claims about each step of the walk over an area. That the steps add up to each square
-once, in order, is only tested, and so is printing.
+once, in order, is only tested, and so is printing. With `--as-of`, they hold of the surveys that are
+dated on or before that day.
+
+**Proved of a read as of a day:**
+- No square that's handed to the printer has a value from a survey after that day.
+- Going by the catalog's dates, it reads each standing survey of that day or before: in its listed
+  patch if that has nothing later, and otherwise from its own file. It reads no withdrawn survey's.
+- Without `--as-of`, it reads just the listed patches.
+
+That those patches add up to the map of that day is only tested, by the model below. So are the counts
+of `--stats`, and that the folder is left as it was.
 
 **Proved of a planned join,** given the patches' indexes:
 - It holds just the chosen patches, and leaves every other as it was. It's only refused if it names
@@ -192,17 +220,19 @@ each patch's cells have to lie in its rectangle.
 **Only tested,** besides the above: reading surveys and command lines, a stored patch's place in the
 pile, which groups consolidation picks, and all that concerns locks and crashes. The whole command is
 compared with a plain model, on generated surveys, joins of any size, consolidations, withdrawals and
-reinstatements, in three regions of the largest map. That compares both read formats, the tiles
-opened, the lists of patches and surveys, the files that are kept, and each join's report or refusal.
-Simulations try kills, power cuts and disk failures during a submission, a consolidation, a withdrawal
-and a reinstatement, a disk that fills up, and two commands at once. Backups are restored from after
-generated histories, from after such faults and from each moment of a change. Other tests see that the
-planner's groups are worth joining, and that a map which the first version wrote still reads.
+reinstatements, in three regions of the largest map. That compares both read formats and the tiles
+opened, now and as of each day, the lists of patches and surveys, the files that are kept, and each
+join's report or refusal. Simulations try kills, power cuts and disk failures during a submission, a
+consolidation, a withdrawal and a reinstatement, a disk that fills up, and two commands at once.
+Backups are restored from after generated histories, from after such faults and from each moment of a
+change. Other tests see that the planner's groups are worth joining, and that a map which the first
+version wrote still reads.
 
 ## Where things are
 
 All of it is in src/. `layers` and `tile` decide what a square shows, and `scan` walks an area.
 `footprint` and `pile` have the rules for joins, `planner` proposes them, `joining` writes them, and
-`join_check` reads them back. `catalog` knows which patch holds each survey, and withdraws them, and
-`cell_history` finds a cell's. `patch` describes the file format, and `store` the folder and its locks.
-NOTES.md has the rules, and the choices made where SPEC.md is silent.
+`join_check` reads them back. `catalog` knows which patch holds each survey, withdraws them, and picks
+the patches for a past day, and `cell_history` finds a cell's surveys. `patch` describes the file
+format, and `store` the folder and its locks. NOTES.md has the rules, and the choices made where
+SPEC.md is silent.
