@@ -130,103 +130,106 @@ That's kept and reported as above, so move it out.
 
 ## What's proved, checked and tested
 
-The proofs are about calls that don't panic. "Newer" means a later survey date, or on the same date
-a later submission.
+The proofs are about the program's steps, when they don't panic. They take the command's options and
+what comes back from the files as given. So for every rule below, reading the command line, writing
+and reading files, printing, locks and crashes are only tested.
 
-**Proved of a read,** given the indexes and tiles that come back from the files:
-- Each page and tile that may have a cell of the area is queued, and all of a square's queued tiles
-  are taken together.
-- Of those tiles, a cell gets the date and the value of its newest survey, and no value if it has no
-  survey.
-- A tile is only opened if its patch has the newest survey of a cell that was asked for in that
-  square. A read has no other way to open one.
+"Newer" means a later survey date, or on the same date a later submission. A *square* is the 32 x 32
+cells that a tile covers, and a patch's *index* says which cells and dates each of its tiles has. The
+catalog *lists* the patches that a plain read uses, and also *keeps* the surveys that were joined or
+withdrawn.
 
-These are claims about each step of the walk over an area. That the steps add up to each square
-once, in order, is only tested, and so is printing. With `--as-of`, they hold of the surveys that are
-dated on or before that day.
+**Proved of a read:**
+- No tile that may have a cell of the area is overlooked.
+- In each square, a cell gets the value and date of its newest survey, and no value if it has none.
+- A tile is only opened if it has the newest survey of a cell that was asked for.
+
+That the read goes through each square once, in order, is only tested. So are the counts of `--stats`.
 
 **Proved of a read as of a day:**
-- No square that's handed to the printer has a value from a survey after that day.
-- Going by the catalog's dates, it reads each standing survey of that day or before: in its listed
-  patch if that has nothing later, and otherwise from its own file. It reads no withdrawn survey's.
-- Without `--as-of`, it reads just the listed patches.
+- The rules above hold of the surveys dated on or before that day, and no later value is passed on to
+  be printed.
+- Going by the catalog's dates, every survey up to that day is read, unless it's withdrawn. It's read
+  from its own file if its joined patch has anything later. The exception is a join from before
+  `withdraw`, whose buried values are gone.
+- Without `--as-of`, just the listed patches are read.
 
-That those patches add up to the map of that day is only tested, by the model below. So are the counts
-of `--stats`, and that the folder is left as it was.
+That this adds up to the map of that day, and leaves the folder as it was, is only tested.
 
-**Proved of a planned join,** given the patches' indexes:
-- It holds just the chosen patches, and leaves every other as it was. It's only refused if it names
-  an unknown patch or fewer than two, or would break one of the next two rules.
+**Proved of the plan for a join,** given the patches' indexes:
+- It takes in just the chosen patches, and leaves the others as they were.
 - It doesn't lie over a newer value in a patch outside the group.
-- Its rectangle, the smallest around its members, has no more empty cells than the limit allows. The
-  count of surveyed cells is exact, and all of them are inside the rectangle.
-- It keeps the newest survey of each of the group's cells, and adds no cell. So neither a join nor a
-  whole consolidation changes any cell's newest survey, whatever other patches there are or will be.
+- Its rectangle is the smallest around its members, and has no more empty cells than the limit allows.
+  If all the members are scattered, there's no padding to limit.
+- It's only refused if it would break one of those two rules, or names an unknown patch or fewer than
+  two.
+- It keeps each cell's newest survey, and adds no cell. So no join or consolidation changes which
+  survey a cell shows, whatever is submitted later.
 
-**Checked on every join:** the new file is read back before it replaces its members, and not by the
-walk that filled it. Its kind, rectangle, count, place in the pile and each cell's survey have to be
-the plan's. Each of a member's values has to be in it unchanged, or lie under a newer survey. It's
-proved that the check can't be skipped, and only passes if all of that holds of what it read. It
-reads with the same code as any read, and that a good file passes is only tested.
+The plan is proved to take account of every listed patch. That all of each index is loaded for it is
+only tested, and so is which groups consolidation picks.
 
-**Proved of the catalog:**
+**Checked on every join:** the new file is read back before it replaces its members. It has to match
+the plan, down to each cell's survey, and have each member's values unchanged unless a newer survey
+buries them. It's proved that this check can't be skipped, and only passes if that's so. That a good
+file passes is only tested.
+
+**Proved of changes to the catalog:**
 - No survey that's dated before 1900 is submitted to it.
-- A submission saves a catalog with the new patch and all the old ones before it succeeds.
-- Joins are planned on a pile that has every listed patch, with its kind, rectangle and place. That
-  each patch's whole index is loaded into it is only tested.
-- A join only drops a patch that's a member of a file which has passed that check, and which the
-  saved catalog lists.
-- A joined patch is only listed if it's within the `--max-padding` that was given, and never in a
-  dry run.
-- A new patch never takes the number of one that's kept: listed, inside a join or withdrawn.
-- A patch's file is only removed after a catalog has been saved that gave out its number and no
-  longer keeps it, and the directory of each patch that it lists has been read. None is removed
-  between writing a new one and saving the catalog.
-- A catalog is only loaded if no `.patch` or `.revision` that was found in the folder is later, and a
-  change saves and clears nothing until one has been. Finding those files is only tested.
-- A draft only becomes a `.patch` after a catalog that keeps it has been saved, and a kept one is
-  only removed if its `.patch` is there. A `.revision` is only written after its catalog. That each new
-  patch is written as a draft, and that its `.patch` or a withdrawal's `.revision` is there before the
-  result is printed, is only tested.
+- A submission only succeeds after saving a catalog with the new patch and all the old ones.
+- No submission, join, withdrawal or reinstatement drops a survey from the catalog, or a patch that an
+  earlier version joined.
+- A join only takes a patch off the list if it lists a joined one in its place, which has passed the
+  check above and is within `--max-padding`. A dry run lists none.
+- A new patch never takes the number of one that's kept.
+
+That the catalog's file holds what was saved is only tested. So is that a patch's dates there are its
+surveys', and that `init` never overwrites a map.
+
+**Proved of a map's files:**
+- A `.patch` is only removed after saving a catalog that gave out its number and no longer keeps it, and
+  finding each patch that it lists. None is removed between writing a new patch and saving the catalog.
+- A catalog is refused if a later `.patch` or `.revision` was found, and the change then saves and
+  removes nothing. Finding those files is only tested.
+- A `.draft` only becomes a `.patch`, and a `.revision` is only written, after its catalog is saved.
+- A `.draft` isn't removed if it's the only file of a patch in the catalog that was last read.
+
+That a change's own new file survives is only tested, also when the change fails just after saving the
+catalog. So is that its `.patch` or `.revision` is there before the result is printed.
 
 **Proved of withdrawals,** about the catalog's record of which patch holds each survey:
-- No submission, join, withdrawal or reinstatement saves a catalog that has lost a survey, or a patch
-  that an earlier version joined. The catalog keeps the files of all those.
-- A joined patch is recorded as holding just what its members held, so no join brings back a withdrawn
-  survey.
-- After a withdrawal, no listed patch holds a named survey, and every other survey that stood still
-  does. A patch that held none of them is still listed. It's refused just if a number isn't a standing
-  survey's, and then the record is unchanged.
-- A reinstatement lists just the named surveys, each with the entry that it was withdrawn with. It's
-  refused just if one of them isn't withdrawn, and then the record is unchanged.
-- Neither succeeds until it has saved a catalog in which the named surveys are as asked.
-- Neither uses a patch number, or lists a patch again before all of its tiles have been read.
+- A joined patch holds just what its members held, so no join brings back a withdrawn survey.
+- `withdraw` only succeeds after saving a catalog with the named surveys off the map, and `reinstate`
+  after saving one with them back on it.
+- The step that withdraws surveys leaves all the others on the map, and only takes apart the patches
+  that held one of them. The step that reinstates them brings back just those, as they were.
+- Those steps use no patch number. They refuse just if a number isn't a survey's or is already as
+  asked, and then they change nothing.
+- No patch is listed again until all of its tiles have been read.
 
-That the cells then show what they would without the withdrawn surveys is only tested, by the model
-below. So are `surveys`, which number a refusal names, and what the commands print.
+That those steps are given no survey but the ones you named is only tested. So is that the cells then
+show what they would without the withdrawn surveys, what `surveys` lists, and which number a refusal
+names.
 
-**Proved of a dense survey:** once it's been read, its rectangle starts at `--at` and ends at any
-`--to`, and it has a cover or a dot for each cell of that. That the options reach that check, that
-the covers are the file's, and that a good file is accepted, are only tested.
+**Proved of a dense survey:** if it's accepted, its rectangle starts at `--at` and ends at any `--to`,
+and it has a cover or a dot for each cell of that. That the covers are the file's, and that a good file
+is accepted, are only tested, as is all reading of scattered surveys.
 
-**Proved of one tile:** cut from a survey's rows or cells, it has the survey's date, and each value
-in its own cell. A dot or padding never becomes a value. A tile's values, and its set of cells,
-decode to what was encoded. Going through a survey's tiles, and placing them in a file, is only
-tested.
+**Proved of one tile:** it has its survey's date, and each value in its own cell. A dot or padding never
+becomes a value, and the tile's values and cells decode to what was encoded. That all of a survey's
+tiles reach its file is only tested.
 
 **Checked on every run:** each block that's read has to match its checksum. Before joins are planned,
 each patch's cells have to lie in its rectangle.
 
-**Only tested,** besides the above: reading surveys and command lines, a stored patch's place in the
-pile, which groups consolidation picks, and all that concerns locks and crashes. The whole command is
-compared with a plain model, on generated surveys, joins of any size, consolidations, withdrawals and
-reinstatements, in three regions of the largest map. That compares both read formats and the tiles
-opened, now and as of each day, the lists of patches and surveys, the files that are kept, and each
-join's report or refusal. Simulations try kills, power cuts and disk failures during a submission, a
-consolidation, a withdrawal and a reinstatement, a disk that fills up, and two commands at once.
-Backups are restored from after generated histories, from after such faults and from each moment of a
-change. Other tests see that the planner's groups are worth joining, and that a map which the first
-version wrote still reads.
+**How it's tested:** the whole command is compared with a plain model, on generated surveys, joins of
+any size, consolidations, withdrawals and reinstatements, in three regions of the largest map. That
+compares both read formats and the tiles opened, now and as of each day, the lists of patches and
+surveys, the files that are kept, and each join's report or refusal. Simulations try kills, power cuts
+and disk failures during a submission, a consolidation, a withdrawal and a reinstatement, a disk that
+fills up, and two commands at once. Backups are restored from after generated histories, from after
+such faults and from each moment of a change. Other tests see that the planner's groups are worth
+joining, and that a map which the first version wrote still reads.
 
 ## Where things are
 
