@@ -3,7 +3,7 @@ import codec
 import sim
 import server/scenarios {
   CommandResult, check_all_or_nothing, check_concurrent, main_host, power_loss, read_file_bytes,
-  remove_file, run_command, write_file,
+  remove_file, run_command, start_command, write_file,
 }
 import ./model { Day, Model, Place, Rectangle, Region, Sample }
 import ./patch
@@ -1488,6 +1488,29 @@ test "a change that's under way holds up no read, and a backup made then can't u
 
     expect_no_leftovers(revisions: Int(action is :withdraw))
     expect shown_map() == after
+  })
+}
+
+// Moves the folder m to m.old, and this one into its place.
+fn swap_in(folder: Path) {
+  main_host().run_function(() => {
+    io.rename("m", "m.old") catch e { panic("{e}") }
+    io.rename(folder, "m") catch e { panic("{e}") }
+  })
+}
+
+test "a survey doesn't go into a smaller map that's moved in while its input is awaited"
+    with scenarios {
+  with_map_of(1000, () => {
+    _ = output_of("init small --width 100 --height 100")
+    submission = start_command("submit-scattered m - --date 2020-06-01")
+    scenarios.wait(1s)
+    swap_in("small")
+    submission.type_text("900,900,50\n")
+    submission.close_input()
+    expect submission.wait_for_exit(1m) == 0
+    expect output_of("patches m") == "100 x 100 cells, 0 patches\n"
+    expect output_of("read m.old --format csv") == "x,y,cover,date\n900,900,50,2020-06-01\n"
   })
 }
 
