@@ -1,5 +1,6 @@
 // These tests run the real main on a simulated machine.
 import codec
+import file_details
 import sim
 import server/scenarios {
   CommandResult, check_all_or_nothing, check_concurrent, main_host, power_loss, read_file_bytes,
@@ -1258,12 +1259,14 @@ test "no file that the map doesn't use keeps a change out" with scenarios {
   })
 }
 
-// The contents of each file in the folder m, by its path.
+// The contents of each file in a map's folder, by the path that it would have in the folder m.
 type Backup = Map<Text, List<u8>>
 
-fn back_up() -> Backup {
-  paths = files_on_disk().filter(path => path.starts_with("m/"))
-  Backup.of(paths, path => (path, read_file_bytes(path) else panic("it was just listed")))
+fn back_up(folder: Str = "m") -> Backup {
+  paths = files_on_disk().filter(path => path.starts_with("{folder}/"))
+  Backup.of(paths, path => {
+    ("m{path.trim_prefix(folder)}", read_file_bytes(path) else panic("it was just listed"))
+  })
 }
 
 // What's copied over the map. Neither removes a file.
@@ -1491,11 +1494,16 @@ test "a change that's under way holds up no read, and a backup made then can't u
   })
 }
 
-// Moves the folder m to m.old, and this one into its place.
-fn swap_in(folder: Path) {
-  main_host().run_function(() => {
-    io.rename("m", "m.old") catch e { panic("{e}") }
-    io.rename(folder, "m") catch e { panic("{e}") }
+// Works on the machine's files, as another program would.
+fn by_hand(work: fn() fails io.Error) {
+  main_host().run_function(() => work() catch e { panic("{e}") })
+}
+
+// Moves m to m.old, and this folder or link into its place.
+fn swap_in(other: Path) {
+  by_hand(() => {
+    io.rename("m", "m.old")
+    io.rename(other, "m")
   })
 }
 
@@ -1511,6 +1519,89 @@ test "a survey doesn't go into a smaller map that's moved in while its input is 
     expect submission.wait_for_exit(1m) == 0
     expect output_of("patches m") == "100 x 100 cells, 0 patches\n"
     expect output_of("read m.old --format csv") == "x,y,cover,date\n900,900,50,2020-06-01\n"
+  })
+}
+
+test "nor into one that's copied over the map's own files" with scenarios {
+  with_map_of(1000, () => {
+    _ = output_of("init small --width 100 --height 100")
+    submission = start_command("submit-scattered m - --date 2020-06-01")
+    scenarios.wait(1s)
+    restore(back_up("small"), :whole_folder)
+    submission.type_text("900,900,50\n")
+    submission.close_input()
+    expect submission.wait_for_exit(1m) == 3
+    expect submission.stderr() == "fuelmap: the map was replaced while the survey was read\n"
+    expect back_up() == back_up("small")
+  })
+}
+
+// Starts afresh, with one map at m and the other at n. Those are folders, or links to a and b.
+fn lay_out(first: Backup, second: Backup, are_links: Bool) {
+  by_hand(() => {
+    names: List<Path> = ["m", "m.old", "n", "a", "b"]
+    for name in names { io.remove_tree(name) }
+    if are_links {
+      file_details.make_symlink("a", "m")
+      file_details.make_symlink("b", "n")
+    }
+  })
+
+  for (folder, files) in if are_links {
+    [("a", first), ("b", second)]
+  } else {
+    [("m", first), ("n", second)]
+  } {
+    for path, contents in files { write_file("{folder}{path.trim_prefix("m")}", contents) }
+  }
+}
+
+// Returns what a command prints and leaves, if nothing disturbs it.
+fn run_alone(command: Str, files: Backup) -> (CommandResult, Backup) {
+  lay_out(files, Backup(), are_links: false)
+  outcome = run_command(command)
+  (outcome, back_up())
+}
+
+// Puts the second map in the first one's place, before each of the command's file operations.
+fn expect_to_keep_to_one(command: Str, first: Backup, second: Backup, are_links: Bool) {
+  (on_first, on_second) = (run_alone(command, first), run_alone(command, second))
+  for operation in 1..=1000 {
+    lay_out(first, second, are_links)
+    (outcome, swapped) =
+      sim.pause_at_file_operation(operation, 1m, () => run_command(command), _ => swap_in("n"))
+    if swapped is none { return }
+
+    left = if are_links { (back_up("a"), back_up("b")) } else { (back_up("m.old"), back_up("m")) }
+    expect (outcome, left) == (on_first.0, (on_first.1, second))
+      or (outcome, left) == (on_second.0, (first, on_second.1))
+  }
+
+  panic("the command ends")
+}
+
+test "whenever its folder is replaced, a command works wholly on one map" with scenarios {
+  set_time_limit(120s)
+  with_busy_map(() => {
+    command = each(uses_of_the_map)
+    if command.starts_with("reinstate") { Action.reinstate.prepare() }
+    var first = back_up()
+    dense("31,0", 9, "7 7\n")
+    var second = back_up()
+    for leftover in [Leftover.half_written_draft, Leftover.second_of_a_killed_change] {
+      first["m/patches/{leftover.name}"] = []
+      second["m/patches/{leftover.name}"] = []
+    }
+
+    if each(false, true) { swap(edit first, edit second) }
+    expect_to_keep_to_one(command, first, second, are_links: each(false, true))
+  })
+}
+
+test "nor does init overwrite a map that's moved in" with scenarios {
+  with_busy_map(() => {
+    no_map = Backup.of_pairs([("m/notes", [])])
+    expect_to_keep_to_one("init m --width 5 --height 5", no_map, back_up(), each(false, true))
   })
 }
 

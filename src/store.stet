@@ -71,6 +71,11 @@ pub fn submit(folder: Path, submitted: Survey, date: time.Date) -> Patch {
     last load_catalog(_) returned was and loses_nothing(was, saved)
   }
 
+  // A survey is only written into a map that has all of its cells.
+  claim before patch_writer.write(_, _, _, bounds) {
+    last load_catalog(_) returned was and was.area().contains(bounds)
+  }
+
   // It only succeeds once the catalog has been saved with the new patch and all the old ones.
   claim before save_catalog(_, saved) {
     last load_catalog(_) returned was
