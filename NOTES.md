@@ -28,6 +28,8 @@
 13. A read as of a day never shows a value that was surveyed after that day, and changes nothing in
     the map's folder.
 14. A read without `--as-of` uses just the listed patches, and does no work for the past.
+15. A command works wholly on one map, or exits with 3. If the map's folder is replaced meanwhile, or
+    a link to it is repointed, the other folder is left untouched.
 
 ## Other rules
 - A value is percent cover, from 0 to 100, with up to two decimal places.
@@ -88,6 +90,9 @@
   are wholly empty and so aren't written.
 - Consolidation is a greedy search, and may miss a group that `join` accepts. Running it again with
   the same options joins nothing more.
+- A command keeps to the folder that it opened first, wherever that's moved. A submission opens it
+  before it reads its input. The map may be named by a link, but a link inside its folder isn't
+  followed, and gives exit 3.
 - Changes to a map take turns. A read doesn't wait for a change, except while joined files are being
   removed, and sees the map as it was when the read began. Joined files that a read may still need
   are removed by a later change.

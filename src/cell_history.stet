@@ -1,4 +1,5 @@
 // Finds every value that a cell has been given, buried or not.
+import io
 import ./catalog { Catalog }
 import ./grid { Cell, spot_of }
 import ./layers { PatchId }
@@ -10,7 +11,7 @@ pub data Entry { reading: Reading, holder: PatchId }
 
 // Returns the newest first. A join leaves out what it buries, so this reads each original by
 // itself.
-pub fn find(folder: Path, current: Catalog, cell: Cell) -> List<Entry> {
+pub fn find(folder: io.Folder, current: Catalog, cell: Cell) -> List<Entry> {
   var found = List<Entry>()
   for kept in current.standing() {
     var tiles = Scan(folder, [kept.patch], cell.area())

@@ -1,5 +1,6 @@
 // Checks a joined patch's file against its plan and its members. The file was filled by a Scan, so
 // this doesn't use one, or a Scan's mistake would be on both sides of the comparison.
+import io
 import ./footprint { Footprint, has_cell }
 import ./grid { Spot, Square }
 import ./layers { Layer, Stamp, has_survey, uncover }
@@ -14,7 +15,7 @@ data Source { member: Frozen<Patch>, listed: ListedTile }
 type Sources = Map<Square, List<Source>>
 
 // Says whether the joined patch can take its members' place.
-pub fn is_sound(folder: Path, planned: Footprint, members: [Patch], joined: Patch) -> Bool {
+pub fn is_sound(folder: io.Folder, planned: Footprint, members: [Patch], joined: Patch) -> Bool {
   // A Scan decides what shows with `uncover`, so this rules out a Scan too.
   claim never uses uncover
   claim if succeeds and result {

@@ -1,4 +1,5 @@
 // Carries out the joins that a Pile has allowed.
+import io
 import ./catalog { Catalog, loses_nothing }
 import ./footprint { Footprint, Squares }
 import ./join_check { is_sound }
@@ -10,7 +11,7 @@ import ./pile { PaddingLimit, Pile }
 import ./scan { Scan }
 
 // Reads every patch's pages, and none of its tiles.
-pub fn load_pile(folder: Path, current: Catalog, limit: PaddingLimit) -> Pile {
+pub fn load_pile(folder: io.Folder, current: Catalog, limit: PaddingLimit) -> Pile {
   claim if succeeds { result.limit == limit }
 
   // A patch that was left out, or put in the wrong place, could have its newer values covered.
@@ -51,7 +52,7 @@ pub spec fn is_laid_out_as(joined: Patch, planned: Footprint) -> Bool {
 }
 
 // Writes the joined patch, and lists it in place of its members.
-pub fn carry_out(folder: Path, edit current: Catalog, planned: Footprint) -> PatchId {
+pub fn carry_out(folder: io.Folder, edit current: Catalog, planned: Footprint) -> PatchId {
   // The members' files will be removed, so the new one is first read back and checked.
   claim before Catalog.replace(_, members, joined) {
     last is_sound(_, plan, members, joined) returned true and identical(plan, planned)
@@ -77,16 +78,10 @@ pub fn carry_out(folder: Path, edit current: Catalog, planned: Footprint) -> Pat
   ids = Set.of(planned.patches)
   members = current.patches.filter(stored => ids.has(stored.id))
   id = current.new_id()
-  joined = patch_writer.write(
-    patch_reader.draft_path(folder, id),
-    id,
-    planned.kind,
-    planned.bounds,
-    add => {
-      var tiles = Scan(folder, members, planned.bounds)
-      while tiles.next() is some(shown) { add(shown) }
-    },
-  )
+  joined = patch_writer.write(folder, id, planned.kind, planned.bounds, add => {
+    var tiles = Scan(folder, members, planned.bounds)
+    while tiles.next() is some(shown) { add(shown) }
+  })
 
   if not is_sound(folder, planned, members, joined) {
     fail Damaged { file: patch_reader.file_name(id) }

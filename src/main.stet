@@ -132,6 +132,9 @@ fn run(command: Command) {
     }
   }
 
+  // A command opens one map, once.
+  claim store.open.calls.size + store.create.calls.size <= 1
+
   // No command stores a survey from before 1900.
   claim before store.submit(_, _, date) { date.year >= 1900 }
 
@@ -144,7 +147,9 @@ fn run(command: Command) {
       survey.read_scattered(io.reader_or_stdin(file.path()), land)
     })
     :read(map, options) => read_area(map.path(), options)
-    :patches(map) => store.view(map.path(), current => io.write_stdout(report.patch_list(current)))
+    :patches(map) => store.view(store.open(map.path(), :to_read), current => {
+      io.write_stdout(report.patch_list(current))
+    })
     :surveys(map, options) => list_surveys(map.path(), options)
     :consolidate(map, options) => {
       joining = Joining { max_padding: options.max_padding, dry_run: options.dry_run }
@@ -153,17 +158,17 @@ fn run(command: Command) {
     :join(map, patches, options) =>
       join(map.path(), options, (edit pile) => pile.join(Set.of(patches)))
     :withdraw(map, surveys) => {
-      taken_apart = store.withdraw(map.path(), Set.of(surveys))
+      taken_apart = store.withdraw(store.open(map.path(), :to_change), Set.of(surveys))
       io.write_stdout(report.withdrawal(Set.of(surveys), taken_apart))
     }
     :reinstate(map, surveys) => {
-      store.reinstate(map.path(), Set.of(surveys))
+      store.reinstate(store.open(map.path(), :to_change), Set.of(surveys))
       io.write_stdout(report.reinstatement(Set.of(surveys)))
     }
   }
 }
 
-fn submit<E>(folder: Path, date: time.Date, read_survey: fn(Area) -> Survey fails E) {
+fn submit<E>(map: Path, date: time.Date, read_survey: fn(Area) -> Survey fails E) {
   // A year that was mistyped as 0026 would put the survey under all the others.
   if date.year < first_year { fail BadRequest.early_date(date) }
 
@@ -172,11 +177,12 @@ fn submit<E>(folder: Path, date: time.Date, read_survey: fn(Area) -> Survey fail
   if date > time.date(Clock.now() + 14h) { fail BadRequest.future_date(date) }
 
   // The input is read with no lock held, so that a slow pipe holds up nobody else.
+  folder = store.open(map, :to_change)
   submitted = read_survey(store.view(folder, current => current.area()))
   io.write_stdout(report.sealed(store.submit(folder, submitted, date)))
 }
 
-fn read_area(folder: Path, options: Read) {
+fn read_area(map: Path, options: Read) {
   // So that function's claims, about which tiles it opens, cover the whole of a read.
   claim never uses patch_reader.Reader.open_tile except [Scan.read_square]
 
@@ -193,10 +199,11 @@ fn read_area(folder: Path, options: Read) {
     }
   }
 
+  folder = store.open(map, :to_read)
   store.view(folder, current => {
     area = chosen_area(options, current.area())
     patches = if options.as_of is some(day) { current.patches_as_of(day) } else { current.patches }
-    var tiles = Scan(store.patches_folder(folder), patches, area, options.as_of)
+    var tiles = Scan(folder.patches, patches, area, options.as_of)
     io.with_stdout(out => map_text.print(edit tiles, area, options.format, out))
     if options.stats { io.print_error(report.read_stats(tiles)) }
   })
@@ -210,22 +217,23 @@ fn chosen_area(options: Read, land: Area) -> Area {
   Area { left: first.x, top: first.y, right: last.x, bottom: last.y }
 }
 
-fn list_surveys(folder: Path, options: Surveys) {
+fn list_surveys(map: Path, options: Surveys) {
+  folder = store.open(map, :to_read)
   lines = store.view(folder, current => {
     at = options.at else return report.survey_list(current)
     if not current.area().has(at.x, at.y) { fail BadRequest.outside_map(current.area()) }
     cell = Cell { x: at.x, y: at.y }
-    report.history(cell_history.find(store.patches_folder(folder), current, cell))
+    report.history(cell_history.find(folder.patches, current, cell))
   })
 
   io.write_stdout(lines)
 }
 
-fn join<E>(folder: Path, options: Joining, choose: fn(edit Pile) fails E) {
+fn join<E>(map: Path, options: Joining, choose: fn(edit Pile) fails E) {
   made = if options.dry_run {
-    store.preview(folder, options.max_padding, choose)
+    store.preview(store.open(map, :to_read), options.max_padding, choose)
   } else {
-    store.join(folder, options.max_padding, choose)
+    store.join(store.open(map, :to_change), options.max_padding, choose)
   }
 
   io.write_stdout(report.joins(made))
@@ -238,7 +246,7 @@ fn main() -> u8 {
   command = cli.read<Command>("fuelmap") catch e { return cli.report(e) }
   run(command) catch e {
     exit_code = match e {
-      io.Error(_) | Damaged(_) | store.OlderCatalog(_) => storage_failed
+      io.Error(_) | Damaged(_) | store.OlderCatalog(_) | store.Replaced(_) => storage_failed
       else => refused
     }
 

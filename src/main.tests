@@ -1531,7 +1531,7 @@ test "nor into one that's copied over the map's own files" with scenarios {
     submission.type_text("900,900,50\n")
     submission.close_input()
     expect submission.wait_for_exit(1m) == 3
-    expect submission.stderr() == "fuelmap: the map was replaced while the survey was read\n"
+    expect submission.stderr() == "fuelmap: the map was replaced while this command ran\n"
     expect back_up() == back_up("small")
   })
 }

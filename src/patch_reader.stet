@@ -24,16 +24,14 @@ pub spec fn is_from(listed: ListedTile, id: PatchId) -> Bool {
 // A map may have more patches than a process may have open files.
 const most_open_files = 128
 
-pub type Reader { folder: Path, files: Map<PatchId, io.File> }
+pub type Reader { folder: read io.Folder, files: Map<PatchId, io.File> }
 
-pub fn Reader.new(folder: Path) -> Reader { Reader { folder, files: Map() } }
+pub fn Reader.new(folder: io.Folder) -> Reader { Reader { folder, files: Map() } }
 
 pub fn file_name(id: PatchId) -> Text { "{id.zero_pad(6)}.patch" }
 
-pub fn path(folder: Path, id: PatchId) -> Path { "{folder}/{file_name(id)}" }
-
 // Where a patch is written. It only gets its own name once the saved catalog lists it.
-pub fn draft_path(folder: Path, id: PatchId) -> Path { "{folder}/{id.zero_pad(6)}.draft" }
+pub fn draft_name(id: PatchId) -> Text { "{id.zero_pad(6)}.draft" }
 
 // Returns none unless the name is a patch's number with this ending.
 pub fn id_in_file_name(name: Str, ending: Str) -> PatchId? {
@@ -135,10 +133,10 @@ fn Reader.open_file(edit self, id: PatchId) {
 }
 
 // A draft may be renamed at any moment, so the patch's own name is tried both first and last.
-fn open_patch_or_draft(folder: Path, id: PatchId) -> io.File {
-  io.open(path(folder, id)) catch io.Error { reason: :missing, .. } {
-    io.open(draft_path(folder, id)) catch io.Error { reason: :missing, .. } {
-      io.open(path(folder, id))
+fn open_patch_or_draft(folder: io.Folder, id: PatchId) -> io.File {
+  folder.open(file_name(id)) catch io.Error { reason: :missing, .. } {
+    folder.open(draft_name(id)) catch io.Error { reason: :missing, .. } {
+      folder.open(file_name(id))
     }
   }
 }

@@ -8,6 +8,8 @@ import ./tile { Tile }
 
 with Fs, Disk, FileInfo, FileControl = FakeDisk.new()
 
+fn here() -> io.Folder { io.Folder.open_to_edit(".") }
+
 fn sample_tiles() -> List<Tile> {
   [(0, 0), (0, 1), (2, 1)].map(((band, column)) => Tile {
     square: Square { band: SquareIndex(band), column: SquareIndex(column) },
@@ -18,13 +20,17 @@ fn sample_tiles() -> List<Tile> {
 
 fn write_sample(kind: Kind) -> Patch {
   bounds = Area { left: 0, top: 0, right: 63, bottom: 65 }
-  patch_writer.write("000001.patch", 1, kind, bounds, add => {
+  written = patch_writer.write(here(), 1, kind, bounds, add => {
     for each_tile in sample_tiles() { add(each_tile) }
   })
+
+  io.rename("000001.draft", "000001.patch")
+  written
 }
 
 fn read_tiles(source: Patch) -> List<Tile> {
-  var reader = Reader("."), tiles = List<Tile>()
+  folder = here()
+  var reader = Reader(folder), tiles = List<Tile>()
   for band in reader.bands(source) {
     for listed in reader.list_tiles(source, band) {
       covers = reader.open_tile(source, listed)
@@ -57,7 +63,8 @@ test "a change to any byte is noticed, and so is a cut at any byte" {
 
 test "a patch that lists a square twice has no index" {
   written = write_sample(:scattered)
-  var reader = Reader(".")
+  folder = here()
+  var reader = Reader(folder)
   expect reader.index(written).keys() == sample_tiles().map(each_tile => each_tile.square)
 
   // This adds a second directory, whose checksum is right.
@@ -66,6 +73,6 @@ test "a patch that lists a square twice has no index" {
   whole = io.read("000001.patch")
   io.save("000001.patch", whole + doubled)
   directory = Block { at: whole.size, size: doubled.size, checksum: patch.checksum(doubled) }
-  reader = Reader(".")
+  reader = Reader(folder)
   expect reader.index(Patch { ..written, directory }) fails Damaged { file: "000001.patch" }
 }

@@ -4,6 +4,7 @@ import io
 import ./grid { Area, Square }
 import ./layers { PatchId, Stamp, cells_of }
 import ./patch { BandEntry, Block, Directory, Kind, LayerEntry, Page, Patch, TileEntry }
+import ./patch_reader { draft_name }
 import ./tile { Tile }
 
 type Writer {
@@ -18,17 +19,17 @@ type Writer {
   stamps: (Stamp, Stamp)? = none,  // the oldest and the newest
 }
 
-// Saves the tiles that `fill` gives, which have to come in the order of their squares. There has to
-// be at least one. The file appears whole and durable, or not at all.
+// Saves a draft of the tiles that `fill` gives, which have to come in the order of their squares.
+// There has to be at least one. The file appears whole and durable, or not at all.
 pub fn write<E>(
-  path: Path,
+  folder: io.Folder,
   id: PatchId,
   kind: Kind,
   bounds: Area,
   fill: fn(fn(Tile) fails io.Error) fails E | io.Error,
 ) -> Patch {
   var writer = Writer { kind, bounds }, directory: Block? = none
-  io.save_with(path, out => {
+  folder.save_with(draft_name(id), out => {
     out(patch.magic)
     fill(tile => writer.add_tile(tile, out))
     writer.end_band(out)

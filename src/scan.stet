@@ -1,4 +1,5 @@
 // Reads what some patches show in an area, a square at a time. It only holds one band's pages.
+import io
 import time
 import ./cover { Cover }
 import ./grid { Area, Spot, Square, SquareIndex, side }
@@ -46,7 +47,7 @@ spec fn is_in_order(tiles: [PendingTile]) -> Bool {
 data PendingPage { source: Size, entry: BandEntry }
 data PendingTile { source: Size, listed: ListedTile }
 
-pub fn Scan.new(folder: Path, patches: [Patch], area: Area, as_of: time.Date? = none) -> Scan {
+pub fn Scan.new(folder: io.Folder, patches: [Patch], area: Area, as_of: time.Date? = none) -> Scan {
   claim if succeeds {
     result.patches == patches
       and result.area == area

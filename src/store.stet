@@ -8,7 +8,7 @@
 //
 // Changes take turns by a lock on the map's folder. Reads don't wait for them. They share a lock on
 // `patches`, which only puts off the removal of files that they may still need.
-import file_changes
+import file_trees
 import io
 import time
 import ./catalog { Catalog, loses_nothing }
@@ -18,7 +18,7 @@ import ./join_check
 import ./joining
 import ./layers { PatchId, Stamp }
 import ./patch { Patch }
-import ./patch_reader { Damaged, Reader, id_in_file_name }
+import ./patch_reader { Damaged, Reader, draft_name, file_name, id_in_file_name }
 import ./patch_writer
 import ./pile { PaddingLimit, Pile }
 import ./survey { Survey }
@@ -40,30 +40,53 @@ pub OlderCatalog is Shown {
   }
 }
 
-pub fn patches_folder(folder: Path) -> Path { "{folder}/patches" }
+pub data Replaced {}
 
-pub fn create(folder: Path, width: Extent, height: Extent) {
-  io.make_folders(patches_folder(folder))
-  _turn = io.lock("{folder}/")
-  if holds_map(folder) { fail FolderError.has_map }
+pub Replaced is Shown {
+  fn text(self) -> Text { "the map was replaced while this command ran" }
+}
+
+// A command opens its map once, and reaches every file through this. So it keeps to that map, even
+// if the path comes to name another.
+pub type MapFolder { top: io.Folder, pub readonly patches: io.Folder }
+
+pub type Access = to_read | to_change
+
+pub fn open(path: Path, access: Access) -> MapFolder {
+  top = match access {
+    :to_read => io.Folder.open_to_read(path)
+    :to_change => io.Folder.open_to_edit(path)
+  } catch io.Error { reason: :missing | :not_folder, .. } {
+    fail FolderError.no_map
+  }
+
+  if not holds_map(top) { fail FolderError.no_map }
+  MapFolder { patches: top.subfolder("patches"), top }
+}
+
+pub fn create(path: Path, width: Extent, height: Extent) {
+  top = io.Folder.open_or_create(path)
+  top.make_folders("patches")
+  _turn = top.lock()
+  if holds_map(top) { fail FolderError.has_map }
+  folder = MapFolder { patches: top.subfolder("patches"), top }
   save_catalog(folder, Catalog(width, height))
 }
 
 // A map that has lost its catalog still counts, or a new one would have its patches swept away.
-fn holds_map(folder: Path) -> Bool {
-  io.exists("{folder}/catalog")
-    or (io.exists(patches_folder(folder)) and list_files(folder) != Files {})
+fn holds_map(top: io.Folder) -> Bool {
+  top.exists("catalog")
+    or (top.exists("patches") and list_files(top.subfolder("patches")) != Files {})
 }
 
 // Passes on the catalog as it is now. Its patches stay readable until `look` returns.
-pub fn view<T: Owned, E>(folder: Path, look: fn(Catalog) -> T fails E) -> T {
-  if not holds_map(folder) { fail FolderError.no_map }
-  _pin = io.lock("{patches_folder(folder)}/", shared: true)
+pub fn view<T: Owned, E>(folder: MapFolder, look: fn(Catalog) -> T fails E) -> T {
+  _pin = folder.patches.lock(shared: true)
   look(load_catalog(folder))
 }
 
 // Seals a survey as a new patch.
-pub fn submit(folder: Path, submitted: Survey, date: time.Date) -> Patch {
+pub fn submit(folder: MapFolder, submitted: Survey, date: time.Date) -> Patch {
   claim before patch_writer.write(_, id) { last load_catalog(_) returned was and not was.keeps(id) }
   claim before save_catalog(_) { keeps_new_files() }
 
@@ -94,14 +117,12 @@ pub fn submit(folder: Path, submitted: Survey, date: time.Date) -> Patch {
   }
 
   change(folder, (edit current) => {
+    if not current.area().contains(submitted.bounds) { fail Replaced {} }
+
     id = current.new_id()
-    added = patch_writer.write(
-      draft_path(folder, id),
-      id,
-      submitted.kind(),
-      submitted.bounds,
-      add => { submitted.each_tile(Stamp { date, survey: id }, add) },
-    )
+    added = patch_writer.write(folder.patches, id, submitted.kind(), submitted.bounds, add => {
+      submitted.each_tile(Stamp { date, survey: id }, add)
+    })
 
     current.add(added)
     added
@@ -117,7 +138,11 @@ spec fn keeps_new_files() -> Bool {
 pub data Join { footprint: Frozen<Footprint>, id: PatchId? }
 
 // Makes all of the joins that `choose` makes in the pile, or none of them.
-pub fn join<E>(folder: Path, limit: PaddingLimit, choose: fn(edit Pile) fails E) -> List<Join> {
+pub fn join<E>(
+  folder: MapFolder,
+  limit: PaddingLimit,
+  choose: fn(edit Pile) fails E,
+) -> List<Join> {
   claim before patch_writer.write(_, id) { last load_catalog(_) returned was and not was.keeps(id) }
   claim before save_catalog(_) { keeps_new_files() }
 
@@ -150,7 +175,11 @@ pub spec fn is_padded_within(joined: Patch, limit: Int) -> Bool {
   joined.kind is :scattered or 100 * (slots - joined.cell_count) <= limit * slots
 }
 
-fn carry_out_all(folder: Path, edit current: Catalog, plans: [Frozen<Footprint>]) -> List<Join> {
+fn carry_out_all(
+  folder: MapFolder,
+  edit current: Catalog,
+  plans: [Frozen<Footprint>],
+) -> List<Join> {
   // No plan takes in the result of another.
   require plans.all(planned => planned.patches.all(id => id < current.next_id))
   claim if succeeds {
@@ -170,7 +199,7 @@ fn carry_out_all(folder: Path, edit current: Catalog, plans: [Frozen<Footprint>]
       }
     }
 
-    id = joining.carry_out(patches_folder(folder), edit current, planned)
+    id = joining.carry_out(folder.patches, edit current, planned)
     made.push(Join { footprint: planned, id })
   }
 
@@ -186,14 +215,18 @@ spec fn keeps_or_joins(was: Catalog, now: Catalog) -> Bool {
 }
 
 // Returns what `join` would do.
-pub fn preview<E>(folder: Path, limit: PaddingLimit, choose: fn(edit Pile) fails E) -> List<Join> {
+pub fn preview<E>(
+  folder: MapFolder,
+  limit: PaddingLimit,
+  choose: fn(edit Pile) fails E,
+) -> List<Join> {
   view(folder, current => {
     plan(folder, current, limit, choose).map(planned => Join { footprint: planned, id: none })
   })
 }
 
 fn plan<E>(
-  folder: Path,
+  folder: MapFolder,
   current: Catalog,
   limit: PaddingLimit,
   choose: fn(edit Pile) fails E,
@@ -202,13 +235,13 @@ fn plan<E>(
     every planned in result { pile.is_lightly_padded(planned, limit) }
   }
 
-  var stored = joining.load_pile(patches_folder(folder), current, limit)
+  var stored = joining.load_pile(folder.patches, current, limit)
   choose(edit stored)
   stored.joins()
 }
 
 // Withdraws all of these surveys or none. Returns the joined patches that were taken apart.
-pub fn withdraw(folder: Path, numbers: Set<Int>) -> List<PatchId> {
+pub fn withdraw(folder: MapFolder, numbers: Set<Int>) -> List<PatchId> {
   claim before save_catalog(_, saved) {
     last load_catalog(_) returned was and loses_nothing(was, saved)
   }
@@ -222,7 +255,7 @@ pub fn withdraw(folder: Path, numbers: Set<Int>) -> List<PatchId> {
   relist(folder, (edit current) => current.withdraw(numbers))
 }
 
-pub fn reinstate(folder: Path, numbers: Set<Int>) {
+pub fn reinstate(folder: MapFolder, numbers: Set<Int>) {
   claim before save_catalog(_, saved) {
     last load_catalog(_) returned was and loses_nothing(was, saved)
   }
@@ -238,7 +271,7 @@ pub fn reinstate(folder: Path, numbers: Set<Int>) {
 
 // Makes a change that may put patches back on the list. Those are read in full first, since the
 // joined patch that they replace may have the only good copy of their values.
-fn relist<T: Owned, E>(folder: Path, work: fn(edit Catalog) -> T fails E) -> T {
+fn relist<T: Owned, E>(folder: MapFolder, work: fn(edit Catalog) -> T fails E) -> T {
   claim before save_catalog(_, saved) {
     last load_catalog(_) returned was and every listed in saved.patches {
       was.patches.has(listed) or Reader.verify(_, listed) returned _
@@ -254,17 +287,17 @@ fn relist<T: Owned, E>(folder: Path, work: fn(edit Catalog) -> T fails E) -> T {
 }
 
 // Fails for the lowest patch that's damaged or missing.
-fn verify_all(folder: Path, patches: [Patch]) {
+fn verify_all(folder: MapFolder, patches: [Patch]) {
   claim if succeeds {
     every each in patches { Reader.verify(_, each) returned _ }
   }
 
-  var reader = Reader(patches_folder(folder))
+  var reader = Reader(folder.patches)
   for each in patches.sorted_by(listed => listed.id) { reader.verify(each) }
 }
 
 // Every change goes through here. `work` writes any new patches, and lists them in the catalog.
-fn change<T: Owned, E>(folder: Path, work: fn(edit Catalog) -> T fails E) -> T {
+fn change<T: Owned, E>(folder: MapFolder, work: fn(edit Catalog) -> T fails E) -> T {
   // A patch's file is only removed once a catalog has been saved that gave out its number, and no
   // longer keeps it. So it's never removed for being later than the catalog.
   claim before remove_patch(_, id) {
@@ -283,7 +316,7 @@ fn change<T: Owned, E>(folder: Path, work: fn(edit Catalog) -> T fails E) -> T {
       and (not stored.keeps(id) or last is_sealed(_, id) returned true)
   }
 
-  claim never uses io.remove except [remove_patch, remove_draft, file_changes.remove_temps]
+  claim never uses io.Folder.remove except [remove_patch, remove_draft, remove_temps]
 
   // Nothing is touched until the catalog has been found to be as late as the patches.
   claim before discard_unfinished(_, stored) { last load_catalog(_) returned was and stored == was }
@@ -298,13 +331,12 @@ fn change<T: Owned, E>(folder: Path, work: fn(edit Catalog) -> T fails E) -> T {
     last save_catalog(_, saved) returned _ and saved.revision == revision
   }
 
-  if not holds_map(folder) { fail FolderError.no_map }
-  _turn = io.lock("{folder}/")
+  _turn = folder.top.lock()
   var current = load_catalog(folder)
 
   // What earlier changes left behind goes first, since this one may need the room.
   discard_unfinished(folder, current)
-  left = list_files(folder)
+  left = list_files(folder.patches)
   if not (unused_ids(left, current) + left.drafts).is_empty() or lacks_mark(left, current) {
     commit(folder, current)
   }
@@ -322,10 +354,10 @@ fn change<T: Owned, E>(folder: Path, work: fn(edit Catalog) -> T fails E) -> T {
 
 // Removes the drafts of changes that never took effect, and those that came back with a backup. No
 // read can be using them, and a power cut can't bring back a catalog that needs them.
-fn discard_unfinished(folder: Path, stored: Catalog) {
+fn discard_unfinished(folder: MapFolder, stored: Catalog) {
   {
-    _ = file_changes.remove_temps(patches_folder(folder))
-    for id in list_files(folder).drafts {
+    remove_temps(folder)
+    for id in list_files(folder.patches).drafts {
       if not awaits_seal(folder, stored, id) { remove_draft(folder, id) }
     }
   } catch e {
@@ -333,7 +365,7 @@ fn discard_unfinished(folder: Path, stored: Catalog) {
   }
 }
 
-fn awaits_seal(folder: Path, current: Catalog, draft: PatchId) -> Bool {
+fn awaits_seal(folder: MapFolder, current: Catalog, draft: PatchId) -> Bool {
   current.keeps(draft) and not is_sealed(folder, draft)
 }
 
@@ -341,14 +373,14 @@ fn lacks_mark(found: Files, current: Catalog) -> Bool {
   current.revision > 0 and not found.marks.any(revision => revision == current.revision)
 }
 
-fn is_sealed(folder: Path, id: PatchId) -> Bool { io.exists(patch_path(folder, id)) }
+fn is_sealed(folder: MapFolder, id: PatchId) -> Bool { folder.patches.exists(file_name(id)) }
 
 fn warn_of_leftovers<E: Shown>(e: E) { Log.line("fuelmap: unused patches weren't removed: {e}") }
 
-fn commit(folder: Path, current: Catalog) {
+fn commit(folder: MapFolder, current: Catalog) {
   claim before save_catalog(_, saved) { saved == current }
   claim if succeeds {
-    after seal(_) returned _ { io.sync returned _ }
+    after seal(_) returned _ { io.Folder.sync returned _ }
   }
 
   // A patch's file is only removed once a catalog that doesn't keep it is safely on disk.
@@ -362,59 +394,61 @@ fn commit(folder: Path, current: Catalog) {
   save_catalog(folder, current)
 
   // Until it's sealed for good, a change isn't safe from an older catalog, so this has to succeed.
-  found = list_files(folder)
+  found = list_files(folder.patches)
   for id in found.drafts {
     if awaits_seal(folder, current, id) { seal(folder, id) }
   }
 
   if lacks_mark(found, current) { mark(folder, current.revision) }
-  io.sync(patches_folder(folder))
+  folder.patches.sync()
 
   // The catalog has been saved, so this mustn't be reported as failed.
   sweep(folder, found, current) catch e { warn_of_leftovers(e) }
 }
 
 // Removes the joins that are no longer used. If a read is under way, they wait for the next change.
-fn sweep(folder: Path, found: Files, current: Catalog) {
+fn sweep(folder: MapFolder, found: Files, current: Catalog) {
   unused = unused_ids(found, current)
   if unused.is_empty() { return }
 
   // A catalog that doesn't match its own patches can't be trusted on which others were joined.
-  var reader = Reader(patches_folder(folder))
+  var reader = Reader(folder.patches)
   for listed in current.patches { _ = reader.bands(listed) }
 
-  _no_reads = io.lock("{patches_folder(folder)}/", 0s) catch io.Error { reason: :busy, .. } {
-    return
-  }
-
+  _no_reads = folder.patches.lock(0s) catch io.Error { reason: :busy, .. } { return }
   for id in unused { remove_patch(folder, id) }
 }
 
 // The draft's contents are already durable. Its new name isn't until the folder has been synced.
-fn seal(folder: Path, id: PatchId) {
-  io.rename_new(draft_path(folder, id), patch_path(folder, id), durable: false)
+fn seal(folder: MapFolder, id: PatchId) {
+  folder.patches.rename_new(draft_name(id), file_name(id), durable: false)
 }
 
-fn mark(folder: Path, revision: Int) {
-  io.save("{patches_folder(folder)}/{mark_name(revision)}", "")
-}
+fn mark(folder: MapFolder, revision: Int) { folder.patches.save(mark_name(revision), "") }
 
 fn mark_name(revision: Int) -> Text { "{revision.zero_pad(6)}.revision" }
 
-fn remove_draft(folder: Path, id: PatchId) { io.remove(draft_path(folder, id), durable: false) }
-fn remove_patch(folder: Path, id: PatchId) { io.remove(patch_path(folder, id), durable: false) }
+fn remove_draft(folder: MapFolder, id: PatchId) {
+  folder.patches.remove(draft_name(id), durable: false)
+}
 
-fn patch_path(folder: Path, id: PatchId) -> Path { patch_reader.path(patches_folder(folder), id) }
+fn remove_patch(folder: MapFolder, id: PatchId) {
+  folder.patches.remove(file_name(id), durable: false)
+}
 
-fn draft_path(folder: Path, id: PatchId) -> Path {
-  patch_reader.draft_path(patches_folder(folder), id)
+// Removes what's left of saves that were killed. Only a change saves here, and it's this one's
+// turn.
+fn remove_temps(folder: MapFolder) {
+  for name in folder.patches.list_names() {
+    if file_trees.is_unfinished(name) { folder.patches.remove(name, durable: false) }
+  }
 }
 
 // The numbers of each kind of file in the folder `patches`.
 data Files { sealed: List<PatchId> = [], drafts: List<PatchId> = [], marks: List<Int> = [] }
 
-fn list_files(folder: Path) -> Files {
-  names = io.list_names(patches_folder(folder))
+fn list_files(patches: io.Folder) -> Files {
+  names = patches.list_names()
   Files {
     sealed: names.filter_map(name => id_in_file_name(name, ".patch")),
     drafts: names.filter_map(name => id_in_file_name(name, ".draft")),
@@ -430,7 +464,7 @@ fn unused_ids(found: Files, current: Catalog) -> List<PatchId> {
   found.sealed.filter(id => id < current.next_id and not kept.has(id))
 }
 
-fn load_catalog(folder: Path) -> Catalog {
+fn load_catalog(folder: MapFolder) -> Catalog {
   // No command gets a catalog that's older than a patch or a mark in the folder.
   claim if succeeds {
     last list_files(_) returned found
@@ -439,10 +473,10 @@ fn load_catalog(folder: Path) -> Catalog {
   }
 
   // The folder is listed first, or a change that ended in between would make the catalog look old.
-  found = list_files(folder)
-  stored = catalog.decode(io.read("{folder}/catalog")) else fail Damaged { file: "the catalog" }
+  found = list_files(folder.patches)
+  stored = catalog.decode(folder.top.read("catalog")) else fail Damaged { file: "the catalog" }
   if found.sealed.filter(id => id >= stored.next_id).min() is some(id) {
-    fail OlderCatalog { first_later: patch_reader.file_name(id) }
+    fail OlderCatalog { first_later: file_name(id) }
   }
 
   if found.marks.filter(revision => revision > stored.revision).min() is some(revision) {
@@ -452,4 +486,6 @@ fn load_catalog(folder: Path) -> Catalog {
   stored
 }
 
-fn save_catalog(folder: Path, current: Catalog) { io.save("{folder}/catalog", current.encode()) }
+fn save_catalog(folder: MapFolder, current: Catalog) {
+  folder.top.save("catalog", current.encode())
+}
