@@ -1536,6 +1536,37 @@ test "nor into one that's copied over the map's own files" with scenarios {
   })
 }
 
+test "a newer copy isn't lost if it's copied over the map while a change writes its patch"
+    with scenarios {
+  with_busy_map(() => {
+    command = each(Action.submit_dense, Action.consolidate).arguments
+    older = back_up()
+    scattered(20, "0,0,1\n")
+    newer = back_up()
+    for operation in 1..=1000 {
+      lay_out(older, Backup(), are_links: false)
+      (outcome, was_copied) = sim.pause_at_file_operation(
+        operation,
+        1m,
+        () => run_command(command),
+        _ => {
+          is_writing = files_on_disk().any(path => path.starts_with("m/patches/.000006.draft"))
+          if is_writing { restore(newer, :whole_folder) }
+          is_writing
+        },
+      )
+
+      if was_copied == true {
+        expect (outcome.exit_code, outcome.stdout) == (3, "")
+        expect back_up() == newer
+        return
+      }
+    }
+
+    panic("the change writes a patch")
+  })
+}
+
 // Starts afresh, with one map at m and the other at n. Those are folders, or links to a and b.
 fn lay_out(first: Backup, second: Backup, are_links: Bool) {
   by_hand(() => {
