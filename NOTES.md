@@ -93,6 +93,8 @@
 - A command keeps to the folder that it opened first, wherever that's moved. A submission opens it
   before it reads its input. The map may be named by a link, but a link inside its folder isn't
   followed, and gives exit 3.
+- A change exits with 3 if another catalog was copied over the map's while it worked. One that lands
+  just as the change saves its own isn't noticed, so move a folder into place rather than copy it.
 - Changes to a map take turns. A read doesn't wait for a change, except while joined files are being
   removed, and sees the map as it was when the read began. Joined files that a read may still need
   are removed by a later change.

@@ -342,7 +342,10 @@ fn change<T: Owned, E>(folder: MapFolder, work: fn(edit Catalog) -> T fails E) -
   }
 
   {
+    // No lock keeps someone from copying another map over this one, which mustn't be saved over.
+    began_with = read_catalog(folder)
     outcome = work(edit current)
+    if read_catalog(folder) != began_with { fail Replaced {} }
     commit(folder, current)
     outcome
   } catch e {
@@ -474,7 +477,7 @@ fn load_catalog(folder: MapFolder) -> Catalog {
 
   // The folder is listed first, or a change that ended in between would make the catalog look old.
   found = list_files(folder.patches)
-  stored = catalog.decode(folder.top.read("catalog")) else fail Damaged { file: "the catalog" }
+  stored = catalog.decode(read_catalog(folder)) else fail Damaged { file: "the catalog" }
   if found.sealed.filter(id => id >= stored.next_id).min() is some(id) {
     fail OlderCatalog { first_later: file_name(id) }
   }
@@ -485,6 +488,8 @@ fn load_catalog(folder: MapFolder) -> Catalog {
 
   stored
 }
+
+fn read_catalog(folder: MapFolder) -> List<u8> { folder.top.read("catalog") }
 
 fn save_catalog(folder: MapFolder, current: Catalog) {
   folder.top.save("catalog", current.encode())
