@@ -1754,6 +1754,55 @@ test "the first version's join only shows the values that it kept from a day or 
   })
 }
 
+// The version before `withdraw` was given `10 10 10` for 2024-05-01, `80 80` for 2026-05-01 and
+// `5 5` for 2026-08-01. It joined the last two into patch 4, which dropped the 80s.
+const dropped_values: List<(Text, Text)> = [
+  (
+    "catalog",
+    """
+      6675656c6d617020636174616c6f6720310a6fb0cb33840b3cff6ea4a898fb0501a208dc1e1924503bd85d5e
+      971c9c9fa2d8a4822b08057c19844d0183ad4287abfcfa18461bc263f3791819c07e7c01848d2506552c7b3a
+      fe0002000003822b08057c19844d0101822b08057c19ba500383ad4287abfcfa18441b1ec238a31819c07e7c
+      04848d2506552c7b3afe0001000002822b08057c19ba50030103
+      """,
+  ),
+  (
+    "patches/000001.patch",
+    """
+      6675656c6d617020706174636820310ae803e803e80381dca1a103e81edf277c78a102c60df812822b08057c
+      19844d01c46e56000002000083ad4287abfcfa101ba4e0b52f0681d355a102d32d2b7b0083ad4287abfcfa16
+      1bcf71cc7e1830
+      """,
+  ),
+  (
+    "patches/000004.patch",
+    """
+      6675656c6d617020706174636820310af401f40181dca1a103e81edf277c78a102c60df812822b08057c19ba
+      5003c46e56000001000083ad4287abfcfa101b851738a90481d355a102d32d2b7b0083ad4287abfcfa141b45
+      81e6c21830
+      """,
+  ),
+]
+
+fn past_is_gone(id: Int) -> CommandResult {
+  failure(1, "patch {id} was joined by an earlier version, and may have lost values from that day")
+}
+
+test "a read as of a day is refused where an old join may have dropped its value" with scenarios {
+  with_map(() => {
+    write_map(dropped_values)
+    if each(false, true) { _ = output_of("join m 1 4") }
+
+    for options in ["", "--format csv --stats", "--from 1,0"] {
+      expect run_command("read m --as-of 2026-07-01 {options}") == past_is_gone(4)
+    }
+
+    expect output_of("read m --as-of 2026-07-01 --from 2,0") == "    10@2024-05-01\n"
+    expect words_of(output_of("read m --as-of 2026-08-01"))
+      == ["5@2026-08-01", "5@2026-08-01", "10@2024-05-01"]
+  })
+}
+
 // A map in which the first version accepted the row `5 6`, dated 0026-01-01.
 const mistyped_year: List<(Text, Text)> = [
   (
