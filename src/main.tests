@@ -919,6 +919,18 @@ fn Trial.reinstate(edit self, picks: [u8]) {
   }
 }
 
+fn Trial.apply(edit self, step: Step) {
+  match step {
+    :dense(day, corners, dots) => @submit_dense(day, corners.area(@region), dots)
+    :scattered(day, place, more) => @submit_scattered(day, more + [place])
+    :join(first, second, more, limit) => @join([first, second] + more, limit)
+    :consolidate(limit, read_cost) => @consolidate(limit, read_cost)
+    :withdraw(first, more) => @withdraw([first] + more)
+    :reinstate(first, more) => @reinstate([first] + more)
+    :move_to(region) => @region = region
+  }
+}
+
 // Reads an area, and checks which tiles that took.
 fn read_like(expected: Model, area: Rectangle, options: Str) -> Text {
   corners = "--from {area.left},{area.top} --to {area.right},{area.bottom}"
@@ -970,16 +982,7 @@ fn compare_with_model(start: Region, steps: [(Step, Corners)]) {
   with_map_of(1_000_000_000, () => {
     var trial = Trial { region: start }
     for at, (step, view) in steps {
-      match step {
-        :dense(day, corners, dots) => trial.submit_dense(day, corners.area(trial.region), dots)
-        :scattered(day, place, more) => trial.submit_scattered(day, more + [place])
-        :join(first, second, more, limit) => trial.join([first, second] + more, limit)
-        :consolidate(limit, read_cost) => trial.consolidate(limit, read_cost)
-        :withdraw(first, more) => trial.withdraw([first] + more)
-        :reinstate(first, more) => trial.reinstate([first] + more)
-        :move_to(region) => trial.region = region
-      }
-
+      trial.apply(step)
       trial.expect_same_map(view)
       trial.expect_same_past(view, 1 + at % 3)
     }
@@ -1800,6 +1803,59 @@ test "a read as of a day is refused where an old join may have dropped its value
     expect output_of("read m --as-of 2026-07-01 --from 2,0") == "    10@2024-05-01\n"
     expect words_of(output_of("read m --as-of 2026-08-01"))
       == ["5@2026-08-01", "5@2026-08-01", "10@2024-05-01"]
+  })
+}
+
+// Leaves the map as the version before `withdraw` would have, with just the listed patches.
+fn forget_joined_surveys() {
+  current = catalog.decode(read_file_bytes("m/catalog") else []) else panic("it was just saved")
+  var earlier = Catalog(current.width, current.height)
+  while earlier.next_id < current.next_id { _ = earlier.new_id() }
+  for listed in current.patches { earlier.add(listed) }
+  write_file("m/catalog", earlier.encode())
+  for id in patch_files() {
+    if not earlier.keeps(PatchId(id)) { remove_file("m/patches/{id.zero_pad(6)}.patch") }
+  }
+}
+
+// The model keeps the values that the old joins drop, so it knows what each day's map really was.
+test "after old joins, a read as of a day is right, or is refused for the lowest that's later" (
+  pairs: [((Day, Corners, Dots), Day, (Place, Place)); 2],
+  later: List<Step>,
+  views: [Corners; 3],
+) with scenarios {
+  set_time_limit(120s)
+  with_map_of(1_000_000_000, () => {
+    var trial = Trial { region: :near }
+    for ((day, corners, dots), other_day, place) in pairs {
+      first = u8(trial.model.patches.size)
+      trial.apply(:dense(day, corners, dots))
+      trial.apply(:scattered(other_day, place, [(corners.x.0, corners.y.0)]))
+      trial.apply(:join(first, first, [], 100))
+    }
+
+    forget_joined_surveys()
+    old_joins = trial.model.patches.filter((id, _) => not trial.model.surveys.has(id))
+
+    // The model would take an old join apart, so nothing is withdrawn.
+    for step in later {
+      if step is not :withdraw(_, _) { trial.apply(step) }
+    }
+
+    for area in views.map(view => view.area(:near)) {
+      for day in 1..=4 {
+        too_late = old_joins.filter((_, joined) => {
+          joined.samples.any(sample => sample.day > day and area.has(sample))
+        })
+
+        corners = "--from {area.left},{area.top} --to {area.right},{area.bottom}"
+        expect run_command("read m {corners} --as-of {june(day)} --format csv")
+          == match too_late.keys().min() {
+            some(id) => past_is_gone(id)
+            none => CommandResult { stdout: trial.model.as_of(day).csv(area) }
+          }
+      }
+    }
   })
 }
 

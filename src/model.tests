@@ -39,7 +39,7 @@ pub fn Rectangle.around(cells: [(Int, Int)]) -> Rectangle {
   Rectangle { left: xs[0], top: ys[0], right: xs[xs.size - 1], bottom: ys[ys.size - 1] }
 }
 
-fn Rectangle.has(self, sample: Sample) -> Bool {
+pub fn Rectangle.has(self, sample: Sample) -> Bool {
   @left <= sample.x <= @right and @top <= sample.y <= @bottom
 }
 
