@@ -1,10 +1,7 @@
 # Notes
 
 ## Open questions about the spec
-- What should `read --as-of` show where a join from before surveys were kept dropped a buried value?
-  That value is gone, and nothing records which cells had one. For now the read uses what the patch
-  kept, as `surveys --at` does. So such a cell shows an older survey, with its true date, or a dot.
-  The other choice is to refuse the read wherever such a patch has a value from after the day.
+None.
 
 ## Rules that must always hold
 1. Every cell shows its newest standing survey's value, with the date of that survey. A survey is
@@ -30,6 +27,8 @@
 14. A read without `--as-of` uses just the listed patches, and does no work for the past.
 15. A command works wholly on one map, or exits with 3. If the map's folder is replaced meanwhile, or
     a link to it is repointed, the other folder is left untouched.
+16. A read as of a day that succeeds shows each cell's newest standing survey up to that day. Where a
+    join from before surveys were kept may have dropped that value, the read is refused.
 
 ## Other rules
 - A value is percent cover, from 0 to 100, with up to two decimal places.
@@ -51,7 +50,9 @@
   day uses it.
 - `read --as-of` uses a joined patch as it is if none of its surveys is later than the day. Otherwise
   it uses the files of the surveys inside, and `--stats` counts their tiles. A file that holds only
-  later surveys isn't opened, so damage to it doesn't stop the read.
+  later surveys isn't opened, so damage to it doesn't stop the read. The exception is a join from
+  before surveys were kept, whose index is read if its rectangle meets the area. Those are checked
+  lowest first, and the first that's damaged or has a later value there stops the read.
 - `withdraw` and `reinstate` change all the named surveys or none, and use up no patch number. They
   refuse the lowest number that `surveys` doesn't list, 0 included, or that's already as asked.
 - Withdrawing a survey takes apart the listed patch that holds it, even if it's wholly buried there,

@@ -63,7 +63,13 @@ options, and `--stats` doesn't count tiles that hold only later surveys.
 
 Joins don't change the past, since a patch that holds a later survey is read from its surveys' own
 files. But a version from before `withdraw` kept no such files, so the values that its joins buried
-are gone. As of a day when one of those showed, its cell has an older survey, or a dot.
+are gone. So a read is refused if a patch that such a version joined has a value from after the day in
+any cell that you ask for, even if it has since been joined again. It exits with 1, and prints only an
+error that names the lowest such patch:
+
+    fuelmap: patch 4 was joined by an earlier version, and may have lost values from that day
+
+Other cells, and later days, can still be read.
 
 ## Withdrawing a survey
 
@@ -150,8 +156,10 @@ That the read goes through each square once, in order, is only tested. So are th
 - The rules above hold of the surveys dated on or before that day, and no later value is passed on to
   be printed.
 - Going by the catalog's dates, every survey up to that day is read, unless it's withdrawn. It's read
-  from its own file if its joined patch has anything later. The exception is a join from before
-  `withdraw`, whose buried values are gone.
+  from its own file if its joined patch has anything later. A join from before `withdraw` stands in
+  for its surveys.
+- Nothing is read until those old joins have been checked, for that day and area. That the check finds
+  just the ones with a later value there is only tested.
 - Without `--as-of`, just the listed patches are read.
 
 That this adds up to the map of that day, and leaves the folder as it was, is only tested.
@@ -236,6 +244,6 @@ joining, and that a map which the first version wrote still reads.
 All of it is in src/. `layers` and `tile` decide what a square shows, and `scan` walks an area.
 `footprint` and `pile` have the rules for joins, `planner` proposes them, `joining` writes them, and
 `join_check` reads them back. `catalog` knows which patch holds each survey, withdraws them, and picks
-the patches for a past day, and `cell_history` finds a cell's surveys. `patch` describes the file
-format, and `store` the folder and its locks. NOTES.md has the rules, and the choices made where
-SPEC.md is silent.
+the patches for a past day, `old_joins` refuses a day that may be lost, and `cell_history` finds a
+cell's surveys. `patch` describes the file format, and `store` the folder and its locks. NOTES.md has
+the rules, and the choices made where SPEC.md is silent.

@@ -8,6 +8,7 @@ import ./cell_history
 import ./grid { Area, Cell, Extent }
 import ./layers { PatchId }
 import ./map_text { Format }
+import ./old_joins
 import ./patch_reader { Damaged }
 import ./pile { PaddingLimit, Pile }
 import ./planner { ReadCost }
@@ -199,9 +200,18 @@ fn read_area(map: Path, options: Read) {
     }
   }
 
+  // Nothing is read as of a day until the old joins have been checked, for that day and area.
+  claim before Scan.new(_, _, area, as_of) {
+    if as_of is some(day) {
+      last store.load_catalog(_) returned current
+        and old_joins.check_past(_, current, area, day) returned _
+    }
+  }
+
   folder = store.open(map, :to_read)
   store.view(folder, current => {
     area = chosen_area(options, current.area())
+    if options.as_of is some(day) { old_joins.check_past(folder.patches, current, area, day) }
     patches = if options.as_of is some(day) { current.patches_as_of(day) } else { current.patches }
     var tiles = Scan(folder.patches, patches, area, options.as_of)
     io.with_stdout(out => map_text.print(edit tiles, area, options.format, out))

@@ -1740,20 +1740,24 @@ test "the first version's join can't be taken apart, and comes back whole" with 
 }
 
 // Patch 3 has a tile with a cell from June 1, and a tile with that day's and June 3's.
-test "the first version's join only shows the values that it kept from a day or before"
+test "the first version's join is only read as of a day in the cells that have nothing later"
     with scenarios {
   with_map(() => {
     write_map(first_version)
     if each(false, true) { _ = output_of("join m 3 4 --max-padding 100") }
 
-    expect read_as_of(2, "--from 31,0 --to 32,1")
-      == ("0@2020-06-01 . . 100@2020-06-01", counts(2, 0))
-    expect read_as_of(2, "--from 32,0 --to 33,0") == (". .", counts(0, 0))
+    expect read_as_of(2, "--from 31,0 --to 31,1") == ("0@2020-06-01 .", counts(1, 0))
+    expect read_as_of(2, "--from 32,1 --to 33,1") == ("100@2020-06-01 .", counts(1, 0))
+    expect read_as_of(2, "--from 33,0 --to 33,1") == (". .", counts(0, 0))
     expect read_as_of(3, "--from 32,0 --to 33,0") == ("99.99@2020-06-03 .", counts(1, 0))
+    for area in ["--from 31,0 --to 32,1", "--from 32,0 --to 33,0", "--from 33,2 --to 33,2"] {
+      expect run_command("read m {area} --as-of 2020-06-02") == past_is_gone(3)
+    }
 
-    // Its later value doesn't hide a late report either.
+    // A late report shows over its earlier value, but can't stand in for one that may be gone.
     dense("32,0", 2, "5\n6\n")
-    expect read_as_of(2, "--from 32,0 --to 32,1") == ("5@2020-06-02 6@2020-06-02", counts(1, 1))
+    expect read_as_of(2, "--from 32,1 --to 32,1") == ("6@2020-06-02", counts(1, 1))
+    expect run_command("read m --from 32,0 --to 32,1 --as-of 2020-06-02") == past_is_gone(3)
   })
 }
 
@@ -1803,6 +1807,16 @@ test "a read as of a day is refused where an old join may have dropped its value
     expect output_of("read m --as-of 2026-07-01 --from 2,0") == "    10@2024-05-01\n"
     expect words_of(output_of("read m --as-of 2026-08-01"))
       == ["5@2026-08-01", "5@2026-08-01", "10@2024-05-01"]
+  })
+}
+
+test "a read as of a day doesn't pass over an old join that it can't check" with scenarios {
+  with_map(() => {
+    write_map(dropped_values)
+    how = each(Harm.lost, Harm.emptied)
+    harm(4, how)
+    expect run_command("read m --as-of 2026-07-01") == how.failure(4)
+    expect output_of("read m --as-of 2026-07-01 --from 2,0") == "    10@2024-05-01\n"
   })
 }
 
