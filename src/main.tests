@@ -92,6 +92,7 @@ test "each survey becomes a patch, and they're listed by date" with scenarios {
 }
 
 const blank_row = "a row can't be blank, and needs dots if it wasn't surveyed"
+const hash_in_row = "a row can't begin with #, and a comment needs a space after its #"
 
 test "a survey with a mistake is refused whole" with scenarios {
   bad_cover = "a cover is a percentage from 0 to 100, with at most two decimal places"
@@ -131,14 +132,22 @@ test "a row that would put a value in the wrong cell is refused" with scenarios 
       "1\t2\n\t\n5\t6\n",
       "line 2: a cell that wasn't surveyed needs a dot, and can't be left empty",
     ),
-    (
-      "1 2\n#N/A 4\n5 6\n",
-      "line 2: a row can't begin with #, and a comment needs a space after its #",
-    ),
+    ("1 2\n#N/A 4\n5 6\n", "line 2: {hash_in_row}"),
   )
 
   with_map(() => {
     expect run_command("submit-dense m - --date 2020-06-01 --at 0,0", rows) == failure(1, message)
+  })
+}
+
+test "a scattered survey is refused for a spreadsheet's error row, and not for a comment"
+    with scenarios {
+  with_map(() => {
+    command = "submit-scattered m - --date 2026-01-01"
+    expect run_command(command, "0,0,75\n#N/A,0,50\n2,0,80\n")
+      == failure(1, "line 2: {hash_in_row}")
+    expect output_of(command, "# north slope\nx,y,cover\n#\n0,0,10\n")
+      == "patch 1: 1 cell in 0,0 to 0,0, surveyed 2026-01-01\n"
   })
 }
 
