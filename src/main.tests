@@ -223,6 +223,53 @@ test "a sheet is refused, or each of its covers is in its own cell" (
   })
 }
 
+// What a spreadsheet may have in place of a number.
+table Slip | word: Str {
+  empty    | ""
+  dot      | "."
+  no_value | "#N/A"
+  bad_link | " #REF!"
+  too_wide | "###"
+  hash     | "#"
+  number   | "#7"
+  heading  | "x"
+}
+
+type Column = Int where 0 <= it < 3
+
+// A line of a scattered survey's file.
+type Entry = sample | slip(Column, Slip) | blank | comment | bare_comment
+
+test "a scattered survey has every row of its sheet, or is refused for the first bad one" (
+  entries: List<Entry>,
+) with scenarios {
+  var sheet = "", cells = "", bad_lines = List<Int>()
+  for at, entry in entries {
+    var fields = ["{at}", "0", "7"]
+    if entry is :sample { cells.add("{at},0,7,2020-06-01\n") }
+    if entry is :slip(column, slip) {
+      fields[column] = slip.word
+      bad_lines.push(at + 1)
+    }
+
+    sheet.add(match entry {
+      :sample | :slip(_, _) => "{fields.join(",")}\n"
+      :blank => " \t\n"
+      :comment => " #\t{fields.join(",")}\n"
+      :bare_comment => "#\r\n"
+    })
+  }
+
+  with_map_of(1_000_000_000, () => {
+    outcome = run_command("submit-scattered m - --date 2020-06-01", sheet)
+    if bad_lines.first() is some(bad) { expect outcome.stderr.starts_with("fuelmap: line {bad}: ") }
+
+    shown = if bad_lines.is_empty() { cells } else { "" }
+    expect outcome.exit_code == if shown.is_empty() { 1 } else { 0 }
+    expect output_of("read m --format csv") == "x,y,cover,date\n{shown}"
+  })
+}
+
 // A line of a dense survey's file.
 table Line | characters: Str {
   covers   | "7 8"
