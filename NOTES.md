@@ -29,6 +29,7 @@ None.
     a link to it is repointed, the other folder is left untouched.
 16. A read as of a day that succeeds shows each cell's newest standing survey up to that day. Where a
     join from before surveys were kept may have dropped that value, the read is refused.
+17. No row of a survey is silently dropped.
 
 ## Other rules
 - A value is percent cover, from 0 to 100, with up to two decimal places.
@@ -67,12 +68,11 @@ None.
 - A map's size is fixed by `init`, at up to 1,000,000,000 cells on a side. A survey or a read that
   goes outside it is refused.
 - A survey with any mistake is refused whole: a bad cover, a ragged row, a cell given twice, lines
-  that end in CR alone, or no values at all. Blank lines, lines that begin with `#` and a heading of
-  `x,y,cover` are skipped, except as the next rule says.
+  that end in CR alone, a line that begins with `#` and isn't a comment, or no values at all.
+  Comments, blank lines and a heading of `x,y,cover` are skipped, except as the next rule says.
 - A dense survey's values are placed by counting. So it's also refused if tabs mark off an empty cell
-  before a value, or a whole row of them, or if a line begins with `#` and no space, as `#N/A` does.
-  And it's refused for a line that's blank or has only spaces, anywhere between its first and last
-  rows. The message gives the first such line.
+  before a value, or a whole row of them. And it's refused for a line that's blank or has only spaces,
+  anywhere between its first and last rows. The message gives the first such line.
 - `--to` is compared last, so a survey with another mistake is refused for that one.
 - A survey can't be dated later than today in the time zone that's furthest ahead. A mistyped year
   would bury every real survey until someone noticed it.

@@ -32,6 +32,10 @@ A cell is `X,Y`, counted from 0,0 at the top left. A dot is a cell that wasn't s
   you give `--to`, the bottom right cell, it also refuses rows that end at any other cell. Without
   `--to`, a missing first or last row isn't noticed, nor one that left no blank line. A cut inside the
   very last number is never noticed.
+- `submit-scattered` accepts a survey that's cut short, since nothing shows the cut. Its later lines are
+  lost, and `2,2,80` cut to `2,2,8` is a cover of 8. So check the count of cells and the file's last line.
+- In both, a comment is a line with `#` alone, or `#` and a space or a tab. Any other line that begins
+  with `#`, such as a spreadsheet's `#N/A,3,50`, refuses the whole survey.
 - `read` takes `--format csv`, which lists just the surveyed cells, and `--stats`, which counts the
   tiles that were opened and those that were buried.
 - `consolidate` joins a group if the reads that it saves are worth the empty cells that it adds. Each

@@ -178,7 +178,7 @@ test "blanks and comments that can't move a value are still skipped" with scenar
   with_map(() => {
     dense("0,0", 1, "#\n  #\tnorth\t\tridge\n  1 \t 2\t\r\r\n3   4\r\n  \r")
     dense("0,2", 1, "5\r")
-    scattered(1, "#9,9,9\n\t\n\t2,0,5\n")
+    scattered(1, "# 9,9,9\n\t\n\t2,0,5\n")
     expect output_of("read m --format csv")
         .lines()[1..]
         .map(line => line.trim_suffix(",2020-06-01"))

@@ -83,14 +83,19 @@ pub fn read_dense(take input: io.Reader, corner: Cell, end: Cell?, land: Area) -
 // Returns false for a comment or a blank line. A cover's cell depends on all that comes before it,
 // so this refuses what may be a cell or a row that a spreadsheet had no number for.
 fn is_row(line: [u8], line_number: Int) -> Bool {
-  first = line.words().first()
-  if first == "#".bytes { return false }
-  if line.trim().starts_with("#") { fail BadSurvey.at_line(line_number, :hash_in_row) }  // as #N/A
+  if is_comment(line, line_number) { return false }
   if line.has('\t') and line.trim_end().split('\t').any(field => field.trim().is_empty()) {
     fail BadSurvey.at_line(line_number, :empty_cell)
   }
 
-  first is not none
+  line.words().first() is not none
+}
+
+// Refuses any other line that begins with #, since it may be a row with an error such as #N/A.
+fn is_comment(line: [u8], line_number: Int) -> Bool {
+  if not line.trim_start().starts_with("#") { return false }
+  if line.words().first() != "#".bytes { fail BadSurvey.at_line(line_number, :hash_in_row) }
+  true
 }
 
 // Reads lines of x,y,cover, in any order. The first may be just those three words.
@@ -98,7 +103,7 @@ pub fn read_scattered(take input: io.Reader, land: Area) -> Survey {
   var samples = List<Sample>()
   each_line(input, (raw, line_number) => {
     line = raw.trim()
-    if line.is_empty() or line.starts_with("#") { return }
+    if line.is_empty() or is_comment(line, line_number) { return }
     if samples.is_empty() and line == "x,y,cover".bytes { return }
     (place, some(word)) = line.cut_last(',') else fail BadSurvey.at_line(line_number, :bad_sample)
     (x, y) = grid.read_pair(place) else fail BadSurvey.at_line(line_number, :bad_sample)
