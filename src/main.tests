@@ -731,6 +731,29 @@ test "a patch isn't taken apart while a survey that would come back is damaged" 
   })
 }
 
+// What a withdrawal says of a survey whose file has been harmed in this way.
+fn Harm.warning(self, id: Int) -> Text {
+  reason = @failure(id).stderr.trim_prefix("fuelmap: ")
+  "fuelmap: survey {id} can't be reinstated until {id.zero_pad(6)}.patch is restored: {reason}"
+}
+
+test "a survey's last good copy isn't removed without a word" with scenarios {
+  with_map(() => {
+    scattered(1, "0,0,10\n")
+    dense("1,0", 2, "20\n")
+    _ = output_of("join m 1 2")
+    dense("0,0", 30, "30\n")
+    how = each(Harm.all)
+    harm(1, how)
+    before = back_up()
+    expect run_command(each("consolidate m", "join m 3 4")) == how.failure(1)
+    expect back_up() == before
+    expect read_as_of(15, "--to 0,0").0 == "10@2020-06-01"
+    expect run_command("withdraw m 1")
+      == CommandResult { stdout: "withdrew survey 1\ntook apart patch 3\n", stderr: how.warning(1) }
+  })
+}
+
 test "a reinstated survey has its old place, whatever was submitted and joined since"
     with scenarios {
   with_map(() => {
