@@ -754,6 +754,54 @@ test "a survey's last good copy isn't removed without a word" with scenarios {
   })
 }
 
+// Each of `with_deep_joins`'s joined surveys, with the patch that holds it.
+const joined_surveys: List<(Int, Int)> = [(1, 5), (2, 5), (4, 5), (6, 8), (7, 8)]
+
+type Change = join(first: u8, second: u8) | consolidate | withdraw(first: u8, more: List<u8>)
+
+test "a joined file only goes if each survey inside has a good file, or is withdrawn with a warning" (
+  harms: [Harm?; 5],
+  change: Change,
+) with scenarios {
+  set_time_limit(120s)
+  with_deep_joins(() => {
+    dense("1,50", 7, "1\n")
+    (command, withdrawn) = match change {
+      :join(first, second) =>
+        ("join m {spaced(pick_from(listed_ids(), [first, second]))} --max-padding 100", List<Int>())
+      :consolidate => ("consolidate m", List<Int>())
+      :withdraw(first, more) => {
+        named = pick_from([1, 2, 4, 6, 7, 9], [first] + more)
+        ("withdraw m {spaced(named)}", named)
+      }
+    }
+
+    whole = back_up()
+    (unharmed, _) = run_alone(command, whole)
+    still_listed = listed_ids()
+    lay_out(whole, Backup(), are_links: false)
+
+    var warnings = "", refusal: CommandResult? = none
+    for at, (survey, holder) in joined_surveys {
+      how = harms[at] else continue
+      harm(survey, how)
+      if withdrawn.has(survey) {
+        warnings.add(how.warning(survey))
+      } else if not still_listed.has(holder) {
+        refusal = refusal else how.failure(survey)
+      }
+    }
+
+    before = back_up()
+    outcome = run_command(command)
+    if refusal is some(expected) {
+      expect outcome == expected and back_up() == before
+    } else {
+      expect outcome == CommandResult { ..unharmed, stderr: unharmed.stderr + warnings }
+    }
+  })
+}
+
 test "a reinstated survey has its old place, whatever was submitted and joined since"
     with scenarios {
   with_map(() => {
