@@ -30,6 +30,8 @@ None.
 16. A read as of a day that succeeds shows each cell's newest standing survey up to that day. Where a
     join from before surveys were kept may have dropped that value, the read is refused.
 17. No row of a survey is silently dropped.
+18. No command silently destroys an accepted survey, in its own map or one that takes its place. So a
+    joined patch isn't joined again while the file of a survey inside is missing or damaged.
 
 ## Other rules
 - A value is percent cover, from 0 to 100, with up to two decimal places.
@@ -47,8 +49,9 @@ None.
   later command undid that one.
 - A lost catalog isn't rebuilt, and a patch's file can't be read without its entry there.
 - A listed patch whose index is damaged stops every join, and every read that reaches that index,
-  even if all its tiles are buried. A file that isn't listed stops neither, unless a read as of a
-  day uses it.
+  even if all its tiles are buried. A file that isn't listed only stops a read as of a day that uses
+  it, and a join of the patch that holds it. That join names the lowest such file, unless it's refused
+  for another reason, and a consolidation then makes none of its other joins either.
 - `read --as-of` uses a joined patch as it is if none of its surveys is later than the day. Otherwise
   it uses the files of the surveys inside, and `--stats` counts their tiles. A file that holds only
   later surveys isn't opened, so damage to it doesn't stop the read. The exception is a join from
@@ -61,6 +64,8 @@ None.
 - Each patch that would come back is read in full first. If any is damaged or missing, the lowest is
   named and nothing changes. So a damaged survey has to be restored, or withdrawn too, before another
   in its joined patch can be withdrawn.
+- A withdrawal reads each of its surveys in full, joined or not, and warns of each that it can't read.
+  It warns before it saves, and not at all if it's refused.
 - A patch that was joined before surveys were kept stands in for its surveys. They can't be
   withdrawn, only `surveys --at` lists them, and the patch is never taken apart.
 - `surveys --at` reads each survey's own file, and prints nothing if one that it needs is damaged.

@@ -42,6 +42,9 @@ A cell is `X,Y`, counted from 0,0 at the top left. A dot is a cell that wasn't s
   file or tile that goes away is worth `--read-cost` cells (1024). At most `--max-padding` percent of
   a joined patch may be empty (25). `--dry-run` only says what would be joined.
 - `join MAP 4 7 9` joins the patches that you name, or says which rule forbids it.
+- Before either replaces a joined patch, it reads the file of every survey inside, since that patch may
+  have the last good copy. If one is missing or damaged, it names that file, joins nothing and exits
+  with 3. Restore the file, or withdraw that survey. A dry run doesn't check this.
 
 It exits with 1 if it refuses a request, 2 for a wrong command line, and 3 if a file is damaged or
 can't be read or written, or the catalog is older than the patches.
@@ -100,9 +103,10 @@ A survey's number is the patch number that its submission printed. Going on from
 - `reinstate MAP N…` brings each back as its own patch, with its old number, date and place.
 
 Both change all the named surveys or none. A survey can be withdrawn even if its file or its joined
-patch is damaged or missing. But each patch that would come back is read in full first, and if one is
-damaged or missing, they name it and exit with 3. Restore that file from a backup, or withdraw that
-survey too.
+patch is damaged or missing. If it's the survey's own file, a warning on standard error names it, since
+the survey can't be reinstated until that's restored. But each patch that would come back is read in
+full first, and if one is damaged or missing, they name it and exit with 3. Restore that file from a
+backup, or withdraw that survey too.
 
 So that this works, every survey's file stays in `MAP/patches`, beside the joined patches. Each adds a
 little to every command, joined or not: with 4,000 surveys, a small read takes about 6 ms, and a small

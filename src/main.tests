@@ -707,8 +707,13 @@ fn Harm.failure(self, id: Int) -> CommandResult {
 test "a survey can be withdrawn though its file or its patch is damaged" with scenarios {
   with_deep_joins(() => {
     how = each(Harm.all)
-    for id in each<List<Int>>([2], [5], [2, 5]) { harm(id, how) }
-    expect output_of("withdraw m 2") == "withdrew survey 2\ntook apart patch 5\n"
+    harmed = each<List<Int>>([2], [5], [2, 5])
+    for id in harmed { harm(id, how) }
+    expect run_command("withdraw m 2") == CommandResult {
+      stdout: "withdrew survey 2\ntook apart patch 5\n",
+      stderr: if harmed.has(2) { how.warning(2) } else { "" },
+    }
+
     expect output_of("join m 1 4")
       == "joined 1, 4 into patch 10: 3 cells in 31,0 to 33,0, 0 empty\n"
     expect words_of(output_of("read m --from 31,0 --to 33,0"))
@@ -727,7 +732,19 @@ test "a patch isn't taken apart while a survey that would come back is damaged" 
       expect back_up() == before
     }
 
-    _ = output_of("withdraw m 1 2 4")
+    outcome = run_command("withdraw m 1 2 4")
+    expect (outcome.exit_code, outcome.stderr) == (0, how.warning(1) + how.warning(2))
+  })
+}
+
+test "a withdrawal warns of a damaged survey that was never joined, and only once" with scenarios {
+  with_deep_joins(() => {
+    how = each(Harm.all)
+    harm(9, how)
+    expect run_command("withdraw m 9")
+      == CommandResult { stdout: "withdrew survey 9\n", stderr: how.warning(9) }
+    _ = output_of("withdraw m 6")
+    _ = output_of("reinstate m 6")
   })
 }
 

@@ -10,6 +10,7 @@
 // `patches`, which only puts off the removal of files that they may still need.
 import file_trees
 import io
+import system
 import time
 import ./catalog { Catalog, loses_nothing }
 import ./footprint { Footprint }
@@ -165,8 +166,21 @@ pub fn join<E>(
     last Pile.joins(_) returned allowed and any each in allowed { identical(each.value, planned) }
   }
 
+  // A joined patch may have the only good copy of a survey, so it's only joined again once all the
+  // surveys inside have been read from their own files.
+  claim before joining.carry_out(_, _, planned) {
+    last load_catalog(_) returned was and every id in planned.patches {
+      if was.parts.get(id) is some(inside) {
+        every original in inside { Reader.verify(_, original) returned _ }
+      }
+    }
+  }
+
   change(folder, (edit current) => {
-    carry_out_all(folder, edit current, plan(folder, current, limit, choose))
+    plans = plan(folder, current, limit, choose)
+    members = plans.flat_map(planned => planned.patches)
+    verify_all(folder, members.flat_map(id => current.parts.get(id) else []))
+    carry_out_all(folder, edit current, plans)
   })
 }
 
@@ -269,8 +283,8 @@ pub fn reinstate(folder: MapFolder, numbers: Set<Int>) {
   relist(folder, (edit current) => current.reinstate(numbers))
 }
 
-// Makes a change that may put patches back on the list. Those are read in full first, since the
-// joined patch that they replace may have the only good copy of their values.
+// Makes a change that may withdraw surveys, or put patches back on the list. Both are read in full
+// first, since a joined patch that's taken apart may have the only good copy of their values.
 fn relist<T: Owned, E>(folder: MapFolder, work: fn(edit Catalog) -> T fails E) -> T {
   claim before save_catalog(_, saved) {
     last load_catalog(_) returned was and every listed in saved.patches {
@@ -279,9 +293,10 @@ fn relist<T: Owned, E>(folder: MapFolder, work: fn(edit Catalog) -> T fails E) -
   }
 
   change(folder, (edit current) => {
-    earlier = Set.of(current.patches)
+    (earlier, already_withdrawn) = (Set.of(current.patches), Set.of(current.withdrawn))
     outcome = work(edit current)
     verify_all(folder, current.patches.filter(listed => not earlier.has(listed)))
+    warn_of_damage(folder, current.withdrawn.filter(survey => not already_withdrawn.has(survey)))
     outcome
   })
 }
@@ -294,6 +309,17 @@ fn verify_all(folder: MapFolder, patches: [Patch]) {
 
   var reader = Reader(folder.patches)
   for each in patches.sorted_by(listed => listed.id) { reader.verify(each) }
+}
+
+fn warn_of_damage(folder: MapFolder, withdrawn: [Patch]) {
+  var reader = Reader(folder.patches)
+  for survey in withdrawn.sorted_by(each => each.id) {
+    reader.verify(survey) catch e {
+      warning =
+        "survey {survey.id} can't be reinstated until {file_name(survey.id)} is restored: {e}"
+      Log.line("fuelmap: {system.unquoted_line(warning)}")
+    }
+  }
 }
 
 // Every change goes through here. `work` writes any new patches, and lists them in the catalog.
