@@ -1,6 +1,6 @@
 import ./footprint { merge }
 import ./grid { Coordinate }
-import ./samples { strip }
+import ./samples { dense_patch, rectangle, scattered_patch, strip }
 
 fn groups(
   stored: [Frozen<Footprint>],
@@ -87,6 +87,34 @@ test "nor if each plot has been surveyed twice" {
 
   pairs = groups(plots(1000) + again, limit: 70)
   expect pairs.size == 1000 and pairs.all(pair => pair.size == 2 and pair[1] == pair[0] + 1000)
+}
+
+fn numbers(first: Int, last: Int) -> List<PatchId> {
+  List.filled_by(last - first + 1, at => PatchId(first + at))
+}
+
+test "a plot that's surveyed daily is quickly joined, though its first survey can't be" {
+  plot = rectangle(0, 0, 300, 300)
+  stored = [dense_patch(1, plot), scattered_patch(2, [(0, 0), (4000, 4000)])]
+    + numbers(3, 3002).map(id => dense_patch(id, plot, :corner))
+  expect groups(stored) == [numbers(3, 3002)]
+}
+
+test "many plots are quickly joined to the district's survey, though the later ones can't be" {
+  small =
+    numbers(1, 4000).map(id => dense_patch(id, rectangle(id % 64 * 150, id / 64 * 150, 10, 10)))
+  later = [
+    dense_patch(4001, rectangle(0, 0, 10_000, 10_000)),
+    scattered_patch(4002, [(500, 500), (10_050, 10_050)]),
+    dense_patch(4003, rectangle(20, 20, 1, 1)),
+  ]
+
+  expect groups(small + later) == [numbers(1, 4001)]
+}
+
+test "daily surveys of a plot that's half dots are quickly left alone" {
+  plot = rectangle(0, 0, 320, 320)
+  expect groups(numbers(1, 3650).map(id => dense_patch(id, plot, :upper_right))).is_empty()
 }
 
 // README.md's rule, worked out from the join itself and not from a Tally.
