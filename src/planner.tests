@@ -1,6 +1,6 @@
 import ./footprint { merge }
 import ./grid { Coordinate }
-import ./samples { dense_patch, rectangle, scattered_patch, strip }
+import ./samples { Dots, dense_patch, rectangle, scattered_patch, strip }
 
 fn groups(
   stored: [Frozen<Footprint>],
@@ -117,12 +117,73 @@ test "daily surveys of a plot that's half dots are quickly left alone" {
   expect groups(numbers(1, 3650).map(id => dense_patch(id, plot, :upper_right))).is_empty()
 }
 
-// README.md's rule, worked out from the join itself and not from a Tally.
-fn is_worth_joining(group: [Frozen<Footprint>], limit: Int, read_cost: Int) -> Bool {
+// How a plot's rectangle changes from day to day.
+type Outline = steady | uneven | growing | shrinking | two_plots
+
+fn Outline.on(self, day: Int, days: Int) -> Area {
+  match self {
+    :steady => rectangle(0, 0, 640, 640)
+    :uneven => rectangle(0, 0, 620 + day % 31, 620 + day % 29)
+    :growing => rectangle(0, 0, 600 + 100 * day / days, 600 + 100 * (day + 1) / days)
+    :shrinking => Outline.growing.on(days - day, days)
+    :two_plots => rectangle(day % 2 * 2000, day % 2 * 2000, 640, 640)
+  }
+}
+
+// The first survey is whole and can't be joined to the daily ones, which have dots. Now and then,
+// two small plots elsewhere are worth joining.
+fn resurveyed(days: Int, outline: Outline, dots: Dots) -> List<Frozen<Footprint>> {
+  [dense_patch(1, rectangle(0, 0, 32, 32)), scattered_patch(2, [(0, 0), (9000, 9000)])]
+    + numbers(3, days).map(id => {
+      if id % 10 < 2 {
+        return dense_patch(id, rectangle(100_000 + id / 10 * 5000, 0, 2, 2))
+      }
+
+      dense_patch(id, outline.on(id, days), dots)
+    })
+}
+
+test "however a plot is resurveyed, no tile is gone through again for each survey" {
+  _ = groups(resurveyed(1000, each(Outline.all), each(Dots.corner, Dots.upper_right)))
+}
+
+type PlotSurvey = small | large | scattered
+
+// The district's survey comes after the plots', and can't be joined to the last two.
+fn under_a_district(count: Int, plot: PlotSurvey, dots: Dots) -> List<Frozen<Footprint>> {
+  row = count.isqrt() + 1
+  side = 150 * row
+  earlier = numbers(1, count).map(id => {
+    (x, y) = (id % row * 150, id / row * 150)
+    match plot {
+      :small => dense_patch(id, rectangle(x, y, 10, 10))
+      :large => dense_patch(id, rectangle(x, y, 100, 100))
+      :scattered => scattered_patch(id, [(x, y), (x + 40, y + 40)])
+    }
+  })
+
+  earlier + [
+    dense_patch(PatchId(count + 1), rectangle(0, 0, side, side), dots),
+    scattered_patch(PatchId(count + 2), [(20, 120), (9 * side, 9 * side)]),
+    dense_patch(PatchId(count + 3), rectangle(20, 20, 1, 1)),
+  ]
+}
+
+test "whatever lies under a district's survey, its tiles aren't gone through again for each plot" {
+  stored = under_a_district(1500, each(PlotSurvey.all), each(Dots.nowhere, Dots.upper_right))
+  _ = groups(stored, limit: each(25, 60))
+}
+
+// README.md's rules, worked out from the join itself and not from a Tally.
+fn worth_of(group: [Frozen<Footprint>], read_cost: Int) -> Int {
   joined = merge(group)
   reads_saved = group.sum(member => 1 + member.squares.size) - (1 + joined.squares.size)
-  added = joined.empty_count() - group.sum(member => member.empty_count())
-  reads_saved * read_cost >= added and 100 * joined.empty_count() <= limit * joined.slot_count()
+  reads_saved * read_cost - (joined.empty_count() - group.sum(member => member.empty_count()))
+}
+
+fn is_worth_joining(group: [Frozen<Footprint>], limit: Int, read_cost: Int) -> Bool {
+  joined = merge(group)
+  worth_of(group, read_cost) >= 0 and 100 * joined.empty_count() <= limit * joined.slot_count()
 }
 
 // Strips start at one of a few places, which span two tiles, so they often fill each other's gaps.
@@ -167,4 +228,106 @@ test "each join is worth making, and no unbroken run that's worth joining is lef
       expect not is_worth_joining(left[first..=last], limit, read_cost)
     }
   }
+}
+
+// A slow and plain planner, which remembers nothing and puts each group to the Pile at once.
+fn plain_groups(
+  stored: [Frozen<Footprint>],
+  limit: PaddingLimit,
+  read_cost: ReadCost,
+) -> List<List<PatchId>> {
+  var planned = Pile(stored, limit), size_before = 0
+  while planned.footprints.size != size_before {
+    size_before = planned.footprints.size
+    for strategy in Strategy.all {
+      var at = 0
+      while at < planned.footprints.size {
+        group = plain_group(planned.footprints, at, strategy, limit, read_cost)
+        if group.size < 2 or not is_worth_joining(group, limit, read_cost) {
+          at += 1
+          continue
+        }
+
+        planned.join(Set.of(group.flat_map(member => member.patches))) catch :hides_newer(_) {
+          at += 1
+        }
+      }
+    }
+  }
+
+  planned.joins().map(joined => joined.patches.sorted()).sorted()
+}
+
+fn plain_group(
+  all: [Frozen<Footprint>],
+  at: Size,
+  strategy: Strategy,
+  limit: Int,
+  read_cost: Int,
+) -> List<Frozen<Footprint>> {
+  seed = all[at]
+  var group: List<Frozen<Footprint>> = [seed]
+  if strategy is :nested {
+    return if seed.kind is :dense {
+      all.filter(each => seed.bounds.contains(each.bounds))
+    } else {
+      group
+    }
+  }
+
+  for last in at + 1..all.size {
+    larger = if strategy is :run { copy all[at..=last] } else { group + [all[last]] }
+    if is_worth_joining(larger, limit, read_cost)
+        and worth_of(larger, read_cost) >= worth_of(group, read_cost) {
+      group = larger
+    } else if strategy is :fitting
+        and merge(larger).cell_count < merge(group).cell_count + all[last].cell_count {
+      break
+    }
+  }
+
+  group
+}
+
+test "on small maps of those kinds, the groups are the plain planner's" {
+  set_time_limit(120s)
+  (dots, limit) = (each(Dots.corner, Dots.upper_right), each<PaddingLimit>(25, 60))
+  maps = Outline.all.map(outline => resurveyed(12, outline, dots))
+    + PlotSurvey.all.map(plot => under_a_district(8, plot, dots))
+  for stored in maps {
+    expect groups(stored, limit) == plain_groups(stored, limit, 1024)
+  }
+}
+
+// Rectangles start at one of a few places, so they often nest, overlap and cross a tile's edge.
+data Drawn { x: Few, y: Width, width: Few, height: Width, shape: Shape }
+
+type Shape = whole | with_dots | two_corners
+
+fn Drawn.patch(self, id: PatchId) -> Frozen<Footprint> {
+  area = rectangle(8 * @x, 16 * @y, 8 * @width + 1, 16 * @height)
+  match @shape {
+    :whole => dense_patch(id, area)
+    :with_dots => dense_patch(id, Area { ..area, left: min(area.left, area.top) }, :upper_right)
+    :two_corners => scattered_patch(id, [(area.left, area.top), (area.right, area.bottom)])
+  }
+}
+
+// A join that an earlier command saved, which may lie over a late report.
+fn saved_join(members: [Frozen<Footprint>]) -> Frozen<Footprint> {
+  joined = merge(members)
+  stored =
+    Footprint.of_patch(joined.patches[0], joined.kind, joined.bounds, joined.newest, joined.squares)
+  Frozen.of(stored else panic("it's in its bounds"))
+}
+
+test "on any map, the groups are the plain planner's" (drawn: [(Drawn, Few); 12], count: Few) {
+  // The patches that drew 0 have been joined already, and so have those that drew 1.
+  surveys = numbers(1, 5 + count).map(id => (drawn[id - 1].0.patch(id), drawn[id - 1].1))
+  stored = surveys
+    .group_by(((survey, lot)) => if lot < 2 { -lot } else { survey.patches[0] })
+    .map((_, members) => saved_join(members.map(((survey, _)) => survey)))
+
+  (limit, read_cost) = each<(PaddingLimit, ReadCost)>((0, 1024), (25, 1024), (50, 40), (100, 0))
+  expect groups(stored, limit, read_cost) == plain_groups(stored, limit, read_cost)
 }
