@@ -53,7 +53,10 @@ On one core, it submits or prints about 30 million dense cells a second, and rea
 100-million-cell map in 10 ms. Consolidation holds the index of every tile in memory: it took 2 s and
 100 MB for that map, but 12 s and 1.7 GB for two million cells that each had a tile to themselves.
 `join` loads all the indexes too, however few patches it names. Choosing groups compares each pair of
-patches, which takes about 2 s for 8,000 of them.
+patches, which takes about 2 s for 8,000 of them. Ten years of daily surveys of a plot, or 4,000 plots
+under a district's survey, take 1 to 3 s. But it took 2 minutes where 3,000 reports lay under a joined
+patch that another late report kept them from joining. Changes wait for that, and `--dry-run` holds up
+none.
 
 ## Reading the map as of a past day
 
@@ -250,8 +253,9 @@ joining, and that a map which the first version wrote still reads.
 ## Where things are
 
 All of it is in src/. `layers` and `tile` decide what a square shows, and `scan` walks an area.
-`footprint` and `pile` have the rules for joins, `planner` proposes them, `joining` writes them, and
-`join_check` reads them back. `catalog` knows which patch holds each survey, withdraws them, and picks
+`footprint` and `pile` have the rules for joins, `planner` tries them out in a `sketch` and proposes
+them, `joining` writes them, and `join_check` reads them back.
+`catalog` knows which patch holds each survey, withdraws them, and picks
 the patches for a past day, `old_joins` refuses a day that may be lost, and `cell_history` finds a
 cell's surveys. `patch` describes the file format, and `store` the folder and its locks. NOTES.md has
 the rules, and the choices made where SPEC.md is silent.

@@ -147,6 +147,20 @@ pub fn merge(group: [Frozen<Footprint>]) -> Footprint {
   Footprint { patches, kind, bounds, cell_count: count_all(squares), newest, squares }
 }
 
+// Becomes what `merge` would make of the two, in time for the other's tiles alone.
+pub fn Footprint.absorb(edit self, other: Footprint) {
+  @patches.extend(other.patches)
+  @kind = joined_kind(@kind, other.kind)
+  @bounds = @bounds.around(other.bounds)
+  @newest = max(@newest, other.newest)
+  for square, added in other.squares {
+    had = @squares.get(square) else []
+    layers = uncover(had + added, Mask.full())
+    @cell_count += count_cells(layers) - count_cells(had)
+    @squares[square] = layers
+  }
+}
+
 fn gather(group: [Frozen<Footprint>]) -> Squares {
   claim every square: Square, spot: Spot, stamp: Stamp {
     has_cell(result, square, spot, stamp) == group_has(group, square, spot, stamp)

@@ -92,6 +92,11 @@ pub fn Square.area(self) -> Area {
   Area { left: @x(0), top: @y(0), right: @x(spot_count - 1), bottom: @y(spot_count - 1) }
 }
 
+// Returns the smallest area around this one that's made of whole squares.
+pub fn Area.whole_squares(self) -> Area {
+  Square.holding(@left, @top).area().around(Square.holding(@right, @bottom).area())
+}
+
 pub data Cell { x: Coordinate, y: Coordinate }
 
 pub Cell is Shown {

@@ -6,6 +6,7 @@ import ./layers { PatchId, cells_of }
 import ./mask { Mask }
 import ./patch { Kind }
 import ./pile { PaddingLimit, Pile, holds_the_same, is_within_limit, shows_the_same }
+import ./sketch { Sketch }
 
 // How many empty cells it's worth storing to save one read.
 pub type ReadCost = u32
@@ -28,48 +29,80 @@ pub fn consolidate(edit pile: Pile, read_cost: ReadCost) {
     total_cells: pile.footprints.sum(each => each.cell_count),
   }
 
-  loop {
-    size_before = pile.footprints.size
-    for strategy in Strategy.all { try_each_seed(edit pile, strategy, terms) }
-    if pile.footprints.size == size_before { return }
-  }
+  // The newest is joined first. Otherwise a group could be refused for lying over a patch that's
+  // going to be lifted above it, by a join of its own.
+  for patches in choose_groups(Sketch(pile.footprints), terms) { pile.join(Set.of(patches)) }
 }
 
 data Terms { limit: PaddingLimit, read_cost: ReadCost, total_cells: Int }
 
-fn try_each_seed(edit pile: Pile, strategy: Strategy, terms: Terms) {
+fn choose_groups(take sketch: Sketch, terms: Terms) -> List<List<PatchId>> {
+  var counted = CountedAreas()
+  loop {
+    size_before = sketch.footprints.size
+    for strategy in Strategy.all { try_each_seed(edit sketch, strategy, terms, edit counted) }
+    if sketch.footprints.size == size_before { return sketch.joins() }
+  }
+}
+
+fn try_each_seed(
+  edit sketch: Sketch,
+  strategy: Strategy,
+  terms: Terms,
+  edit counted: CountedAreas,
+) {
   var at = 0, earlier = EarlierRuns()
-  while at < pile.footprints.size {
-    seed = pile.footprints[at]
+  while at < sketch.footprints.size {
+    seed = sketch.footprints[at]
     proposal = match strategy {
-      :nested => nested_group(seed, pile.footprints, terms)
-      :fitting => fitting_group(seed, pile.footprints[at + 1..], terms)
-      :run => best_run(seed, pile.footprints[at + 1..], terms, edit earlier)
+      :nested => nested_group(seed, sketch, terms, edit counted)
+      :fitting => fitting_group(seed, sketch.footprints[at + 1..], terms)
+      :run => best_run(seed, sketch.footprints[at + 1..], terms, edit earlier)
     }
 
     // After a join, another patch has moved into the seed's position.
-    was_joined = proposal is some(patches) and is_accepted(edit pile, patches)
+    was_joined = proposal is some(patches) and sketch.join(Set.of(patches))
     if not was_joined { at += 1 }
   }
 }
 
-fn is_accepted(edit pile: Pile, patches: [PatchId]) -> Bool {
-  pile.join(Set.of(patches)) catch :hides_newer(_) { return false }
-  true
-}
+// How many cells the patches inside an area had between them. No join can add to that.
+type CountedAreas = Map<Area, Int>
 
-fn nested_group(seed: Footprint, all: [Frozen<Footprint>], terms: Terms) -> List<PatchId>? {
+fn nested_group(
+  seed: Footprint,
+  sketch: Sketch,
+  terms: Terms,
+  edit counted: CountedAreas,
+) -> List<PatchId>? {
   if seed.kind is :scattered { return none }
 
-  var draft = Draft(seed)
-  for other in all {
-    if other.newest != seed.newest and seed.bounds.contains(other.bounds) { draft.add(other) }
+  // Surveys of one plot may differ a little in their rectangles, but mostly not in their squares.
+  widened = seed.bounds.whole_squares()
+  for area in [seed.bounds, widened] {
+    most_cells = counted.get(area) else continue
+    if not is_within_limit(seed.slot_count(), most_cells, terms.limit) { return none }
   }
 
-  if draft.tally.is_worthwhile(terms) { draft.patches } else { none }
+  group = sketch.inside(seed.bounds)
+  if group.size < 2 or sketch.is_known_to_hide(group) { return none }
+
+  draft = Draft.of(group)
+  if draft.tally.is_worthwhile(terms) { return draft.patches }
+
+  counted[seed.bounds] = draft.tally.cell_count
+  if not counted.has(widened) {
+    counted[widened] = Draft.of(sketch.inside(widened)).tally.cell_count
+  }
+
+  none
 }
 
-fn fitting_group(seed: Footprint, newer: [Frozen<Footprint>], terms: Terms) -> List<PatchId>? {
+fn fitting_group(
+  seed: Frozen<Footprint>,
+  newer: [Frozen<Footprint>],
+  terms: Terms,
+) -> List<PatchId>? {
   var draft = Draft(seed)
   for other in newer {
     if draft.is_improved_by(other, terms) {
@@ -87,7 +120,7 @@ fn fitting_group(seed: Footprint, newer: [Frozen<Footprint>], terms: Terms) -> L
 type EarlierRuns = Map<PatchId, Tally>
 
 fn best_run(
-  seed: Footprint,
+  seed: Frozen<Footprint>,
   newer: [Frozen<Footprint>],
   terms: Terms,
   edit earlier: EarlierRuns,
@@ -177,31 +210,60 @@ fn Tally.is_worthwhile(self, terms: Terms) -> Bool {
     and is_within_limit(@slot_count(), @cell_count, terms.limit)
 }
 
-// A group that's being built. Adding a patch takes time for that patch's tiles alone.
-type Draft { patches: List<PatchId>, cells: Map<Square, Mask>, tally: Tally }
+// A group that's being built. That takes no time for the tiles of its largest member.
+type Draft {
+  patches: List<PatchId>,
+  largest: Frozen<Footprint>,
+  rest: Map<Square, Mask> = Map(),  // the other members' cells
+  tally: Tally,
+}
 
-fn Draft.new(seed: Footprint) -> Draft {
-  var cells = Map<Square, Mask>()
-  for square, layers in seed.squares { cells[square] = cells_of(layers) }
-  Draft { patches: seed.patches, cells, tally: Tally(seed) }
+fn Draft.new(seed: Frozen<Footprint>) -> Draft {
+  Draft { patches: seed.patches, largest: seed, tally: Tally(seed) }
+}
+
+fn Draft.of(group: [Frozen<Footprint>]) -> Draft {
+  var draft = Draft(group[0])
+  for other in group[1..] { draft.add(other) }
+  draft
+}
+
+// Returns none unless the group has a tile in this square.
+fn Draft.cells_in(self, square: Square) -> Mask? {
+  layers = @largest.squares.get(square) else return @rest.get(square)
+  cells_of(layers).union(@rest.get(square) else Mask.empty())
+}
+
+// Either may be far larger than the other, so they're compared by going through the smaller.
+fn Draft.is_smaller_than(self, other: Footprint) -> Bool {
+  @largest.squares.size + @rest.size < other.squares.size
 }
 
 fn Draft.tally_with(self, other: Footprint) -> Tally {
+  squares = if @is_smaller_than(other) {
+    @largest.squares.keys() + @rest.keys().filter(square => not @largest.squares.has(square))
+  } else {
+    other.squares.keys()
+  }
+
   var tally = @tally.beside(other)
-  for square, layers in other.squares {
-    both = @cells.get(square) else continue
-    tally.cell_count -= both.intersection(cells_of(layers)).count()
+  for square in squares {
+    cells = @cells_in(square) else continue
+    layers = other.squares.get(square) else continue
+    tally.cell_count -= cells.intersection(cells_of(layers)).count()
     tally.reads_saved += 1
   }
 
   tally
 }
 
-fn Draft.add(edit self, other: Footprint) {
+fn Draft.add(edit self, other: Frozen<Footprint>) {
   @tally = @tally_with(other)
   @patches.extend(other.patches)
-  for square, layers in other.squares {
-    edit cells = @cells.get_or_insert(square, Mask.empty())
+  is_largest = other.squares.size > @largest.squares.size
+  smaller = if is_largest { replace(edit @largest, other) } else { other }
+  for square, layers in smaller.squares {
+    edit cells = @rest.get_or_insert(square, Mask.empty())
     cells = cells.union(cells_of(layers))
   }
 }
@@ -215,16 +277,16 @@ fn Draft.is_improved_by(self, other: Footprint, terms: Terms) -> Bool {
 fn Draft.overlaps(self, other: Footprint) -> Bool {
   if @tally.bounds.overlap(other.bounds) is none { return false }
 
-  // Either may be far larger than the other, so this goes through the smaller.
-  if @cells.size <= other.squares.size {
-    @cells.any((square, _) => @overlaps_in(square, other))
+  if @is_smaller_than(other) {
+    @largest.squares.any((square, _) => @overlaps_in(square, other))
+      or @rest.any((square, _) => @overlaps_in(square, other))
   } else {
     other.squares.any((square, _) => @overlaps_in(square, other))
   }
 }
 
 fn Draft.overlaps_in(self, square: Square, other: Footprint) -> Bool {
-  @cells.get(square) is some(cells)
+  @cells_in(square) is some(cells)
     and other.squares.get(square) is some(layers)
     and cells.overlaps(cells_of(layers))
 }

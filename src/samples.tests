@@ -51,7 +51,8 @@ pub type Dots =
   | corner       // just the map's first cell
   | upper_right  // wherever x > y
 
-const upper_right = Mask.of(List.filled_by(spot_count, at => Spot(at)).filter(at => at % 32 > at / 32))
+const upper_right =
+  Mask.of(List.filled_by(spot_count, at => Spot(at)).filter(at => at % 32 > at / 32))
 
 fn Dots.mask(self, square: Square) -> Mask {
   match self {
@@ -88,6 +89,8 @@ pub fn scattered_patch(id: PatchId, places: [(Int, Int)]) -> Frozen<Footprint> {
 
 fn patch_of(id: PatchId, kind: Kind, bounds: Area, cells: Map<Square, Mask>) -> Frozen<Footprint> {
   stamp = Stamp { date: june(1), survey: id }
-  squares = Squares.of_pairs(cells.map((square, mask) => (square, [Layer { patch: id, stamp, cells: mask }])))
+  squares = Squares.of_pairs(
+    cells.map((square, mask) => (square, [Layer { patch: id, stamp, cells: mask }]))
+  )
   Frozen.of(Footprint.of_patch(id, kind, bounds, stamp, squares) else panic("it's in its bounds"))
 }
