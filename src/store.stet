@@ -169,19 +169,32 @@ pub fn join<E>(
   // A joined patch may have the only good copy of a survey, so it's only joined again once all the
   // surveys inside have been read from their own files.
   claim before joining.carry_out(_, _, planned) {
-    last load_catalog(_) returned was and every id in planned.patches {
-      if was.parts.get(id) is some(inside) {
-        every original in inside { Reader.verify(_, original) returned _ }
-      }
-    }
+    last load_catalog(_) returned was and has_good_parts(was, planned)
   }
 
   change(folder, (edit current) => {
     plans = plan(folder, current, limit, choose)
-    members = plans.flat_map(planned => planned.patches)
-    verify_all(folder, members.flat_map(id => current.parts.get(id) else []))
+    verify_parts(folder, current, plans)
     carry_out_all(folder, edit current, plans)
   })
+}
+
+// Says that each original in the plan's joined members has been read in full, from its own file.
+spec fn has_good_parts(current: Catalog, planned: Footprint) -> Bool {
+  every id in planned.patches {
+    if current.parts.get(id) is some(inside) {
+      every original in inside { Reader.verify(_, original) returned _ }
+    }
+  }
+}
+
+fn verify_parts(folder: MapFolder, current: Catalog, plans: [Frozen<Footprint>]) {
+  claim if succeeds {
+    every planned in plans { has_good_parts(current, planned) }
+  }
+
+  members = plans.flat_map(planned => planned.patches)
+  verify_all(folder, members.flat_map(id => current.parts.get(id) else []))
 }
 
 pub spec fn is_padded_within(joined: Patch, limit: Int) -> Bool {
