@@ -49,6 +49,10 @@ A cell is `X,Y`, counted from 0,0 at the top left. A dot is a cell that wasn't s
 It exits with 1 if it refuses a request, 2 for a wrong command line, and 3 if a file is damaged or
 can't be read or written, or the catalog is older than the patches.
 
+If a map's folder is moved or replaced while a command runs, or a link to it is repointed, the command
+finishes on the map that it began with, or exits with 3. It leaves the other folder untouched. So a
+survey that was being submitted meanwhile is in the old folder.
+
 On one core, it submits or prints about 30 million dense cells a second, and reads a small area of a
 100-million-cell map in 10 ms. Consolidation holds the index of every tile in memory: it took 2 s and
 100 MB for that map, but 12 s and 1.7 GB for two million cells that each had a tile to themselves.
@@ -194,16 +198,19 @@ buries them. It's proved that this check can't be skipped, and only passes if th
 file passes is only tested.
 
 **Proved of changes to the catalog:**
-- No survey that's dated before 1900 is submitted to it.
+- No survey that's dated before 1900 is submitted to it, nor one whose rectangle goes outside the map.
 - A submission only succeeds after saving a catalog with the new patch and all the old ones.
 - No submission, join, withdrawal or reinstatement drops a survey from the catalog, or a patch that an
   earlier version joined.
 - A join only takes a patch off the list if it lists a joined one in its place, which has passed the
   check above and is within `--max-padding`. A dry run lists none.
+- A joined patch is only joined again once each survey that the catalog has inside it has been read in
+  full, from its own file.
 - A new patch never takes the number of one that's kept.
 
 That the catalog's file holds what was saved is only tested. So is that a patch's dates there are its
-surveys', and that `init` never overwrites a map.
+surveys', that `init` never overwrites a map, and that a command keeps to one map if its folder is
+replaced.
 
 **Proved of a map's files:**
 - A `.patch` is only removed after saving a catalog that gave out its number and no longer keeps it, and
@@ -227,8 +234,8 @@ catalog. So is that its `.patch` or `.revision` is there before the result is pr
 - No patch is listed again until all of its tiles have been read.
 
 That those steps are given no survey but the ones you named is only tested. So is that the cells then
-show what they would without the withdrawn surveys, what `surveys` lists, and which number a refusal
-names.
+show what they would without the withdrawn surveys, what `surveys` lists, which number a refusal
+names, and the warning of a damaged file.
 
 **Proved of a dense survey:** if it's accepted, its rectangle starts at `--at` and ends at any `--to`,
 and it has a cover or a dot for each cell of that. That the covers are the file's, and that a good file
@@ -247,15 +254,16 @@ compares both read formats and the tiles opened, now and as of each day, the lis
 surveys, the files that are kept, and each join's report or refusal. Simulations try kills, power cuts
 and disk failures during a submission, a consolidation, a withdrawal and a reinstatement, a disk that
 fills up, and two commands at once. Backups are restored from after generated histories, from after
-such faults and from each moment of a change. Other tests see that the planner's groups are worth
-joining, and that a map which the first version wrote still reads.
+such faults and from each moment of a change, and another map is moved in at each moment of every
+command. Past reads after old joins are compared with a model that dropped nothing. The planner's groups
+have to be worth joining, match a plain planner's, and be found quickly on large maps. A map which the
+first version wrote has to read still. slow/consolidate.sh times three large maps, and is run by hand.
 
 ## Where things are
 
 All of it is in src/. `layers` and `tile` decide what a square shows, and `scan` walks an area.
 `footprint` and `pile` have the rules for joins, `planner` tries them out in a `sketch` and proposes
-them, `joining` writes them, and `join_check` reads them back.
-`catalog` knows which patch holds each survey, withdraws them, and picks
-the patches for a past day, `old_joins` refuses a day that may be lost, and `cell_history` finds a
-cell's surveys. `patch` describes the file format, and `store` the folder and its locks. NOTES.md has
-the rules, and the choices made where SPEC.md is silent.
+them, `joining` writes them, and `join_check` reads them back. `catalog` knows which patch holds each
+survey, withdraws them, and picks the patches for a past day. `old_joins` refuses a day that may be
+lost, and `cell_history` finds a cell's surveys. `patch` describes the file format, and `store` the
+folder and its locks. NOTES.md has the rules, and the choices made where SPEC.md is silent.

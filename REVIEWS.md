@@ -1,5 +1,8 @@
 # Reviews
 
+Each describes the program at the commit that it names. The bugs and gaps below have since been fixed,
+or else README.md gives them as limits.
+
 ## 2027-01-07, at a1f2171
 
 One bug, of speed. I saw no wrong cell, panic or lost survey, apart from the known gaps below.
