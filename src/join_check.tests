@@ -1,4 +1,3 @@
-import io
 import system { FakeDisk }
 import ./cover { Cover }
 import ./footprint { Squares, merge }
@@ -6,12 +5,10 @@ import ./grid { Area, SquareIndex }
 import ./layers { PatchId }
 import ./patch { Kind }
 import ./patch_writer
-import ./samples { covers_of, layer_of }
+import ./samples { covers_of, here, layer_of }
 import ./tile { Tile }
 
 with Fs, Disk, FileInfo, FileControl = FakeDisk.new()
-
-fn here() -> io.Folder { io.Folder.open_to_edit(".") }
 
 // A patch with the same cell in each of the first few squares.
 data Sample {

@@ -1669,7 +1669,8 @@ test "a survey doesn't go into a smaller map that's moved in while its input is 
   })
 }
 
-test "nor into one that's copied over the map's own files" with scenarios {
+test "a survey doesn't go into a smaller map that's copied over while its input is awaited"
+    with scenarios {
   with_map_of(1000, () => {
     _ = output_of("init small --width 100 --height 100")
     submission = start_command("submit-scattered m - --date 2020-06-01")
@@ -1776,7 +1777,7 @@ test "whenever its folder is replaced, a command works wholly on one map" with s
   })
 }
 
-test "nor does init overwrite a map that's moved in" with scenarios {
+test "init doesn't overwrite a map that's moved in" with scenarios {
   with_busy_map(() => {
     no_map = Backup.of_pairs([("m/notes", [])])
     expect_to_keep_to_one("init m --width 5 --height 5", no_map, back_up(), each(false, true))

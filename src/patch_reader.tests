@@ -3,12 +3,10 @@ import ./cover { Cover }
 import ./grid { Area, SquareIndex }
 import ./patch { Kind }
 import ./patch_writer
-import ./samples { covers_of, layer_of }
+import ./samples { covers_of, here, layer_of }
 import ./tile { Tile }
 
 with Fs, Disk, FileInfo, FileControl = FakeDisk.new()
-
-fn here() -> io.Folder { io.Folder.open_to_edit(".") }
 
 fn sample_tiles() -> List<Tile> {
   [(0, 0), (0, 1), (2, 1)].map(((band, column)) => Tile {

@@ -18,7 +18,7 @@ test "a patch in between is no obstacle if it shares no cell with the older memb
   expect join_in(stored, [1, 3]).footprints.map(each => each.patches) == [[2], [1, 3]]
 }
 
-test "nor is it one if the group has an even newer value for the cell" {
+test "a patch in between is no obstacle if the group has an even newer value for the cell" {
   stored = [strip(1, 1, 0, 9), strip(2, 2, 3, 4), strip(3, 3, 3, 4)]
   expect join_in(stored, [1, 3]).joins()[0].cell_count == 10
 }

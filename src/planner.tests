@@ -74,12 +74,12 @@ test "many plots that aren't worth joining are quickly left alone" {
   expect groups(plots(1000), limit: 100).is_empty()
 }
 
-test "nor does it take long if cells elsewhere make it look as if the plots could fill their gaps" {
+test "many plots are quickly left alone, though cells elsewhere look as if they could fill the gaps" {
   elsewhere = strip(1001, each(1, 20), 900_000_000, 902_000_000)
   expect groups(plots(1000) + [elsewhere], limit: 70).is_empty()
 }
 
-test "nor if each plot has been surveyed twice" {
+test "many plots that were each surveyed twice are quickly joined in pairs" {
   set_time_limit(120s)
   again = plots(1000).map(plot => {
     strip(plot.patches[0] + 1000, 20, plot.bounds.left, plot.bounds.right)

@@ -1,4 +1,5 @@
 // Small values for the tests of several modules.
+import io
 import time
 import ./cover { Cover }
 import ./footprint { Footprint, Squares }
@@ -7,6 +8,9 @@ import ./layers { Layer, PatchId, Stamp }
 import ./mask { Mask }
 import ./patch { Kind }
 import ./tile { Covers, no_covers }
+
+// The working folder of a test's fake disk.
+pub fn here() -> io.Folder { io.Folder.open_to_edit(".") }
 
 pub fn june(day: Int) -> time.Date { time.Date.of(2020, 6, day) else panic("June has 30 days") }
 
