@@ -44,7 +44,7 @@ test "a new map isn't started over the patches of a lost catalog" with scenarios
 
 test "a damaged catalog is reported" with scenarios {
   with_map(() => {
-    saved = read_file_bytes("m/catalog") else panic("init saves a catalog")
+    saved = contents_of("m/catalog")
     write_file("m/catalog", saved[..saved.size - 1])
     expect run_command("patches m") == failure(3, "the catalog is damaged")
   })
@@ -403,7 +403,7 @@ test "a buried tile is never opened, so damage to it doesn't reach a read" with 
     dense("0,0", 1, "1 1 1\n")
     dense("0,0", 2, "2\n")
     scattered(3, "1,0,3\n")
-    damage_first_tile("m/patches/000001.patch")
+    harm(1, :first_tile_damaged)
     expect run_command("read m --to 1,0 --stats") == CommandResult {
       stdout: "     2@2020-06-02     3@2020-06-03\n",
       stderr: "tiles opened: 2, buried and skipped: 1\n",
@@ -413,18 +413,11 @@ test "a buried tile is never opened, so damage to it doesn't reach a read" with 
   })
 }
 
-fn damage_first_tile(path: Str) {
-  var contents = read_file_bytes(path) else panic("{path} is missing")
-  contents[patch.magic.size] ^= 1
-  write_file(path, contents)
-}
-
 test "a patch's file that's swapped for another gives an error, and no value" with scenarios {
   with_map(() => {
     dense("0,0", 1, "1\n")
     dense("1,0", 1, "2\n")
-    other = read_file_bytes("m/patches/000002.patch") else panic("patch 2 was saved")
-    write_file("m/patches/000001.patch", other)
+    write_file(path_of(1), contents_of(path_of(2)))
     command = each("read m --to 1,0", "join m 1 2", "consolidate m")
     expect run_command(command) == failure(3, "000001.patch is damaged")
   })
@@ -435,7 +428,7 @@ test "a patch's file that's missing gives an error, and isn't taken for unsurvey
   with_map(() => {
     dense("0,0", 1, "1\n")
     write_file("n/patches/notes", "")
-    write_file("n/catalog", read_file_bytes("m/catalog") else panic("init saves a catalog"))
+    write_file("n/catalog", contents_of("m/catalog"))
     outcome = run_command("read n --to 0,0")
     expect (outcome.exit_code, outcome.stdout) == (3, "")
     expect outcome.stderr.contains("000001.patch")
@@ -470,6 +463,13 @@ test "however often surveys are joined, one copy of each is kept beside the list
     expect patch_files() == [1, 2, 4, 6, 7]
   })
 }
+
+// This is spelled out here, so that the tests notice if the program's names change.
+fn name_of(number: Int, ending: Str = "patch") -> Text { "{number.zero_pad(6)}.{ending}" }
+
+fn path_of(number: Int, ending: Str = "patch") -> Text { "m/patches/{name_of(number, ending)}" }
+
+fn contents_of(path: Str) -> List<u8> { read_file_bytes(path) else panic("{path} is missing") }
 
 fn patch_files() -> List<Int> { ids_in(files_on_disk(), "patch") }
 
@@ -519,7 +519,7 @@ test "a damaged patch isn't joined, and its partner is kept" with scenarios {
   with_map(() => {
     dense("0,0", 1, "1\n")
     dense("1,0", 2, "2\n")
-    damage_first_tile("m/patches/000001.patch")
+    harm(1, :first_tile_damaged)
     expect run_command("join m 1 2") == failure(3, "000001.patch is damaged")
     expect output_of("read m --from 1,0 --to 1,0") == "     2@2020-06-02\n"
   })
@@ -529,7 +529,7 @@ test "a join doesn't open a tile that it buries" with scenarios {
   with_map(() => {
     dense("0,0", 1, "1\n")
     dense("0,0", 2, "2 3\n")
-    damage_first_tile("m/patches/000001.patch")
+    harm(1, :first_tile_damaged)
     _ = output_of("join m 1 2")
     expect output_of("read m --to 1,0") == "     2@2020-06-02     3@2020-06-02\n"
   })
@@ -586,7 +586,7 @@ test "a cell's surveys are found even where a join buried them, and a dot is non
       == [history_heading, "3,2020-06-02,0,4", "1,2020-06-02,20.5,4", "5,2020-06-01,9,5"]
     expect output_of("surveys m --at 99,99") == "{history_heading}\n"
 
-    damage_first_tile("m/patches/000001.patch")
+    harm(1, :first_tile_damaged)
     expect run_command("surveys m --at 31,0") == failure(3, "000001.patch is damaged")
   })
 }
@@ -681,27 +681,36 @@ test "a withdrawal that's refused names the lowest wrong number, and changes not
   })
 }
 
-type Harm = lost | emptied | last_tile_damaged
+type Harm =
+  | lost
+  | emptied
+  | first_tile_damaged
+  // Just past the first cell. If that has a tile to itself, this is in the next tile, or in the
+  // index if there's no other.
+  | damaged_further_on
 
-// The patch has to have two tiles, each with one cell.
 fn harm(id: Int, how: Harm) {
-  path = "m/patches/{id.zero_pad(6)}.patch"
-  var contents = read_file_bytes(path) else panic("{path} is missing")
-  contents[patch.magic.size + 2] ^= 1
   match how {
-    :lost => remove_file(path)
-    :emptied => write_file(path, "")
-    :last_tile_damaged => write_file(path, contents)
+    :lost => remove_file(path_of(id))
+    :emptied => write_file(path_of(id), "")
+    :first_tile_damaged => flip_bit(path_of(id), patch.magic.size)
+    :damaged_further_on => flip_bit(path_of(id), patch.magic.size + 2)
   }
 }
 
+fn flip_bit(path: Str, at: Int) {
+  var contents = contents_of(path)
+  contents[at] ^= 1
+  write_file(path, contents)
+}
+
+// What a command says if it needs a file that has been harmed in this way.
 fn Harm.failure(self, id: Int) -> CommandResult {
-  name = "{id.zero_pad(6)}.patch"
   if self is :lost {
-    return failure(3, "\"m/patches/{name}\": no such file or folder")
+    return failure(3, "\"{path_of(id)}\": no such file or folder")
   }
 
-  failure(3, "{name} is damaged")
+  failure(3, "{name_of(id)} is damaged")
 }
 
 test "a survey can be withdrawn though its file or its patch is damaged" with scenarios {
@@ -751,7 +760,7 @@ test "a withdrawal warns of a damaged survey that was never joined, and only onc
 // What a withdrawal says of a survey whose file has been harmed in this way.
 fn Harm.warning(self, id: Int) -> Text {
   reason = @failure(id).stderr.trim_prefix("fuelmap: ")
-  "fuelmap: survey {id} can't be reinstated until {id.zero_pad(6)}.patch is restored: {reason}"
+  "fuelmap: survey {id} can't be reinstated until {name_of(id)} is restored: {reason}"
 }
 
 test "a survey's last good copy isn't removed without a word" with scenarios {
@@ -796,7 +805,7 @@ test "a joined file only goes if each survey inside has a good file, or is withd
     whole = back_up()
     (unharmed, _) = run_alone(command, whole)
     still_listed = listed_ids()
-    lay_out(whole, Backup(), are_links: false)
+    reset_map(whole)
 
     var warnings = "", refusal: CommandResult? = none
     for at, (survey, holder) in joined_surveys {
@@ -926,7 +935,9 @@ test "a withdrawn survey is in no day's map, until it's reinstated" with scenari
 
 test "damage only stops a read as of a day if it needs that file" with scenarios {
   with_deep_joins(() => {
-    (how, area) = (each(Harm.all), "--from 32,0 --to 32,0")
+    // The cell is in the second tile of survey 2.
+    area = "--from 32,0 --to 32,0"
+    how = each(Harm.lost, Harm.emptied, Harm.damaged_further_on)
     harm(2, how)
     expect read_as_of(1, area).0 == "1@2020-06-01"
     expect run_command("read m {area} --as-of 2020-06-02") == how.failure(2)
@@ -1243,10 +1254,10 @@ test "whichever part of a map is lost, no command says that there's no map" with
   with_busy_map(() => {
     action = each(Action.all)
     action.prepare()
-    lost = each("m/catalog", "m/patches/000003.patch", "m/patches")
+    lost = each("m/catalog", path_of(3), "m/patches")
     for path in files_on_disk() {
       if not path.starts_with("m/") or path.starts_with(lost) { continue }
-      write_file("n/{path}", read_file_bytes(path) else panic("it was just listed"))
+      write_file("n/{path}", contents_of(path))
     }
 
     outcome = run_command(action.arguments.replace(" m", " n/m"))
@@ -1411,9 +1422,7 @@ type Backup = Map<Text, List<u8>>
 
 fn back_up(folder: Str = "m") -> Backup {
   paths = files_on_disk().filter(path => path.starts_with("{folder}/"))
-  Backup.of(paths, path => {
-    ("m{path.trim_prefix(folder)}", read_file_bytes(path) else panic("it was just listed"))
-  })
+  Backup.of(paths, path => ("m{path.trim_prefix(folder)}", contents_of(path)))
 }
 
 // What's copied over the map. Neither removes a file.
@@ -1426,7 +1435,7 @@ fn restore(backup: Backup, how: Restore) {
 }
 
 fn older_than(id: Int, ending: Str = "patch") -> CommandResult {
-  failure(3, "the catalog is older than the patches, starting with {id.zero_pad(6)}.{ending}")
+  failure(3, "the catalog is older than the patches, starting with {name_of(id, ending)}")
 }
 
 test "an older catalog is reported, and the later surveys outlast it" with scenarios {
@@ -1461,7 +1470,7 @@ test "a catalog from before a withdrawal or a reinstatement is reported, and can
     expect shown_map() == newer_map
 
     restore(older, :whole_folder)
-    for later in 2..=1 + commands.size { remove_file("m/patches/{later.zero_pad(6)}.revision") }
+    for later in 2..=1 + commands.size { remove_file(path_of(later, "revision")) }
     expect shown_map() == older_map
     _ = output_of("reinstate m 4")
   })
@@ -1471,7 +1480,7 @@ test "a withdrawal that stopped before its mark is sealed by the next change" wi
   with_busy_map(() => {
     older = back_up()
     _ = output_of("withdraw m 4")
-    remove_file("m/patches/000001.revision")
+    remove_file(path_of(1, "revision"))
     expect run_command("withdraw m 4") == failure(1, "survey 4 is already withdrawn")
     restore(older, :catalog_alone)
     expect run_command("read m") == older_than(1, "revision")
@@ -1520,7 +1529,7 @@ test "whenever a backup was made, restoring it loses nothing and can be undone o
     expect shown_map() == newer_map
 
     restore(older, :whole_folder)
-    for (id, ending) in later_files { remove_file("m/patches/{id.zero_pad(6)}.{ending}") }
+    for (id, ending) in later_files { remove_file(path_of(id, ending)) }
     expect shown_map() == older_map
     scattered(20, "0,0,1\n")
   })
@@ -1537,7 +1546,7 @@ test "a catalog that was abandoned doesn't destroy a survey that was accepted si
 
     // The map goes back to the backup, so the number 6 is given out again.
     restore(older, :whole_folder)
-    for id in [7, 8] { remove_file("m/patches/{id.zero_pad(6)}.patch") }
+    for id in [7, 8] { remove_file(path_of(id)) }
     scattered(20, "0,0,1\n")
     (newest, newest_map) = (back_up(), shown_map())
 
@@ -1555,8 +1564,8 @@ fn expect_no_leftovers(revisions: Int = 0) {
   expect run_command("join m 1 1").exit_code == 1
   expect shown_map() == before
   surveys = output_of("surveys m").lines().filter_map(row => row.cut(',').0.to_int())
-  patches = Set.of(listed_ids() + surveys).map(id => "m/patches/{id.zero_pad(6)}.patch")
-  marks = List.filled_by(revisions, at => "m/patches/{(at + 1).zero_pad(6)}.revision")
+  patches = Set.of(listed_ids() + surveys).map(id => path_of(id))
+  marks = List.filled_by(revisions, at => path_of(at + 1, "revision"))
   expect files_on_disk().filter(path => path.starts_with("m/patches/"))
     == (patches + marks).sorted()
 }
@@ -1617,8 +1626,8 @@ test "a change that's under way holds up no read, and a backup made then can't u
       () => run_command(action.arguments),
       _ => {
         // Once it has been sealed, a change keeps reads out while it removes patch 3.
-        may_be_sweeping = (action is :join and patch_files().has(6))
-          or files_on_disk().has("m/patches/000001.revision")
+        may_be_sweeping =
+          (action is :join and patch_files().has(6)) or files_on_disk().has(path_of(1, "revision"))
         (back_up(), if may_be_sweeping { [] } else { shown_map() })
       },
     )
@@ -1692,7 +1701,7 @@ test "a newer copy isn't lost if it's copied over the map while a change writes 
     scattered(20, "0,0,1\n")
     newer = back_up()
     for operation in 1..=1000 {
-      lay_out(older, Backup(), are_links: false)
+      reset_map(older)
       (outcome, was_copied) = sim.pause_at_file_operation(
         operation,
         1m,
@@ -1726,18 +1735,21 @@ fn lay_out(first: Backup, second: Backup, are_links: Bool) {
     }
   })
 
-  for (folder, files) in if are_links {
-    [("a", first), ("b", second)]
-  } else {
-    [("m", first), ("n", second)]
-  } {
+  folders = if are_links { ["a", "b"] } else { ["m", "n"] }
+  for (folder, files) in [(folders[0], first), (folders[1], second)] {
     for path, contents in files { write_file("{folder}{path.trim_prefix("m")}", contents) }
   }
 }
 
+// Leaves just these files in the folder m.
+fn reset_map(files: Backup) {
+  by_hand(() => io.remove_tree("m"))
+  restore(files, :whole_folder)
+}
+
 // Returns what a command prints and leaves, if nothing disturbs it.
 fn run_alone(command: Str, files: Backup) -> (CommandResult, Backup) {
-  lay_out(files, Backup(), are_links: false)
+  reset_map(files)
   outcome = run_command(command)
   (outcome, back_up())
 }
@@ -1967,13 +1979,13 @@ test "a read as of a day doesn't pass over an old join that it can't check" with
 
 // Leaves the map as the version before `withdraw` would have, with just the listed patches.
 fn forget_joined_surveys() {
-  current = catalog.decode(read_file_bytes("m/catalog") else []) else panic("it was just saved")
+  current = catalog.decode(contents_of("m/catalog")) else panic("it was just saved")
   var earlier = Catalog(current.width, current.height)
   while earlier.next_id < current.next_id { _ = earlier.new_id() }
   for listed in current.patches { earlier.add(listed) }
   write_file("m/catalog", earlier.encode())
   for id in patch_files() {
-    if not earlier.keeps(PatchId(id)) { remove_file("m/patches/{id.zero_pad(6)}.patch") }
+    if not earlier.keeps(PatchId(id)) { remove_file(path_of(id)) }
   }
 }
 
