@@ -186,6 +186,14 @@ test "blanks and comments that can't move a value are still skipped" with scenar
   })
 }
 
+// A sheet that's accepted puts just these lines of cells on the map, and any other leaves it empty.
+fn expect_all_or_none(outcome: CommandResult, cells: Str, should_accept: Bool) {
+  is_accepted = should_accept and not cells.is_empty()
+  expect outcome.exit_code == if is_accepted { 0 } else { 1 }
+  expect output_of("read m --format csv")
+    == "x,y,cover,date\n{if is_accepted { cells } else { "" }}"
+}
+
 // What a spreadsheet may have in a cell.
 table Field | word: Str {
   cover     | "7"
@@ -216,10 +224,7 @@ test "a sheet is refused, or each of its covers is in its own cell" (
   is_tidy = end is not :cr and rows.all(row => [row.0, row.1].all(field => field is :cover | :dot))
   with_map_of(1_000_000_000, () => {
     outcome = run_command("submit-dense m - --date 2020-06-01 --at 0,0", sheet)
-    if is_tidy and not cells.is_empty() { expect outcome.exit_code == 0 }
-    expect outcome.exit_code is 0 | 1
-    shown = if outcome.exit_code == 0 { cells } else { "" }
-    expect output_of("read m --format csv") == "x,y,cover,date\n{shown}"
+    expect_all_or_none(outcome, cells, should_accept: is_tidy or outcome.exit_code == 0)
   })
 }
 
@@ -263,10 +268,7 @@ test "a scattered survey has every row of its sheet, or is refused for the first
   with_map_of(1_000_000_000, () => {
     outcome = run_command("submit-scattered m - --date 2020-06-01", sheet)
     if bad_lines.first() is some(bad) { expect outcome.stderr.starts_with("fuelmap: line {bad}: ") }
-
-    shown = if bad_lines.is_empty() { cells } else { "" }
-    expect outcome.exit_code == if shown.is_empty() { 1 } else { 0 }
-    expect output_of("read m --format csv") == "x,y,cover,date\n{shown}"
+    expect_all_or_none(outcome, cells, should_accept: bad_lines.is_empty())
   })
 }
 
@@ -295,10 +297,7 @@ test "a survey is refused for its first gap between rows, or else keeps each row
   with_map_of(1_000_000_000, () => {
     outcome = run_command("submit-dense m - --date 2020-06-01 --at 0,0", sheet)
     if gaps.first() is some(gap) { expect outcome == failure(1, "line {gap}: {blank_row}") }
-
-    shown = if gaps.is_empty() { cells } else { "" }
-    expect outcome.exit_code == if shown.is_empty() { 1 } else { 0 }
-    expect output_of("read m --format csv") == "x,y,cover,date\n{shown}"
+    expect_all_or_none(outcome, cells, should_accept: gaps.is_empty())
   })
 }
 
@@ -783,24 +782,22 @@ test "a survey's last good copy isn't removed without a word" with scenarios {
 // Each of `with_deep_joins`'s joined surveys, with the patch that holds it.
 const joined_surveys: List<(Int, Int)> = [(1, 5), (2, 5), (4, 5), (6, 8), (7, 8)]
 
-type Change = join(first: u8, second: u8) | consolidate | withdraw(first: u8, more: List<u8>)
-
 test "a joined file only goes if each survey inside has a good file, or is withdrawn with a warning" (
   harms: [Harm?; 5],
-  change: Change,
+  first: u8,
+  second: u8,
+  more: List<u8>,
 ) with scenarios {
   set_time_limit(120s)
   with_deep_joins(() => {
     dense("1,50", 7, "1\n")
-    (command, withdrawn) = match change {
-      :join(first, second) =>
-        ("join m {spaced(pick_from(listed_ids(), [first, second]))} --max-padding 100", List<Int>())
-      :consolidate => ("consolidate m", List<Int>())
-      :withdraw(first, more) => {
-        named = pick_from([1, 2, 4, 6, 7, 9], [first] + more)
-        ("withdraw m {spaced(named)}", named)
-      }
-    }
+    members = pick_from(listed_ids(), [first, second])
+    named = pick_from([1, 2, 4, 6, 7, 9], [first] + more)
+    (command, withdrawn) = each<(Text, List<Int>)>(
+      ("join m {spaced(members)} --max-padding 100", []),
+      ("consolidate m", []),
+      ("withdraw m {spaced(named)}", named),
+    )
 
     whole = back_up()
     (unharmed, _) = run_alone(command, whole)
