@@ -7,21 +7,25 @@ import server/scenarios {
   remove_file, run_command, start_command, write_file,
 }
 import ./model { Day, Model, Place, Rectangle, Region, Sample }
-import ./patch
 import ./samples { june }
+import ./scenes/helpers/commands {
+  counts, dense, failure, history_heading, listed_ids, output_of, pick_from, read_as_of, scattered,
+  shown_map, spaced, square_of, views_of_the_map, survey_heading, words_of,
+}
+import ./scenes/helpers/disk {
+  Backup, Harm, Restore, back_up, by_hand, contents_of, files_on_disk, harm, ids_in, name_of,
+  patch_files, path_of, reset_map, restore, run_alone,
+}
+import ./scenes/helpers/maps { Action, Leftover, uses_of_the_map, with_busy_map, with_deep_joins }
 
 // Runs a test's commands beside an empty map, in the folder m.
-fn with_map(scene: fn()) { with_map_of(100, scene) }
+pub fn with_map(scene: fn()) { with_map_of(100, scene) }
 
 fn with_map_of(side: Int, scene: fn()) {
   scenarios.run(main, autostart: false, () => {
     expect run_command("init m --width {side} --height {side}") == CommandResult {}
     scene()
   })
-}
-
-fn failure(exit_code: Int, message: Str) -> CommandResult {
-  CommandResult { exit_code, stderr: "fuelmap: {message}\n" }
 }
 
 test "a map starts empty, and isn't started twice" with scenarios {
@@ -56,21 +60,6 @@ test "a map that has lost its catalog is reported as damaged, and not as absent"
     remove_file("m/catalog")
     expect run_command("patches m") == failure(3, "\"m/catalog\": no such file or folder")
   })
-}
-
-// Runs a command that has to succeed, and returns what it printed.
-fn output_of(arguments: Str, input: Str = "") -> Text {
-  outcome = run_command(arguments, input)
-  expect (outcome.exit_code, outcome.stderr) == (0, "")
-  outcome.stdout
-}
-
-fn dense(at: Str, day: Int, rows: Str) {
-  _ = output_of("submit-dense m - --date {june(day)} --at {at}", rows)
-}
-
-fn scattered(day: Int, lines: Str) {
-  _ = output_of("submit-scattered m - --date {june(day)}", lines)
 }
 
 test "each survey becomes a patch, and they're listed by date" with scenarios {
@@ -463,19 +452,6 @@ test "however often surveys are joined, one copy of each is kept beside the list
   })
 }
 
-// This is spelled out here, so that the tests notice if the program's names change.
-fn name_of(number: Int, ending: Str = "patch") -> Text { "{number.zero_pad(6)}.{ending}" }
-
-fn path_of(number: Int, ending: Str = "patch") -> Text { "m/patches/{name_of(number, ending)}" }
-
-fn contents_of(path: Str) -> List<u8> { read_file_bytes(path) else panic("{path} is missing") }
-
-fn patch_files() -> List<Int> { ids_in(files_on_disk(), "patch") }
-
-fn ids_in(paths: [Text], ending: Str) -> List<Int> {
-  paths.filter_map(path => path.trim_prefix("m/patches/").trim_suffix(".{ending}").to_int())
-}
-
 test "a dry run leaves the map's files as they were" with scenarios {
   with_busy_map(() => {
     before = read_file_bytes("m/catalog")
@@ -551,8 +527,6 @@ test "consolidation takes fewer reads to show the same map" with scenarios {
   })
 }
 
-const survey_heading = "survey,date,left,top,right,bottom,cells,patch"
-
 test "surveys are listed as they were submitted, with the patch that holds each" with scenarios {
   with_map(() => {
     expect output_of("surveys m") == "{survey_heading}\n"
@@ -571,8 +545,6 @@ test "surveys are listed as they were submitted, with the patch that holds each"
     ]
   })
 }
-
-const history_heading = "survey,date,cover,patch"
 
 test "a cell's surveys are found even where a join buried them, and a dot is none" with scenarios {
   with_map(() => {
@@ -622,27 +594,6 @@ test "a survey that was joined can be found and withdrawn" with scenarios {
   })
 }
 
-// Patch 5 holds surveys 1, 2 and 4, of which 1 is buried and two joins deep. Patch 8 holds 6 and 7,
-// and survey 9 hasn't been joined.
-fn with_deep_joins(scene: fn()) {
-  with_map(() => {
-    dense("31,0", 1, "1 1\n")
-    dense("31,0", 2, "2 2\n")
-    _ = output_of("join m 1 2")
-    dense("33,0", 3, "4\n")
-    _ = output_of("join m 3 4")
-    scattered(4, "0,50,6\n")
-    scattered(5, "1,50,7\n")
-    _ = output_of("join m 6 7")
-    dense("90,90", 6, "9\n")
-    scene()
-  })
-}
-
-fn listed_ids() -> List<Int> {
-  output_of("patches m").lines()[1..].filter_map(row => words_of(row)[0].to_int()).sorted()
-}
-
 test "a withdrawal takes apart just the patches that hold its surveys" with scenarios {
   (numbers, lines, listed) = each(
     ("9", "withdrew survey 9\n", "[5, 8]"),
@@ -678,38 +629,6 @@ test "a withdrawal that's refused names the lowest wrong number, and changes not
     expect run_command("withdraw m").exit_code == 2
     expect back_up() == before
   })
-}
-
-type Harm =
-  | lost
-  | emptied
-  | first_tile_damaged
-  // Just past the first cell. If that has a tile to itself, this is in the next tile, or in the
-  // index if there's no other.
-  | damaged_further_on
-
-fn harm(id: Int, how: Harm) {
-  match how {
-    :lost => remove_file(path_of(id))
-    :emptied => write_file(path_of(id), "")
-    :first_tile_damaged => flip_bit(path_of(id), patch.magic.size)
-    :damaged_further_on => flip_bit(path_of(id), patch.magic.size + 2)
-  }
-}
-
-fn flip_bit(path: Str, at: Int) {
-  var contents = contents_of(path)
-  contents[at] ^= 1
-  write_file(path, contents)
-}
-
-// What a command says if it needs a file that has been harmed in this way.
-fn Harm.failure(self, id: Int) -> CommandResult {
-  if self is :lost {
-    return failure(3, "\"{path_of(id)}\": no such file or folder")
-  }
-
-  failure(3, "{name_of(id)} is damaged")
 }
 
 test "a survey can be withdrawn though its file or its patch is damaged" with scenarios {
@@ -754,12 +673,6 @@ test "a withdrawal warns of a damaged survey that was never joined, and only onc
     _ = output_of("withdraw m 6")
     _ = output_of("reinstate m 6")
   })
-}
-
-// What a withdrawal says of a survey whose file has been harmed in this way.
-fn Harm.warning(self, id: Int) -> Text {
-  reason = @failure(id).stderr.trim_prefix("fuelmap: ")
-  "fuelmap: survey {id} can't be reinstated until {name_of(id)} is restored: {reason}"
 }
 
 test "a survey's last good copy isn't removed without a word" with scenarios {
@@ -895,17 +808,6 @@ test "--as-of has to be a date" with scenarios {
     expect outcome.stderr.contains("date")
     expect run_command("submit-scattered m - --date {day}", "0,0,1").exit_code == 2
   })
-}
-
-// Returns the words that a read of this area prints as of a day in June, and then its counts.
-fn read_as_of(day: Int, area: Str) -> (Text, Text) {
-  outcome = run_command("read m {area} --as-of {june(day)} --stats")
-  expect outcome.exit_code == 0
-  (words_of(outcome.stdout).join(" "), outcome.stderr)
-}
-
-fn counts(opened: Int, buried: Int) -> Text {
-  "tiles opened: {opened}, buried and skipped: {buried}\n"
 }
 
 // Patch 5 has kept nothing of survey 1, not even its date.
@@ -1046,17 +948,6 @@ fn Trial.consolidate(edit self, limit: PaddingLimit, read_cost: ReadCost) {
   expect output_of(command) == "no patches are worth joining\n"
 }
 
-// Each pick chooses one of the candidates, so two may choose the same.
-fn pick_from(candidates: [Int], picks: [u8]) -> List<Int> {
-  if candidates.is_empty() {
-    []
-  } else {
-    picks.map(pick => candidates[Int(pick) % candidates.size])
-  }
-}
-
-fn spaced(ids: [Int]) -> Text { ids.map(id => "{id}").join(" ") }
-
 fn Trial.withdraw(edit self, picks: [u8]) {
   ids = pick_from(@model.standing(), picks)
   if not ids.is_empty() {
@@ -1125,8 +1016,6 @@ fn Trial.expect_same_everywhere(self) {
   expect output_of("surveys m") == @model.survey_list()
   expect patch_files() == Set.of(@model.surveys.keys() + @model.patches.keys()).keys().sorted()
 }
-
-fn words_of(line: Str) -> List<Text> { line.words().map(word => "{word}") }
 
 // Takes each step on both maps, and then compares the area that comes with it, as it is now and as
 // of each earlier day in turn.
@@ -1217,36 +1106,6 @@ test "one scattered survey may have cells in every corner of the largest map" wi
   })
 }
 
-// A map with two patches that are worth joining and one that isn't, and two surveys to submit.
-// Patch 3 is a join already, so joining it to patch 5 removes a file.
-fn with_busy_map(scene: fn()) {
-  with_map(() => {
-    dense("31,0", 9, "1 6\n")
-    dense("32,0", 10, "2\n")
-    _ = output_of("join m 1 2")
-    dense("90,90", 11, "3\n")
-    dense("32,0", 12, "4 0\n")
-    write_file("rows", "5 6\n")
-    write_file("cells", "31,0,7\n50,50,8\n")
-    scene()
-  })
-}
-
-table Action       | arguments: Str {
-  submit_dense     | "submit-dense m rows --date 2020-06-11 --at 31,0"
-  submit_scattered | "submit-scattered m cells --date 2020-06-11"
-  consolidate      | "consolidate m"
-  join             | "join m 3 5"
-  withdraw         | "withdraw m 1 4"
-  reinstate        | "reinstate m 4"
-  read             | "read m --format csv"
-}
-
-// Gives the action something to do on the busy map.
-fn Action.prepare(self) {
-  if self is :reinstate { _ = output_of("withdraw m 4") }
-}
-
 test "whichever part of a map is lost, no command says that there's no map" with scenarios {
   with_busy_map(() => {
     action = each(Action.all)
@@ -1267,14 +1126,12 @@ test "whichever part of a map is lost, no command says that there's no map" with
   })
 }
 
-const state: List<Text> = ["read m --format csv", "patches m", "surveys m"]
-
 test "two commands at once act as if one ran after the other" (first: Action, second: Action)
     with scenarios {
   set_time_limit(120s)
   with_busy_map(() => {
     for action in Set.of([first, second]) { action.prepare() }
-    check_concurrent(first.arguments, second.arguments, reads: state)
+    check_concurrent(first.arguments, second.arguments, reads: views_of_the_map)
   })
 }
 
@@ -1288,7 +1145,7 @@ test "a read as of a day sees all of a change that runs beside it, or none" with
     check_concurrent(
       action.arguments,
       "read m --format csv --as-of {june(each(9, 11))}",
-      reads: state,
+      reads: views_of_the_map,
     )
   })
 }
@@ -1296,13 +1153,13 @@ test "a read as of a day sees all of a change that runs beside it, or none" with
 test "whatever fails, a survey is added whole or not at all" with scenarios {
   set_time_limit(120s)
   action = each(Action.submit_dense, Action.submit_scattered)
-  with_busy_map(() => check_all_or_nothing(action.arguments, reads: state))
+  with_busy_map(() => check_all_or_nothing(action.arguments, reads: views_of_the_map))
 }
 
 test "whatever fails, a consolidation is made whole or not at all" with scenarios {
   with_busy_map(() => {
     dense("91,90", 13, "9\n")  // Now there are two groups.
-    check_all_or_nothing("consolidate m", reads: state)
+    check_all_or_nothing("consolidate m", reads: views_of_the_map)
   })
 }
 
@@ -1311,7 +1168,7 @@ test "whatever fails, all the named surveys are withdrawn or reinstated, or none
   with_busy_map(() => {
     command = each("withdraw m 1 4", "reinstate m 1 4")
     if command.starts_with("reinstate") { _ = output_of("withdraw m 1 4") }
-    check_all_or_nothing(command, reads: state + ["surveys m --at 32,0"])
+    check_all_or_nothing(command, reads: views_of_the_map + ["surveys m --at 32,0"])
   })
 }
 
@@ -1350,9 +1207,6 @@ fn leave_room(bytes: Int) {
   main_host().edit_disk(disk => { disk.free_bytes = bytes })
 }
 
-// Returns the rows of a square survey. Its file takes a little over two bytes a cell.
-fn square_of(side: Int) -> Text { ("1 ".repeat(side) + "\n").repeat(side) }
-
 // A map with two pairs of patches that are worth joining. Each pair takes some 4,000 bytes.
 fn with_two_pairs(scene: fn()) {
   with_map(() => {
@@ -1368,8 +1222,6 @@ test "a consolidation that runs out of room doesn't keep the next survey out" wi
     dense("70,0", 2, square_of(30))
   })
 }
-
-fn files_on_disk() -> List<Text> { main_host().edit_disk(disk => disk.files.keys().sorted()) }
 
 // The room grows by less than a catalog at a time, so each of the change's files fails in turn.
 test "a change that runs out of room gives back all that it took" with scenarios {
@@ -1390,18 +1242,6 @@ test "a change that runs out of room gives back all that it took" with scenarios
   })
 }
 
-// What may be in the folder once patches 1 and 2 have been joined into 5, and that with 6 into 7.
-table Leftover              | name: Str {
-  kept_for_a_read           | "000005.patch"
-  first_of_a_killed_change  | "000008.draft"
-  second_of_a_killed_change | "000009.draft"
-  half_written              | ".000009.patch.757787a1dae1a754.saving~"
-  half_written_draft        | ".000009.draft.757787a1dae1a754.saving~"
-  sealed_since_a_backup     | "000007.draft"
-  joined_since_a_backup     | "000001.draft"
-  removed_since_a_backup    | "000005.draft"
-}
-
 test "no file that the map doesn't use keeps a change out" with scenarios {
   with_two_pairs(() => {
     _ = output_of("join m 1 2")
@@ -1412,23 +1252,6 @@ test "no file that the map doesn't use keeps a change out" with scenarios {
     leave_room(1000)  // This is enough for a catalog, and too little for a patch.
     _ = output_of(each("join m 3 4", "submit-dense m rows --date 2020-06-02 --at 0,0"))
   })
-}
-
-// The contents of each file in a map's folder, by the path that it would have in the folder m.
-type Backup = Map<Text, List<u8>>
-
-fn back_up(folder: Str = "m") -> Backup {
-  paths = files_on_disk().filter(path => path.starts_with("{folder}/"))
-  Backup.of(paths, path => ("m{path.trim_prefix(folder)}", contents_of(path)))
-}
-
-// What's copied over the map. Neither removes a file.
-type Restore = catalog_alone | whole_folder
-
-fn restore(backup: Backup, how: Restore) {
-  for path, contents in backup {
-    if how is :whole_folder or path == "m/catalog" { write_file(path, contents) }
-  }
 }
 
 fn older_than(id: Int, ending: Str = "patch") -> CommandResult {
@@ -1483,18 +1306,6 @@ test "a withdrawal that stopped before its mark is sealed by the next change" wi
     expect run_command("read m") == older_than(1, "revision")
   })
 }
-
-const uses_of_the_map: List<Text> = Action.all.map(action => "{action.arguments}") + [
-  "read m --as-of 2020-06-09",
-  "patches m",
-  "surveys m",
-  "surveys m --at 31,0",
-  "join m 1 9",
-  "join m 3 5 --dry-run",
-  "consolidate m --dry-run",
-]
-
-fn shown_map() -> List<Text> { state.map(command => output_of(command)) }
 
 type History = List<Action> where it.size <= 5
 
@@ -1647,11 +1458,6 @@ test "a change that's under way holds up no read, and a backup made then can't u
   })
 }
 
-// Works on the machine's files, as another program would.
-fn by_hand(work: fn() fails io.Error) {
-  main_host().run_function(() => work() catch e { panic("{e}") })
-}
-
 // Moves m to m.old, and this folder or link into its place.
 fn swap_in(other: Path) {
   by_hand(() => {
@@ -1736,19 +1542,6 @@ fn lay_out(first: Backup, second: Backup, are_links: Bool) {
   for (folder, files) in [(folders[0], first), (folders[1], second)] {
     for path, contents in files { write_file("{folder}{path.trim_prefix("m")}", contents) }
   }
-}
-
-// Leaves just these files in the folder m.
-fn reset_map(files: Backup) {
-  by_hand(() => io.remove_tree("m"))
-  restore(files, :whole_folder)
-}
-
-// Returns what a command prints and leaves, if nothing disturbs it.
-fn run_alone(command: Str, files: Backup) -> (CommandResult, Backup) {
-  reset_map(files)
-  outcome = run_command(command)
-  (outcome, back_up())
 }
 
 // Puts the second map in the first one's place, before each of the command's file operations.
