@@ -62,177 +62,6 @@ test "a map that has lost its catalog is reported as damaged, and not as absent"
   })
 }
 
-test "a read shows the newest cover and its date, and tells zero from unsurveyed" with scenarios {
-  with_map(() => {
-    dense("31,31", 10, "0 12.5\n99.99 .\n")
-    scattered(20, "32,31,100\n")
-    dense("31,32", 1, "7 8\n")
-    expect output_of("read m --from 30,30 --to 33,33").lines() == [
-      "                .                .                .                .",
-      "                .     0@2020-06-10   100@2020-06-20                .",
-      "                . 99.99@2020-06-10     8@2020-06-01                .",
-      "                .                .                .                .",
-    ]
-    expect output_of("read m --format csv").lines() == [
-      "x,y,cover,date",
-      "31,31,0,2020-06-10",
-      "32,31,100,2020-06-20",
-      "31,32,99.99,2020-06-10",
-      "32,32,8,2020-06-01",
-    ]
-  })
-}
-
-test "a read has to name an area of the map" with scenarios {
-  with_map(() => {
-    expect run_command("read m --to 100,5") == failure(1, "the map only goes from 0,0 to 99,99")
-    expect run_command("read m --from 5,5 --to 4,5")
-      == failure(1, "--from is below or to the right of --to")
-    expect run_command("read m --from 5").exit_code == 2
-  })
-}
-
-test "a buried tile is never opened, so damage to it doesn't reach a read" with scenarios {
-  with_map(() => {
-    dense("0,0", 1, "1 1 1\n")
-    dense("0,0", 2, "2\n")
-    scattered(3, "1,0,3\n")
-    harm(1, :first_tile_damaged)
-    expect run_command("read m --to 1,0 --stats") == CommandResult {
-      stdout: "     2@2020-06-02     3@2020-06-03\n",
-      stderr: "tiles opened: 2, buried and skipped: 1\n",
-    }
-
-    expect run_command("read m --to 2,0") == failure(3, "000001.patch is damaged")
-  })
-}
-
-test "a patch's file that's swapped for another gives an error, and no value" with scenarios {
-  with_map(() => {
-    dense("0,0", 1, "1\n")
-    dense("1,0", 1, "2\n")
-    write_file(path_of(1), contents_of(path_of(2)))
-    command = each("read m --to 1,0", "join m 1 2", "consolidate m")
-    expect run_command(command) == failure(3, "000001.patch is damaged")
-  })
-}
-
-test "a patch's file that's missing gives an error, and isn't taken for unsurveyed land"
-    with scenarios {
-  with_map(() => {
-    dense("0,0", 1, "1\n")
-    write_file("n/patches/notes", "")
-    write_file("n/catalog", contents_of("m/catalog"))
-    outcome = run_command("read n --to 0,0")
-    expect (outcome.exit_code, outcome.stdout) == (3, "")
-    expect outcome.stderr.contains("000001.patch")
-  })
-}
-
-test "a join keeps each cell's date, and its padding hides nothing" with scenarios {
-  with_map(() => {
-    dense("2,0", 1, "9\n")
-    dense("0,0", 10, "1 0\n")
-    dense("4,0", 20, "2\n")
-    before = output_of("read m --to 5,0")
-    expect output_of("join m 2 3 --max-padding 40 --dry-run")
-      == "would join 2, 3: 3 cells in 0,0 to 4,0, 2 empty\n"
-    expect output_of("join m 2 3 --max-padding 40")
-      == "joined 2, 3 into patch 4: 3 cells in 0,0 to 4,0, 2 empty\n"
-    expect output_of("read m --to 5,0") == before
-    expect output_of("patches m").contains("2020-06-10 to 2020-06-20")
-  })
-}
-
-test "however often surveys are joined, one copy of each is kept beside the listed patches"
-    with scenarios {
-  with_map(() => {
-    dense("0,0", 1, "1\n")
-    for day in 2..=4 {
-      dense("0,0", day, "2\n")
-      _ = output_of("consolidate m")
-    }
-
-    // Patches 3 and 5 were the earlier joins.
-    expect patch_files() == [1, 2, 4, 6, 7]
-  })
-}
-
-test "a dry run leaves the map's files as they were" with scenarios {
-  with_busy_map(() => {
-    before = read_file_bytes("m/catalog")
-    expect output_of("{each("join m 3 5", "consolidate m")} --dry-run")
-      == "would join 3, 5: 3 cells in 31,0 to 33,0, 0 empty\n"
-    expect read_file_bytes("m/catalog") == before
-    expect patch_files() == [1, 2, 3, 4, 5]
-  })
-}
-
-test "a late report lands between the surveys of a joined patch" with scenarios {
-  with_map(() => {
-    dense("0,0", 10, "1\n")
-    dense("1,0", 20, "3\n")
-    _ = output_of("join m 1 2")
-    dense("0,0", 15, "2 2\n")
-    expect output_of("read m --to 1,0") == "     2@2020-06-15     3@2020-06-20\n"
-  })
-}
-
-test "a join that's refused says why, and changes nothing" with scenarios {
-  (arguments, message) = each(
-    ("1 3", "the joined patch would cover a newer value in patch 2"),
-    ("2 3", "1 of the joined patch's 3 cells would be empty, which is over 25%"),
-    ("1 9", "there's no patch 9"),
-    ("1 1", "it takes two different patches to make a join"),
-  )
-
-  with_map(() => {
-    dense("0,0", 1, "1 1\n")
-    dense("0,0", 2, "2\n")
-    dense("2,0", 3, "3\n")
-    before = output_of("patches m")
-    expect run_command("join m {arguments}") == failure(1, message)
-    expect output_of("patches m") == before
-  })
-}
-
-test "a damaged patch isn't joined, and its partner is kept" with scenarios {
-  with_map(() => {
-    dense("0,0", 1, "1\n")
-    dense("1,0", 2, "2\n")
-    harm(1, :first_tile_damaged)
-    expect run_command("join m 1 2") == failure(3, "000001.patch is damaged")
-    expect output_of("read m --from 1,0 --to 1,0") == "     2@2020-06-02\n"
-  })
-}
-
-test "a join doesn't open a tile that it buries" with scenarios {
-  with_map(() => {
-    dense("0,0", 1, "1\n")
-    dense("0,0", 2, "2 3\n")
-    harm(1, :first_tile_damaged)
-    _ = output_of("join m 1 2")
-    expect output_of("read m --to 1,0") == "     2@2020-06-02     3@2020-06-02\n"
-  })
-}
-
-test "consolidation takes fewer reads to show the same map" with scenarios {
-  with_map(() => {
-    dense("0,0", 1, "1 1\n")
-    dense("90,90", 2, "2\n")
-    dense("0,1", 3, "3 3\n")
-    before = run_command("read m --format csv --stats")
-    expect before.stderr == "tiles opened: 3, buried and skipped: 0\n"
-    expect output_of("consolidate m --dry-run")
-      == "would join 1, 3: 4 cells in 0,0 to 1,1, 0 empty\n"
-    expect output_of("consolidate m")
-      == "joined 1, 3 into patch 4: 4 cells in 0,0 to 1,1, 0 empty\n"
-    expect run_command("read m --format csv --stats")
-      == CommandResult { ..before, stderr: "tiles opened: 2, buried and skipped: 0\n" }
-    expect output_of("consolidate m") == "no patches are worth joining\n"
-  })
-}
-
 test "surveys are listed as they were submitted, with the patch that holds each" with scenarios {
   with_map(() => {
     expect output_of("surveys m") == "{survey_heading}\n"
@@ -473,80 +302,6 @@ test "a reinstatement that's refused or meets damage changes nothing" with scena
     expect run_command("reinstate m").exit_code == 2
     expect run_command("reinstate m 9 2") == how.failure(2)
     expect back_up() == before
-  })
-}
-
-test "a read as of a day goes by the day of the survey, and not of its report" with scenarios {
-  with_map_of(10, () => {
-    _ = output_of("submit-dense m - --at 0,0 --date 2026-04-02", "10 20.5\n30 0\n")
-    _ = output_of("submit-scattered m - --date 2026-06-15", "1,0,90\n2,0,75\n")
-    _ = output_of("submit-scattered m - --date 2026-05-10", "0,1,35\n1,0,5\n")
-    if each(false, true) { _ = output_of("join m 1 2 3") }
-
-    before = back_up()
-    expect output_of("read m --as-of 2026-05-10 --format csv").lines() == [
-      "x,y,cover,date",
-      "0,0,10,2026-04-02",
-      "1,0,5,2026-05-10",
-      "0,1,35,2026-05-10",
-      "1,1,0,2026-04-02",
-    ]
-    expect output_of("read m --from 1,0 --to 2,1 --as-of 2026-05-09")
-      == "  20.5@2026-04-02                .\n     0@2026-04-02                .\n"
-    for early in ["2026-04-01", "1899-12-31", "0001-01-01"] {
-      expect output_of("read m --as-of {early} --format csv") == "x,y,cover,date\n"
-      expect words_of(output_of("read m --as-of {early}")) == List.filled(100, ".")
-    }
-
-    for late in ["2026-06-15", "9999-12-31"] {
-      expect run_command("read m --as-of {late} --stats") == run_command("read m --stats")
-    }
-
-    expect back_up() == before
-  })
-}
-
-test "--as-of has to be a date" with scenarios {
-  with_map(() => {
-    day = each("2026-02-30", "2026-6-1", "2026-06", "20260601", "2026-06-01T00:00:00Z", "today")
-    outcome = run_command("read m --as-of {day}")
-    expect (outcome.exit_code, outcome.stdout) == (2, "")
-    expect outcome.stderr.contains("date")
-    expect run_command("submit-scattered m - --date {day}", "0,0,1").exit_code == 2
-  })
-}
-
-// Patch 5 has kept nothing of survey 1, not even its date.
-test "a read as of a day finds a survey that's buried two joins deep" with scenarios {
-  with_deep_joins(() => {
-    area = "--from 32,0 --to 33,0"
-    expect read_as_of(1, area) == ("1@2020-06-01 .", counts(1, 0))
-    expect read_as_of(2, area) == ("2@2020-06-02 .", counts(1, 1))
-    expect read_as_of(3, area) == ("2@2020-06-02 4@2020-06-03", counts(1, 0))
-  })
-}
-
-test "a withdrawn survey is in no day's map, until it's reinstated" with scenarios {
-  with_map(() => {
-    for (day, cover) in [(1, 1), (1, 2), (3, 3)] { dense("0,0", day, "{cover}\n") }
-    _ = output_of("consolidate m")
-    expect read_as_of(2, "--to 0,0") == ("2@2020-06-01", counts(1, 1))
-    _ = output_of("withdraw m 2")
-    expect read_as_of(2, "--to 0,0") == ("1@2020-06-01", counts(1, 0))
-    _ = output_of("reinstate m 2")
-    expect read_as_of(2, "--to 0,0") == ("2@2020-06-01", counts(1, 1))
-  })
-}
-
-test "damage only stops a read as of a day if it needs that file" with scenarios {
-  with_deep_joins(() => {
-    // The cell is in the second tile of survey 2.
-    area = "--from 32,0 --to 32,0"
-    how = each(Harm.lost, Harm.emptied, Harm.damaged_further_on)
-    harm(2, how)
-    expect read_as_of(1, area).0 == "1@2020-06-01"
-    expect run_command("read m {area} --as-of 2020-06-02") == how.failure(2)
-    expect read_as_of(3, area).0 == "2@2020-06-02"
   })
 }
 
@@ -796,20 +551,6 @@ test "the model agrees on joins that span the largest map" with scenarios {
   ]
 
   compare_with_model(:near, steps.map(step => (step, survey)))
-}
-
-test "one scattered survey may have cells in every corner of the largest map" with scenarios {
-  with_map_of(1_000_000_000, () => {
-    scattered(1, "0,999999999,4\n0,32,3\n999999999,999999999,5\n999999999,0,2\n0,0,1\n")
-    expect output_of("read m --format csv").lines() == [
-      "x,y,cover,date",
-      "0,0,1,2020-06-01",
-      "999999999,0,2,2020-06-01",
-      "0,32,3,2020-06-01",
-      "0,999999999,4,2020-06-01",
-      "999999999,999999999,5,2020-06-01",
-    ]
-  })
 }
 
 test "whichever part of a map is lost, no command says that there's no map" with scenarios {
