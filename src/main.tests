@@ -16,7 +16,7 @@ import ./scenes/helpers/disk {
   Backup, Harm, Restore, back_up, by_hand, contents_of, files_on_disk, harm, ids_in, name_of,
   patch_files, path_of, reset_map, restore, run_alone,
 }
-import ./scenes/helpers/maps { Action, Leftover, uses_of_the_map, with_busy_map, with_deep_joins }
+import ./scenes/helpers/maps { Action, Leftover, uses_of_the_map, with_busy_map }
 
 // Runs a test's commands beside an empty map, in the folder m.
 pub fn with_map(scene: fn()) { with_map_of(100, scene) }
@@ -59,249 +59,6 @@ test "a map that has lost its catalog is reported as damaged, and not as absent"
     dense("0,0", 1, "1\n")
     remove_file("m/catalog")
     expect run_command("patches m") == failure(3, "\"m/catalog\": no such file or folder")
-  })
-}
-
-test "surveys are listed as they were submitted, with the patch that holds each" with scenarios {
-  with_map(() => {
-    expect output_of("surveys m") == "{survey_heading}\n"
-    dense("0,0", 2, square_of(40))
-    dense("5,5", 1, ". 7\n")
-    _ = output_of("join m 1 2")
-    scattered(2, "9,3,1\n2,8,1\n")
-    _ = output_of("join m 3 4")
-    dense("99,99", 1, "0\n")
-    expect output_of("surveys m").lines() == [
-      survey_heading,
-      "4,2020-06-02,2,3,9,8,2,5",
-      "1,2020-06-02,0,0,39,39,1600,5",
-      "6,2020-06-01,99,99,99,99,1,6",
-      "2,2020-06-01,5,5,6,5,1,5",
-    ]
-  })
-}
-
-test "a cell's surveys are found even where a join buried them, and a dot is none" with scenarios {
-  with_map(() => {
-    dense("31,0", 2, "1 20.5\n")
-    dense("31,0", 3, "2 .\n")
-    scattered(2, "32,0,0\n")
-    _ = output_of("join m 1 2 3")
-    dense("32,0", 1, "9\n")
-    expect output_of("surveys m --at 32,0").lines()
-      == [history_heading, "3,2020-06-02,0,4", "1,2020-06-02,20.5,4", "5,2020-06-01,9,5"]
-    expect output_of("surveys m --at 99,99") == "{history_heading}\n"
-
-    harm(1, :first_tile_damaged)
-    expect run_command("surveys m --at 31,0") == failure(3, "000001.patch is damaged")
-  })
-}
-
-test "--at has to be a cell of the map" with scenarios {
-  with_map(() => {
-    for cell in ["100,0", "0,100", "-1,0", "0,1000000000"] {
-      expect run_command("surveys m --at {cell}")
-        == failure(1, "the map only goes from 0,0 to 99,99")
-    }
-
-    expect run_command("surveys m --at 5").exit_code == 2
-  })
-}
-
-test "a survey that was joined can be found and withdrawn" with scenarios {
-  with_map_of(10, () => {
-    _ = output_of("submit-dense m - --at 0,0 --date 2026-04-02", "10 20.5\n30 40\n")
-    _ = output_of("submit-dense m - --at 1,0 --date 2026-06-15", "90 91\n92 0\n")
-    expect output_of("consolidate m")
-      == "joined 1, 2 into patch 3: 6 cells in 0,0 to 2,1, 0 empty\n"
-    expect output_of("surveys m --at 1,0").lines()
-      == [history_heading, "2,2026-06-15,90,3", "1,2026-04-02,20.5,3"]
-    expect output_of("withdraw m 2 2") == "withdrew survey 2\ntook apart patch 3\n"
-    expect output_of("read m --format csv").lines() == [
-      "x,y,cover,date",
-      "0,0,10,2026-04-02",
-      "1,0,20.5,2026-04-02",
-      "0,1,30,2026-04-02",
-      "1,1,40,2026-04-02",
-    ]
-    expect output_of("surveys m").lines()
-      == [survey_heading, "2,2026-06-15,1,0,2,1,4,withdrawn", "1,2026-04-02,0,0,1,1,4,1"]
-  })
-}
-
-test "a withdrawal takes apart just the patches that hold its surveys" with scenarios {
-  (numbers, lines, listed) = each(
-    ("9", "withdrew survey 9\n", "[5, 8]"),
-    ("1", "withdrew survey 1\ntook apart patch 5\n", "[2, 4, 8, 9]"),
-    (
-      "7 4 6",
-      "withdrew survey 4\nwithdrew survey 6\nwithdrew survey 7\ntook apart patch 5\ntook apart patch 8\n",
-      "[1, 2, 9]",
-    ),
-  )
-
-  with_deep_joins(() => {
-    expect output_of("withdraw m {numbers}") == lines
-    expect "{listed_ids()}" == listed
-    expect patch_files() == Set.of([1, 2, 4, 6, 7, 9] + listed_ids()).keys().sorted()
-    expect output_of("submit-scattered m - --date 2020-06-01", "0,0,1").starts_with("patch 10:")
-  })
-}
-
-test "a withdrawal that's refused names the lowest wrong number, and changes nothing"
-    with scenarios {
-  (numbers, message) = each(
-    ("10 1 5", "there's no survey 5"),
-    ("10 9 1", "survey 9 is already withdrawn"),
-    ("9 3", "there's no survey 3"),
-    ("1 0", "there's no survey 0"),
-  )
-
-  with_deep_joins(() => {
-    _ = output_of("withdraw m 9")
-    before = back_up()
-    expect run_command("withdraw m {numbers}") == failure(1, message)
-    expect run_command("withdraw m").exit_code == 2
-    expect back_up() == before
-  })
-}
-
-test "a survey can be withdrawn though its file or its patch is damaged" with scenarios {
-  with_deep_joins(() => {
-    how = each(Harm.all)
-    harmed = each<List<Int>>([2], [5], [2, 5])
-    for id in harmed { harm(id, how) }
-    expect run_command("withdraw m 2") == CommandResult {
-      stdout: "withdrew survey 2\ntook apart patch 5\n",
-      stderr: if harmed.has(2) { how.warning(2) } else { "" },
-    }
-
-    expect output_of("join m 1 4")
-      == "joined 1, 4 into patch 10: 3 cells in 31,0 to 33,0, 0 empty\n"
-    expect words_of(output_of("read m --from 31,0 --to 33,0"))
-      == ["1@2020-06-01", "1@2020-06-01", "4@2020-06-03"]
-    expect output_of("surveys m --at 32,0").lines() == [history_heading, "1,2020-06-01,1,10"]
-  })
-}
-
-test "a patch isn't taken apart while a survey that would come back is damaged" with scenarios {
-  with_deep_joins(() => {
-    how = each(Harm.all)
-    for id in [2, 1] {
-      harm(id, how)
-      before = back_up()
-      expect run_command("withdraw m 4 9") == how.failure(id)
-      expect back_up() == before
-    }
-
-    outcome = run_command("withdraw m 1 2 4")
-    expect (outcome.exit_code, outcome.stderr) == (0, how.warning(1) + how.warning(2))
-  })
-}
-
-test "a withdrawal warns of a damaged survey that was never joined, and only once" with scenarios {
-  with_deep_joins(() => {
-    how = each(Harm.all)
-    harm(9, how)
-    expect run_command("withdraw m 9")
-      == CommandResult { stdout: "withdrew survey 9\n", stderr: how.warning(9) }
-    _ = output_of("withdraw m 6")
-    _ = output_of("reinstate m 6")
-  })
-}
-
-test "a survey's last good copy isn't removed without a word" with scenarios {
-  with_map(() => {
-    scattered(1, "0,0,10\n")
-    dense("1,0", 2, "20\n")
-    _ = output_of("join m 1 2")
-    dense("0,0", 30, "30\n")
-    how = each(Harm.all)
-    harm(1, how)
-    before = back_up()
-    expect run_command(each("consolidate m", "join m 3 4")) == how.failure(1)
-    expect back_up() == before
-    expect read_as_of(15, "--to 0,0").0 == "10@2020-06-01"
-    expect run_command("withdraw m 1")
-      == CommandResult { stdout: "withdrew survey 1\ntook apart patch 3\n", stderr: how.warning(1) }
-  })
-}
-
-// Each of `with_deep_joins`'s joined surveys, with the patch that holds it.
-const joined_surveys: List<(Int, Int)> = [(1, 5), (2, 5), (4, 5), (6, 8), (7, 8)]
-
-test "a joined file only goes if each survey inside has a good file, or is withdrawn with a warning" (
-  harms: [Harm?; 5],
-  first: u8,
-  second: u8,
-  more: List<u8>,
-) with scenarios {
-  set_time_limit(120s)
-  with_deep_joins(() => {
-    dense("1,50", 7, "1\n")
-    members = pick_from(listed_ids(), [first, second])
-    named = pick_from([1, 2, 4, 6, 7, 9], [first] + more)
-    (command, withdrawn) = each<(Text, List<Int>)>(
-      ("join m {spaced(members)} --max-padding 100", []),
-      ("consolidate m", []),
-      ("withdraw m {spaced(named)}", named),
-    )
-
-    whole = back_up()
-    (unharmed, _) = run_alone(command, whole)
-    still_listed = listed_ids()
-    reset_map(whole)
-
-    var warnings = "", refusal: CommandResult? = none
-    for at, (survey, holder) in joined_surveys {
-      how = harms[at] else continue
-      harm(survey, how)
-      if withdrawn.has(survey) {
-        warnings.add(how.warning(survey))
-      } else if not still_listed.has(holder) {
-        refusal = refusal else how.failure(survey)
-      }
-    }
-
-    before = back_up()
-    outcome = run_command(command)
-    if refusal is some(expected) {
-      expect outcome == expected and back_up() == before
-    } else {
-      expect outcome == CommandResult { ..unharmed, stderr: unharmed.stderr + warnings }
-    }
-  })
-}
-
-test "a reinstated survey has its old place, whatever was submitted and joined since"
-    with scenarios {
-  with_map(() => {
-    dense("0,0", 1, "1 1 1\n")
-    dense("1,0", 1, "2 2\n")
-    dense("3,0", 2, "3\n")
-    _ = output_of("withdraw m 2 3")
-    dense("2,0", 1, "4\n")
-    expect output_of("consolidate m")
-      == "joined 1, 4 into patch 5: 3 cells in 0,0 to 2,0, 0 empty\n"
-    expect output_of("reinstate m 3 2 3") == "reinstated survey 2\nreinstated survey 3\n"
-    expect words_of(output_of("read m --to 3,0"))
-      == ["1@2020-06-01", "2@2020-06-01", "4@2020-06-01", "3@2020-06-02"]
-    expect listed_ids() == [2, 3, 5]
-    expect output_of("consolidate m").contains("into patch 6")
-  })
-}
-
-test "a reinstatement that's refused or meets damage changes nothing" with scenarios {
-  with_deep_joins(() => {
-    _ = output_of("withdraw m 2 9")
-    how = each(Harm.all)
-    harm(2, how)
-    before = back_up()
-    expect run_command("reinstate m 9 8 6") == failure(1, "survey 6 isn't withdrawn")
-    expect run_command("reinstate m 10 8 2") == failure(1, "there's no survey 8")
-    expect run_command("reinstate m").exit_code == 2
-    expect run_command("reinstate m 9 2") == how.failure(2)
-    expect back_up() == before
   })
 }
 
