@@ -6,17 +6,18 @@ import server/scenarios {
   CommandResult, check_all_or_nothing, check_concurrent, main_host, power_loss, read_file_bytes,
   remove_file, run_command, start_command, write_file,
 }
-import ./model { Day, Model, Place, Rectangle, Region, Sample }
+import ./model { Day, Place }
 import ./samples { june }
 import ./scenes/helpers/commands {
-  counts, dense, failure, history_heading, listed_ids, output_of, pick_from, read_as_of, scattered,
-  shown_map, spaced, square_of, survey_heading, views_of_the_map, words_of,
+  counts, dense, failure, history_heading, listed_ids, output_of, read_as_of, scattered, shown_map,
+  square_of, survey_heading, views_of_the_map, words_of,
 }
 import ./scenes/helpers/disk {
   Backup, Harm, Restore, back_up, by_hand, contents_of, files_on_disk, harm, ids_in, name_of,
   patch_files, path_of, reset_map, restore, run_alone,
 }
 import ./scenes/helpers/maps { Action, Leftover, uses_of_the_map, with_busy_map }
+import ./scenes/helpers/trial { Corners, Dots, Step, Trial }
 
 // Runs a test's commands beside an empty map, in the folder m.
 pub fn with_map(scene: fn()) { with_map_of(100, scene) }
@@ -60,254 +61,6 @@ test "a map that has lost its catalog is reported as damaged, and not as absent"
     remove_file("m/catalog")
     expect run_command("patches m") == failure(3, "\"m/catalog\": no such file or folder")
   })
-}
-
-data Corners { x: (Place, Place), y: (Place, Place) }
-
-const all_places = Corners { x: (:first, :seventh), y: (:first, :seventh) }
-
-fn cell_at(region: Region, x: Place, y: Place) -> (Int, Int) { (region.x + x.at, region.y + y.at) }
-
-fn Corners.area(self, region: Region) -> Rectangle {
-  Rectangle.around([cell_at(region, @x.0, @y.0), cell_at(region, @x.1, @y.1)])
-}
-
-// Which cells of a dense survey weren't surveyed.
-type Dots = nowhere | speckled | left_edge | right_edge | all_edges | every_other_tile
-
-fn Dots.has(self, x: Int, y: Int, area: Rectangle) -> Bool {
-  match self {
-    :nowhere => false
-    :speckled => area.left < x < area.right and (x + y) % 3 == 0
-    :left_edge => x == area.left
-    :right_edge => x == area.right
-    :all_edges => x == area.left or x == area.right or y == area.top or y == area.bottom
-    :every_other_tile => (x / 32 + y / 32) % 2 == 0
-  }
-}
-
-type Step =
-  | dense(Day, Corners, Dots)
-  | scattered(Day, (Place, Place), more: List<(Place, Place)>)
-  | join(first: u8, second: u8, more: List<u8>, PaddingLimit)
-  | consolidate(PaddingLimit, ReadCost)
-  | withdraw(first: u8, more: List<u8>)
-  | reinstate(first: u8, more: List<u8>)
-  | move_to(Region)
-
-// The real map in the folder m, its model, and the region where the crews are working.
-type Trial { model: Model = Model {}, region: Region }
-
-fn Trial.sample(self, x: Int, y: Int, day: Day) -> Sample {
-  order = @model.next_id
-  hundredths = if (x + y + order) % 7 == 0 { 0 } else { (x + 75 * y + 1250 * order) % 10_001 }
-  Sample { x, y, hundredths, day, order }
-}
-
-fn Trial.submit_dense(edit self, day: Day, area: Rectangle, dots: Dots) {
-  var samples = List<Sample>(), rows = ""
-  for y in area.top..=area.bottom {
-    for x in area.left..=area.right {
-      is_dot = dots.has(x, y, area)
-      if not is_dot { samples.push(@sample(x, y, day)) }
-      rows.add(if is_dot { ". " } else { "{@sample(x, y, day).cover()} " })
-    }
-
-    rows.add("\n")
-  }
-
-  command = "submit-dense m - --date {june(day)} --at {area.left},{area.top}"
-  if samples.is_empty() {
-    expect run_command(command, rows) == failure(1, "the survey has no values")
-    return
-  }
-
-  _ = output_of(command, rows)
-  @model.submit(model.Patch { is_dense: true, bounds: area, samples })
-}
-
-fn Trial.submit_scattered(edit self, day: Day, places: [(Place, Place)]) {
-  cells = Set.of(places).map(((x, y)) => cell_at(@region, x, y))
-  samples = cells.map(((x, y)) => @sample(x, y, day))
-  scattered(day, samples.map(sample => "{sample.x},{sample.y},{sample.cover()}").join("\n"))
-  @model.submit(model.Patch { is_dense: false, bounds: Rectangle.around(cells), samples })
-}
-
-// Each pick chooses one of the patches that are left. The join has to be refused just when the
-// model says that it breaks a rule.
-fn Trial.join(edit self, picks: [u8], limit: PaddingLimit) {
-  var left = @model.patches.keys().sorted()
-  if left.size < 2 { return }
-  members = picks.first_items(left.size).map(pick => left.remove(Int(pick) % left.size))
-  var joined = copy @model
-  line = joined.join(members)
-  objections = joined.objections(@model.next_id, limit)
-  outcome = run_command("join m {spaced(members)} --max-padding {limit}")
-  if objections.is_empty() {
-    expect outcome == CommandResult { stdout: "{line}\n" }
-    @model = joined
-  } else {
-    expect objections.map(reason => failure(1, reason)).has(outcome)
-  }
-}
-
-fn Trial.consolidate(edit self, limit: PaddingLimit, read_cost: ReadCost) {
-  command = "consolidate m --max-padding {limit} --read-cost {read_cost}"
-  first_id = @model.next_id
-  for line in output_of(command).lines() {
-    if line == "no patches are worth joining" { continue }
-    (names, _) = line.trim_prefix("joined ").cut_text(" into")
-    members = names.split(',').map(id => id.trim().to_int() else panic("not an id"))
-    expect @model.join(members) == line
-  }
-
-  for id in first_id..@model.next_id { expect @model.objections(id, limit) == [] }
-
-  expect output_of(command) == "no patches are worth joining\n"
-}
-
-fn Trial.withdraw(edit self, picks: [u8]) {
-  ids = pick_from(@model.standing(), picks)
-  if not ids.is_empty() {
-    expect output_of("withdraw m {spaced(ids)}") == @model.withdraw(ids)
-  }
-}
-
-fn Trial.reinstate(edit self, picks: [u8]) {
-  ids = pick_from(@model.withdrawn.keys(), picks)
-  if not ids.is_empty() {
-    expect output_of("reinstate m {spaced(ids)}") == @model.reinstate(ids)
-  }
-}
-
-fn Trial.apply(edit self, step: Step) {
-  match step {
-    :dense(day, corners, dots) => @submit_dense(day, corners.area(@region), dots)
-    :scattered(day, place, more) => @submit_scattered(day, more + [place])
-    :join(first, second, more, limit) => @join([first, second] + more, limit)
-    :consolidate(limit, read_cost) => @consolidate(limit, read_cost)
-    :withdraw(first, more) => @withdraw([first] + more)
-    :reinstate(first, more) => @reinstate([first] + more)
-    :move_to(region) => @region = region
-  }
-}
-
-// Reads an area, and checks which tiles that took.
-fn read_like(expected: Model, area: Rectangle, options: Str) -> Text {
-  corners = "--from {area.left},{area.top} --to {area.right},{area.bottom}"
-  outcome = run_command("read m {corners} {options} --stats")
-  expect (outcome.exit_code, outcome.stderr) == (0, expected.stats(area))
-  outcome.stdout
-}
-
-fn expect_both_formats(expected: Model, area: Rectangle, options: Str = "") {
-  rows = read_like(expected, area, "--format grid {options}").lines()
-  expect rows.map(line => words_of(line)) == expected.grid(area)
-  expect read_like(expected, area, "--format csv {options}") == expected.csv(area)
-}
-
-fn Trial.expect_same_past(self, view: Corners, day: Day) {
-  expect_both_formats(@model.as_of(day), view.area(@region), "--as-of {june(day)}")
-}
-
-fn Trial.expect_same_map(self, view: Corners) {
-  expect_both_formats(@model, view.area(@region))
-  (x, y) = cell_at(@region, view.x.0, view.y.0)
-  expect output_of("surveys m --at {x},{y}") == @model.history(x, y)
-}
-
-fn Trial.expect_same_everywhere(self) {
-  @expect_same_map(all_places)
-  land = Rectangle { left: 0, top: 0, right: 999_999_999, bottom: 999_999_999 }
-  expect output_of("read m --format csv") == @model.csv(land)
-
-  // This cuts through the first region and the last, and takes in all that's between.
-  middle = Rectangle.around([cell_at(:near, :third, :fifth), cell_at(:far, :fifth, :third)])
-  expect read_like(@model, middle, "--format csv") == @model.csv(middle)
-  for day in 1..=4 {
-    past = @model.as_of(day)
-    expect read_like(past, land, "--format csv --as-of {june(day)}") == past.csv(land)
-  }
-
-  rows = output_of("patches m").lines().map(line => words_of(line).join(" "))
-  expect rows[min(2, rows.size)..] == @model.listing()
-  expect output_of("surveys m") == @model.survey_list()
-  expect patch_files() == Set.of(@model.surveys.keys() + @model.patches.keys()).keys().sorted()
-}
-
-// Takes each step on both maps, and then compares the area that comes with it, as it is now and as
-// of each earlier day in turn.
-fn compare_with_model(start: Region, steps: [(Step, Corners)]) {
-  with_map_of(1_000_000_000, () => {
-    var trial = Trial { region: start }
-    for at, (step, view) in steps {
-      trial.apply(step)
-      trial.expect_same_map(view)
-      trial.expect_same_past(view, 1 + at % 3)
-    }
-
-    trial.expect_same_everywhere()
-  })
-}
-
-test "the map matches a plain model, whatever is submitted, joined and withdrawn" (
-  start: Region,
-  steps: List<(Step, Corners)>,
-) with scenarios {
-  set_time_limit(120s)
-  compare_with_model(start, steps)
-}
-
-// Few generated histories get as far as a join of a join, so these start with one.
-test "the model agrees on whatever follows a join of a join" (
-  days: [Day; 4],
-  first: u8,
-  later: List<Step>,
-) with scenarios {
-  set_time_limit(120s)
-  view = Corners { x: (:third, :fifth), y: (:third, :fourth) }
-  steps: List<Step> = [
-    :dense(days[0], view, :speckled),
-    :scattered(days[1], (:third, :third), [(:sixth, :fourth)]),
-    :join(0, 0, [], 100),
-    :dense(days[2], Corners { x: (:second, :fourth), y: (:third, :third) }, :nowhere),
-    :scattered(days[3], (:third, :third), []),
-    :join(0, 0, [0], 100),
-    :withdraw(first, []),
-    :consolidate(100, 1024),
-  ]
-
-  compare_with_model(:near, (steps + later).map(step => (step, view)))
-}
-
-test "the model agrees on each kind of dots, before and after a join of three" with scenarios {
-  set_time_limit(120s)
-
-  // The first and the last column each have tiles to themselves.
-  survey = Corners { x: (:third, :sixth), y: (:second, :fifth) }
-  steps: List<Step> = [
-    :dense(1, Corners { x: (:first, :seventh), y: (:third, :fourth) }, :nowhere),
-    :dense(3, survey, each(Dots.all)),
-    :scattered(2, (:third, :third), [(:sixth, :fourth)]),
-    :scattered(4, (:fourth, :fourth), []),
-    :join(1, 1, [1], each(0, 100)),
-    :consolidate(100, 1024),
-  ]
-
-  compare_with_model(:near, steps.map(step => (step, survey)))
-}
-
-test "the model agrees on joins that span the largest map" with scenarios {
-  set_time_limit(120s)
-  survey = Corners { x: (:fifth, :seventh), y: (:sixth, :seventh) }
-  surveys: List<Step> = [:dense(2, survey, :left_edge), :scattered(1, (:fifth, :seventh), [])]
-  steps = Region.all.flat_map(region => [Step.move_to(region)] + surveys) + [
-    :join(1, 2, [3], 0),              // the scattered surveys
-    :join(0, 0, [0], each(99, 100)),  // the dense ones
-    :consolidate(100, 1024),
-  ]
-
-  compare_with_model(:near, steps.map(step => (step, survey)))
 }
 
 test "whichever part of a map is lost, no command says that there's no map" with scenarios {
