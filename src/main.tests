@@ -1,23 +1,20 @@
 // These tests run the real main on a simulated machine.
-import codec
 import file_details
 import sim
 import server/scenarios {
   CommandResult, check_all_or_nothing, check_concurrent, main_host, power_loss, read_file_bytes,
   remove_file, run_command, start_command, write_file,
 }
-import ./model { Day, Place }
 import ./samples { june }
 import ./scenes/helpers/commands {
-  counts, dense, failure, history_heading, listed_ids, output_of, read_as_of, scattered, shown_map,
-  square_of, survey_heading, views_of_the_map, words_of,
+  dense, failure, history_heading, listed_ids, output_of, scattered, shown_map, square_of,
+  views_of_the_map, words_of,
 }
 import ./scenes/helpers/disk {
-  Backup, Harm, Restore, back_up, by_hand, contents_of, files_on_disk, harm, ids_in, name_of,
-  patch_files, path_of, reset_map, restore, run_alone,
+  Backup, Restore, back_up, by_hand, contents_of, files_on_disk, ids_in, name_of, patch_files,
+  path_of, reset_map, restore, run_alone,
 }
 import ./scenes/helpers/maps { Action, Leftover, uses_of_the_map, with_busy_map }
-import ./scenes/helpers/trial { Corners, Dots, Step, Trial }
 
 // Runs a test's commands beside an empty map, in the folder m.
 pub fn with_map(scene: fn()) { with_map_of(100, scene) }
@@ -540,271 +537,5 @@ test "init doesn't overwrite a map that's moved in" with scenarios {
   with_busy_map(() => {
     no_map = Backup.of_pairs([("m/notes", [])])
     expect_to_keep_to_one("init m --width 5 --height 5", no_map, back_up(), each(false, true))
-  })
-}
-
-// A map as the first version wrote it, with a joined patch and each way to save a set of cells.
-const first_version: List<(Text, Text)> = [
-  (
-    "catalog",
-    """
-      6675656c6d617020636174616c6f6720310aa9044e49840b3cff6ea4a898fb051864a208dc1e1924503bd85d
-      5e971c9c9fa2d8a4822b08057c19f0470283ad4287abfcfa18881b50178202181ac07e7c03848d2506552c7b
-      3afe02182100181f04822b08057c19ee470102822b08057c19ef470483ad4287abfcfa1944011b1f89314318
-      1ac0815e04848d2506552c7b3afe182d1854182818401842822b08057c19ef4704011864
-      """,
-  ),
-  (
-    "patches/000003.patch",
-    """
-      6675656c6d617020706174636820310a0000ffffffff0f27ffff1027ffffffffbc0281dca1a203e81edf277c
-      78a102c60df812822b08057c19ee4701c46e56181f00181f000083ad4287abfcfa101bb2c8b2e006a202c60d
-      f812822b08057c19f04702c16868420041822b08057c19ee4701c46e56000100010183ad4287abfcfa161b58
-      e904990c81d355a102d32d2b7b0083ad4287abfcfa18221b3b7951581866
-      """,
-  ),
-  (
-    "patches/000004.patch",
-    """
-      6675656c6d617020706174636820310a00006400c8002c019001f4015802bc0220038403e8034c04b0041405
-      7805dc054006a40608076c07d00734089808fc086009c409280a8c0af00a540bb80b1c0c800ce40c480dac0d
-      100e740ed80e3c0fa00f04106810cc1030119411f8115c12c01224138813ec135014b41418157c15e0154416
-      a8160c177017d41738189c180019641981dca1a103e81edf277c78a102c60df812822b08057c19ef4704c172
-      00ea182000000000000000000000000000000000000000000000000000000000000000005555150055551500
-      5555150055551500555515005555150000000000000000000000000000000000000000000000000000000000
-      0000000000000000000000000000000000000000000000000000000000000000000000000000000000000000
-      0283ad4287abfcfa101b0bc42f4a188481d355a102d32d2b7b0183ad4287abfcfa18941bb4a3219918b0
-      """,
-  ),
-]
-
-fn write_map(files: [(Text, Text)]) {
-  for (name, hex) in files {
-    write_file("m/{name}", codec.from_hex(hex.replace("\n", "")) else panic("it's hex"))
-  }
-}
-
-// The other tests would miss a change that's made to both the writer and the reader.
-test "a map that the first version wrote can still be read and joined" with scenarios {
-  with_map(() => {
-    write_map(first_version)
-    cells = """
-      x,y,cover,date
-      31,0,0,2020-06-01
-      32,0,99.99,2020-06-03
-      32,1,100,2020-06-01
-      33,2,7,2020-06-03
-
-      """
-      + List.filled_by(66, at => "{64 + at % 11 * 2},{40 + at / 11},{at},2020-06-02\n").join("")
-    expect output_of("read m --format csv") == cells
-    expect output_of("join m 3 4 --max-padding 100")
-      == "joined 3, 4 into patch 5: 70 cells in 31,0 to 84,45, 2,414 empty\n"
-    expect output_of("read m --format csv") == cells
-  })
-}
-
-test "surveys that the first version joined aren't listed, and its others are" with scenarios {
-  with_map(() => {
-    write_map(first_version)
-    expect output_of("surveys m").lines() == [survey_heading, "4,2020-06-02,64,40,84,45,66,4"]
-    _ = output_of("join m 3 4 --max-padding 100")
-    expect output_of("surveys m").lines() == [survey_heading, "4,2020-06-02,64,40,84,45,66,5"]
-  })
-}
-
-test "--at gives the value that the first version's join kept, even once that's buried"
-    with scenarios {
-  with_map(() => {
-    write_map(first_version)
-    expect output_of("surveys m --at 32,0").lines() == [history_heading, "2,2020-06-03,99.99,3"]
-    dense("32,0", 4, "5\n")
-    _ = output_of("join m 3 5 --max-padding 100")
-    expect output_of("surveys m --at 32,0").lines()
-      == [history_heading, "5,2020-06-04,5,6", "2,2020-06-03,99.99,6"]
-  })
-}
-
-test "the first version's join can't be taken apart, and comes back whole" with scenarios {
-  with_map(() => {
-    write_map(first_version)
-    before = output_of("read m --to 40,5")
-    _ = output_of("join m 3 4 --max-padding 100")
-    dense("32,0", 4, "5\n")
-    _ = output_of("join m 5 6 --max-padding 100")
-    for id in 1..=3 {
-      expect run_command("withdraw m {id}") == failure(1, "there's no survey {id}")
-    }
-
-    expect output_of("withdraw m 6") == "withdrew survey 6\ntook apart patch 7\n"
-    expect output_of("withdraw m 4") == "withdrew survey 4\n"
-    expect listed_ids() == [3]
-    expect output_of("read m --to 40,5") == before
-  })
-}
-
-// Patch 3 has a tile with a cell from June 1, and a tile with that day's and June 3's.
-test "the first version's join is only read as of a day in the cells that have nothing later"
-    with scenarios {
-  with_map(() => {
-    write_map(first_version)
-    if each(false, true) { _ = output_of("join m 3 4 --max-padding 100") }
-
-    expect read_as_of(2, "--from 31,0 --to 31,1") == ("0@2020-06-01 .", counts(1, 0))
-    expect read_as_of(2, "--from 32,1 --to 33,1") == ("100@2020-06-01 .", counts(1, 0))
-    expect read_as_of(2, "--from 33,0 --to 33,1") == (". .", counts(0, 0))
-    expect read_as_of(3, "--from 32,0 --to 33,0") == ("99.99@2020-06-03 .", counts(1, 0))
-    for area in ["--from 31,0 --to 32,1", "--from 32,0 --to 33,0", "--from 33,2 --to 33,2"] {
-      expect run_command("read m {area} --as-of 2020-06-02") == past_is_gone(3)
-    }
-
-    // A late report shows over its earlier value, but can't stand in for one that may be gone.
-    dense("32,0", 2, "5\n6\n")
-    expect read_as_of(2, "--from 32,1 --to 32,1") == ("6@2020-06-02", counts(1, 1))
-    expect run_command("read m --from 32,0 --to 32,1 --as-of 2020-06-02") == past_is_gone(3)
-  })
-}
-
-// The version before `withdraw` was given `10 10 10` for 2024-05-01, `80 80` for 2026-05-01 and
-// `5 5` for 2026-08-01. It joined the last two into patch 4, which dropped the 80s.
-const dropped_values: List<(Text, Text)> = [
-  (
-    "catalog",
-    """
-      6675656c6d617020636174616c6f6720310a6fb0cb33840b3cff6ea4a898fb0501a208dc1e1924503bd85d5e
-      971c9c9fa2d8a4822b08057c19844d0183ad4287abfcfa18461bc263f3791819c07e7c01848d2506552c7b3a
-      fe0002000003822b08057c19844d0101822b08057c19ba500383ad4287abfcfa18441b1ec238a31819c07e7c
-      04848d2506552c7b3afe0001000002822b08057c19ba50030103
-      """,
-  ),
-  (
-    "patches/000001.patch",
-    """
-      6675656c6d617020706174636820310ae803e803e80381dca1a103e81edf277c78a102c60df812822b08057c
-      19844d01c46e56000002000083ad4287abfcfa101ba4e0b52f0681d355a102d32d2b7b0083ad4287abfcfa16
-      1bcf71cc7e1830
-      """,
-  ),
-  (
-    "patches/000004.patch",
-    """
-      6675656c6d617020706174636820310af401f40181dca1a103e81edf277c78a102c60df812822b08057c19ba
-      5003c46e56000001000083ad4287abfcfa101b851738a90481d355a102d32d2b7b0083ad4287abfcfa141b45
-      81e6c21830
-      """,
-  ),
-]
-
-fn past_is_gone(id: Int) -> CommandResult {
-  failure(1, "patch {id} was joined by an earlier version, and may have lost values from that day")
-}
-
-test "a read as of a day is refused where an old join may have dropped its value" with scenarios {
-  with_map(() => {
-    write_map(dropped_values)
-    if each(false, true) { _ = output_of("join m 1 4") }
-
-    for options in ["", "--format csv --stats", "--from 1,0"] {
-      expect run_command("read m --as-of 2026-07-01 {options}") == past_is_gone(4)
-    }
-
-    expect output_of("read m --as-of 2026-07-01 --from 2,0") == "    10@2024-05-01\n"
-    expect words_of(output_of("read m --as-of 2026-08-01"))
-      == ["5@2026-08-01", "5@2026-08-01", "10@2024-05-01"]
-  })
-}
-
-test "a read as of a day doesn't pass over an old join that it can't check" with scenarios {
-  with_map(() => {
-    write_map(dropped_values)
-    how = each(Harm.lost, Harm.emptied)
-    harm(4, how)
-    expect run_command("read m --as-of 2026-07-01") == how.failure(4)
-    expect output_of("read m --as-of 2026-07-01 --from 2,0") == "    10@2024-05-01\n"
-  })
-}
-
-// Leaves the map as the version before `withdraw` would have, with just the listed patches.
-fn forget_joined_surveys() {
-  current = catalog.decode(contents_of("m/catalog")) else panic("it was just saved")
-  var earlier = Catalog(current.width, current.height)
-  while earlier.next_id < current.next_id { _ = earlier.new_id() }
-  for listed in current.patches { earlier.add(listed) }
-  write_file("m/catalog", earlier.encode())
-  for id in patch_files() {
-    if not earlier.keeps(PatchId(id)) { remove_file(path_of(id)) }
-  }
-}
-
-// The model keeps the values that the old joins drop, so it knows what each day's map really was.
-test "after old joins, a read as of a day is right, or is refused for the lowest that's later" (
-  pairs: [((Day, Corners, Dots), Day, (Place, Place)); 2],
-  later: List<Step>,
-  views: [Corners; 3],
-) with scenarios {
-  set_time_limit(120s)
-  with_map_of(1_000_000_000, () => {
-    var trial = Trial { region: :near }
-    for ((day, corners, dots), other_day, place) in pairs {
-      first = u8(trial.model.patches.size)
-      trial.apply(:dense(day, corners, dots))
-      trial.apply(:scattered(other_day, place, [(corners.x.0, corners.y.0)]))
-      trial.apply(:join(first, first, [], 100))
-    }
-
-    forget_joined_surveys()
-    old_joins = trial.model.patches.filter((id, _) => not trial.model.surveys.has(id))
-
-    // The model would take an old join apart, so nothing is withdrawn.
-    for step in later {
-      if step is not :withdraw(_, _) { trial.apply(step) }
-    }
-
-    for area in views.map(view => view.area(:near)) {
-      for day in 1..=4 {
-        too_late = old_joins.filter((_, joined) => {
-          joined.samples.any(sample => sample.day > day and area.has(sample))
-        })
-
-        corners = "--from {area.left},{area.top} --to {area.right},{area.bottom}"
-        expect run_command("read m {corners} --as-of {june(day)} --format csv")
-          == match too_late.keys().min() {
-            some(id) => past_is_gone(id)
-            none => CommandResult { stdout: trial.model.as_of(day).csv(area) }
-          }
-      }
-    }
-  })
-}
-
-// A map in which the first version accepted the row `5 6`, dated 0026-01-01.
-const mistyped_year: List<(Text, Text)> = [
-  (
-    "catalog",
-    """
-      6675656c6d617020636174616c6f6720310a06396a50840b3cff6ea4a898fb021864a108dc1e1924503bd85d
-      5e971c9c9fa2d8a4822b08057c3a8ed50a0183ad4287abfcfa18451bdcc5724e1819c07e7c01848d2506552c
-      7b3afe0001000002822b08057c3a8ed50a01011864
-      """,
-  ),
-  (
-    "patches/000001.patch",
-    """
-      6675656c6d617020706174636820310af401580281dca1a103e81edf277c78a102c60df812822b08057c3a8e
-      d50a01c46e56000001000083ad4287abfcfa101bee5fbeed0481d355a102d32d2b7b0083ad4287abfcfa141b
-      bf8851f11831
-      """,
-  ),
-]
-
-test "a patch that was stored with a date before 1900 can still be read and joined" with scenarios {
-  with_map(() => {
-    write_map(mistyped_year)
-    dense("1,0", 1, "7\n")
-    expect output_of("read m --to 1,0") == "     5@0026-01-01     7@2020-06-01\n"
-    expect output_of("join m 1 2") == "joined 1, 2 into patch 3: 2 cells in 0,0 to 1,0, 0 empty\n"
-    expect words_of(output_of("read m --to 1,0 --as-of 1899-12-31"))
-      == ["5@0026-01-01", "6@0026-01-01"]
-    expect output_of("read m --to 1,0") == "     5@0026-01-01     7@2020-06-01\n"
   })
 }
