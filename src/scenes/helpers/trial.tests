@@ -20,7 +20,7 @@ pub fn Corners.area(self, region: Region) -> Rectangle {
 // Which cells of a dense survey weren't surveyed.
 pub type Dots = nowhere | speckled | left_edge | right_edge | all_edges | every_other_tile
 
-pub fn Dots.has(self, x: Int, y: Int, area: Rectangle) -> Bool {
+fn Dots.has(self, x: Int, y: Int, area: Rectangle) -> Bool {
   match self {
     :nowhere => false
     :speckled => area.left < x < area.right and (x + y) % 3 == 0
@@ -80,7 +80,7 @@ fn Trial.submit_scattered(edit self, day: Day, places: [(Place, Place)]) {
 
 // Each pick chooses one of the patches that are left. The join has to be refused just when the
 // model says that it breaks a rule.
-pub fn Trial.join(edit self, picks: [u8], limit: PaddingLimit) {
+fn Trial.join(edit self, picks: [u8], limit: PaddingLimit) {
   var left = @model.patches.keys().sorted()
   if left.size < 2 { return }
   members = picks.first_items(left.size).map(pick => left.remove(Int(pick) % left.size))
