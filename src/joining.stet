@@ -1,6 +1,7 @@
 // Carries out the joins that a Pile has allowed.
 import io
 import ./catalog { Catalog, loses_nothing }
+import ./file_names { file_name }
 import ./footprint { Footprint, Squares }
 import ./join_check { is_sound }
 import ./layers { PatchId }
@@ -43,7 +44,7 @@ fn load_footprint(edit reader: Reader, stored: Patch) -> Footprint {
   }
 
   Footprint.of_patch(stored.id, stored.kind, stored.bounds, stored.newest, squares)
-    else fail Damaged { file: patch_reader.file_name(stored.id) }
+    else fail Damaged { file: file_name(:patch, stored.id) }
 }
 
 pub spec fn is_laid_out_as(joined: Patch, planned: Footprint) -> Bool {
@@ -83,9 +84,7 @@ pub fn carry_out(folder: io.Folder, edit current: Catalog, planned: Footprint) -
     while tiles.next() is some(shown) { add(shown) }
   })
 
-  if not is_sound(folder, planned, members, joined) {
-    fail Damaged { file: patch_reader.file_name(id) }
-  }
+  if not is_sound(folder, planned, members, joined) { fail Damaged { file: file_name(:patch, id) } }
 
   // allow(slow-guard): replacing the members goes through the whole catalog anyway
   current.replace(members, joined)

@@ -1,6 +1,7 @@
 // Reads the parts of patches' files, and checks each against its checksum.
 import bytes
 import io
+import ./file_names { file_name }
 import ./grid { Square }
 import ./layers { Layer, PatchId, cells_of }
 import ./patch { BandEntry, Block, Directory, Page, Patch }
@@ -27,18 +28,6 @@ const most_open_files = 128
 pub type Reader { folder: read io.Folder, files: Map<PatchId, io.File> }
 
 pub fn Reader.new(folder: io.Folder) -> Reader { Reader { folder, files: Map() } }
-
-pub fn file_name(id: PatchId) -> Text { "{id.zero_pad(6)}.patch" }
-
-// Where a patch is written. It only gets its own name once the saved catalog lists it.
-pub fn draft_name(id: PatchId) -> Text { "{id.zero_pad(6)}.draft" }
-
-// Returns none unless the name is a patch's number with this ending.
-pub fn id_in_file_name(name: Str, ending: Str) -> PatchId? {
-  digits = try name.strip_suffix(ending)
-  id = try PatchId.of(try digits.parse_digits(10))
-  if id.zero_pad(6) == digits { id } else { none }
-}
 
 pub fn Reader.bands(edit self, source: Patch) -> List<BandEntry> {
   encoded = @read_block(source.id, source.directory)
@@ -134,11 +123,11 @@ fn Reader.open_file(edit self, id: PatchId) {
 
 // A draft may be renamed at any moment, so the patch's own name is tried both first and last.
 fn open_patch_or_draft(folder: io.Folder, id: PatchId) -> io.File {
-  folder.open(file_name(id)) catch io.Error { reason: :missing, .. } {
-    folder.open(draft_name(id)) catch io.Error { reason: :missing, .. } {
-      folder.open(file_name(id))
+  folder.open(file_name(:patch, id)) catch io.Error { reason: :missing, .. } {
+    folder.open(file_name(:draft, id)) catch io.Error { reason: :missing, .. } {
+      folder.open(file_name(:patch, id))
     }
   }
 }
 
-fn damaged(id: PatchId) -> Damaged { Damaged { file: file_name(id) } }
+fn damaged(id: PatchId) -> Damaged { Damaged { file: file_name(:patch, id) } }

@@ -1,10 +1,10 @@
 // Writes a patch's file, a tile at a time.
 import bytes
 import io
+import ./file_names { file_name }
 import ./grid { Area, Square }
 import ./layers { PatchId, Stamp, cells_of }
 import ./patch { BandEntry, Block, Directory, Kind, LayerEntry, Page, Patch, TileEntry }
-import ./patch_reader { draft_name }
 import ./tile { Tile }
 
 type Writer {
@@ -29,7 +29,7 @@ pub fn write<E>(
   fill: fn(fn(Tile) fails io.Error) fails E | io.Error,
 ) -> Patch {
   var writer = Writer { kind, bounds }, directory: Block? = none
-  folder.save_with(draft_name(id), out => {
+  folder.save_with(file_name(:draft, id), out => {
     out(patch.magic)
     fill(tile => writer.add_tile(tile, out))
     writer.end_band(out)

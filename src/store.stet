@@ -4,7 +4,7 @@
 // replaced. Only then are the drafts sealed, by giving them patches' names. So all that a crash can
 // leave unlisted is a draft, and a sealed patch that's later than the catalog shows that an older
 // catalog has been put back. A withdrawal or a reinstatement writes no patch, so it's sealed by an
-// empty file, a mark, that's named for the catalog's revision.
+// empty `.revision` file, whose number is the catalog's revision.
 //
 // Changes take turns by a lock on the map's folder. Reads don't wait for them. They share a lock on
 // `patches`, which only puts off the removal of files that they may still need.
@@ -13,13 +13,14 @@ import io
 import system
 import time
 import ./catalog { Catalog, loses_nothing }
+import ./file_names { file_name, number_in }
 import ./footprint { Footprint }
 import ./grid { Extent }
 import ./join_check
 import ./joining
 import ./layers { PatchId, Stamp }
 import ./patch { Patch }
-import ./patch_reader { Damaged, Reader, draft_name, file_name, id_in_file_name }
+import ./patch_reader { Damaged, Reader }
 import ./patch_writer
 import ./pile { PaddingLimit, Pile }
 import ./survey { Survey }
@@ -328,8 +329,7 @@ fn warn_of_damage(folder: MapFolder, withdrawn: [Patch]) {
   var reader = Reader(folder.patches)
   for survey in withdrawn.sorted_by(each => each.id) {
     reader.verify(survey) catch e {
-      warning =
-        "survey {survey.id} can't be reinstated until {file_name(survey.id)} is restored: {e}"
+      warning = "survey {survey.id} can't be reinstated until {file_name(:patch, survey.id)} is restored: {e}"
       Log.line("fuelmap: {system.unquoted_line(warning)}")
     }
   }
@@ -365,8 +365,8 @@ fn change<T: Owned, E>(folder: MapFolder, work: fn(edit Catalog) -> T fails E) -
   // stops, it leaves no patch that's later than the catalog.
   claim before seal(_, id) { last save_catalog(_, saved) returned _ and saved.keeps(id) }
 
-  // The same goes for a mark.
-  claim before mark(_, revision) {
+  // The same goes for a revision file.
+  claim before seal_revision(_, revision) {
     last save_catalog(_, saved) returned _ and saved.revision == revision
   }
 
@@ -376,7 +376,8 @@ fn change<T: Owned, E>(folder: MapFolder, work: fn(edit Catalog) -> T fails E) -
   // What earlier changes left behind goes first, since this one may need the room.
   discard_unfinished(folder, current)
   left = list_files(folder.patches)
-  if not (unused_ids(left, current) + left.drafts).is_empty() or lacks_mark(left, current) {
+  if not (unused_ids(left, current) + left.drafts).is_empty()
+      or lacks_revision_file(left, current) {
     commit(folder, current)
   }
 
@@ -411,11 +412,13 @@ fn awaits_seal(folder: MapFolder, current: Catalog, draft: PatchId) -> Bool {
   current.keeps(draft) and not is_sealed(folder, draft)
 }
 
-fn lacks_mark(found: Files, current: Catalog) -> Bool {
-  current.revision > 0 and not found.marks.any(revision => revision == current.revision)
+fn lacks_revision_file(found: Files, current: Catalog) -> Bool {
+  current.revision > 0 and not found.revisions.any(revision => revision == current.revision)
 }
 
-fn is_sealed(folder: MapFolder, id: PatchId) -> Bool { folder.patches.exists(file_name(id)) }
+fn is_sealed(folder: MapFolder, id: PatchId) -> Bool {
+  folder.patches.exists(file_name(:patch, id))
+}
 
 fn warn_of_leftovers<E: Shown>(e: E) { Log.line("fuelmap: unused patches weren't removed: {e}") }
 
@@ -441,7 +444,7 @@ fn commit(folder: MapFolder, current: Catalog) {
     if awaits_seal(folder, current, id) { seal(folder, id) }
   }
 
-  if lacks_mark(found, current) { mark(folder, current.revision) }
+  if lacks_revision_file(found, current) { seal_revision(folder, current.revision) }
   folder.patches.sync()
 
   // The catalog has been saved, so this mustn't be reported as failed.
@@ -463,19 +466,19 @@ fn sweep(folder: MapFolder, found: Files, current: Catalog) {
 
 // The draft's contents are already durable. Its new name isn't until the folder has been synced.
 fn seal(folder: MapFolder, id: PatchId) {
-  folder.patches.rename_new(draft_name(id), file_name(id), durable: false)
+  folder.patches.rename_new(file_name(:draft, id), file_name(:patch, id), durable: false)
 }
 
-fn mark(folder: MapFolder, revision: Int) { folder.patches.save(mark_name(revision), "") }
-
-fn mark_name(revision: Int) -> Text { "{revision.zero_pad(6)}.revision" }
+fn seal_revision(folder: MapFolder, revision: Int) {
+  folder.patches.save(file_name(:revision, revision), "")
+}
 
 fn remove_draft(folder: MapFolder, id: PatchId) {
-  folder.patches.remove(draft_name(id), durable: false)
+  folder.patches.remove(file_name(:draft, id), durable: false)
 }
 
 fn remove_patch(folder: MapFolder, id: PatchId) {
-  folder.patches.remove(file_name(id), durable: false)
+  folder.patches.remove(file_name(:patch, id), durable: false)
 }
 
 // Removes what's left of saves that were killed. Only a change saves here, and it's this one's
@@ -487,14 +490,14 @@ fn remove_temps(folder: MapFolder) {
 }
 
 // The numbers of each kind of file in the folder `patches`.
-data Files { sealed: List<PatchId> = [], drafts: List<PatchId> = [], marks: List<Int> = [] }
+data Files { sealed: List<PatchId> = [], drafts: List<PatchId> = [], revisions: List<Int> = [] }
 
 fn list_files(patches: io.Folder) -> Files {
   names = patches.list_names()
   Files {
-    sealed: names.filter_map(name => id_in_file_name(name, ".patch")),
-    drafts: names.filter_map(name => id_in_file_name(name, ".draft")),
-    marks: names.filter_map(name => id_in_file_name(name, ".revision")),
+    sealed: names.filter_map(name => number_in(name, :patch)),
+    drafts: names.filter_map(name => number_in(name, :draft)),
+    revisions: names.filter_map(name => number_in(name, :revision)),
   }
 }
 
@@ -507,22 +510,22 @@ fn unused_ids(found: Files, current: Catalog) -> List<PatchId> {
 }
 
 fn load_catalog(folder: MapFolder) -> Catalog {
-  // No command gets a catalog that's older than a patch or a mark in the folder.
+  // No command gets a catalog that's older than a patch or a revision file in the folder.
   claim if succeeds {
     last list_files(_) returned found
       and every id in found.sealed { id < result.next_id }
-      and every revision in found.marks { revision <= result.revision }
+      and every revision in found.revisions { revision <= result.revision }
   }
 
   // The folder is listed first, or a change that ended in between would make the catalog look old.
   found = list_files(folder.patches)
   stored = catalog.decode(read_catalog(folder)) else fail Damaged { file: "the catalog" }
   if found.sealed.filter(id => id >= stored.next_id).min() is some(id) {
-    fail OlderCatalog { first_later: file_name(id) }
+    fail OlderCatalog { first_later: file_name(:patch, id) }
   }
 
-  if found.marks.filter(revision => revision > stored.revision).min() is some(revision) {
-    fail OlderCatalog { first_later: mark_name(revision) }
+  if found.revisions.filter(revision => revision > stored.revision).min() is some(revision) {
+    fail OlderCatalog { first_later: file_name(:revision, revision) }
   }
 
   stored

@@ -52,7 +52,8 @@ test "a catalog from before a withdrawal or a reinstatement is reported, and can
   })
 }
 
-test "a withdrawal that stopped before its mark is sealed by the next change" with scenarios {
+test "a withdrawal that stopped before its revision file is sealed by the next change"
+    with scenarios {
   with_busy_map(() => {
     older = back_up()
     _ = output_of("withdraw m 4")
@@ -129,9 +130,9 @@ fn expect_no_leftovers(revisions: Int = 0) {
   expect shown_map() == before
   surveys = output_of("surveys m").lines().filter_map(row => row.cut(',').0.to_int())
   patches = Set.of(listed_ids() + surveys).map(id => path_of(id))
-  marks = List.filled_by(revisions, at => path_of(at + 1, "revision"))
+  revision_files = List.filled_by(revisions, at => path_of(at + 1, "revision"))
   expect files_on_disk().filter(path => path.starts_with("m/patches/"))
-    == (patches + marks).sorted()
+    == (patches + revision_files).sorted()
 }
 
 test "a backup of whatever a failed change left can't pass a later survey off as a leftover"
