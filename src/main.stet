@@ -6,6 +6,7 @@ import time
 import ./catalog { Catalog }
 import ./cell_history
 import ./grid { Area, Cell, Extent }
+import ./joining { is_padded_within }
 import ./layers { PatchId }
 import ./map_text { Format }
 import ./old_joins
@@ -14,7 +15,7 @@ import ./pile { PaddingLimit, Pile }
 import ./planner { ReadCost }
 import ./report
 import ./scan { Scan }
-import ./store { is_padded_within }
+import ./store
 import ./survey { Survey }
 
 // Keeps a map of dry brush, as dated survey patches that are laid over each other.
@@ -153,8 +154,8 @@ fn run(command: Command) {
     })
     :surveys(map, options) => list_surveys(map.path(), options)
     :consolidate(map, options) => {
-      joining = Joining { max_padding: options.max_padding, dry_run: options.dry_run }
-      join(map.path(), joining, (edit pile) => planner.consolidate(edit pile, options.read_cost))
+      common = Joining { max_padding: options.max_padding, dry_run: options.dry_run }
+      join(map.path(), common, (edit pile) => planner.consolidate(edit pile, options.read_cost))
     }
     :join(map, patches, options) =>
       join(map.path(), options, (edit pile) => pile.join(Set.of(patches)))
@@ -241,9 +242,9 @@ fn list_surveys(map: Path, options: Surveys) {
 
 fn join<E>(map: Path, options: Joining, choose: fn(edit Pile) fails E) {
   made = if options.dry_run {
-    store.preview(store.open(map, :to_read), options.max_padding, choose)
+    joining.preview(store.open(map, :to_read), options.max_padding, choose)
   } else {
-    store.join(store.open(map, :to_change), options.max_padding, choose)
+    joining.join(store.open(map, :to_change), options.max_padding, choose)
   }
 
   io.write_stdout(report.joins(made))

@@ -73,6 +73,16 @@ pub fn Reader.open_tile(edit self, source: Patch, listed: ListedTile) -> Covers 
   patch.decode_tile(encoded, slots, cells) else fail damaged(source.id)
 }
 
+// Reads these patches in full, and fails for the lowest that's damaged or missing.
+pub fn verify_all(folder: io.Folder, patches: [Patch]) {
+  claim if succeeds {
+    every each in patches { Reader.verify(_, each) returned _ }
+  }
+
+  var reader = Reader(folder)
+  for each in patches.sorted_by(listed => listed.id) { reader.verify(each) }
+}
+
 // Opens every tile of a patch, so it fails if any part of the file is damaged.
 pub fn Reader.verify(edit self, source: Patch) {
   claim if succeeds {

@@ -3,10 +3,10 @@ import unicode
 import ./catalog { Catalog }
 import ./cell_history { Entry }
 import ./cover
+import ./joining { Join }
 import ./layers { PatchId }
 import ./patch { Patch }
 import ./scan { Scan }
-import ./store { Join }
 
 pub fn patch_list(current: Catalog) -> Text {
   heading = "{current.width} x {current.height} cells, {current.patches.size.with_noun("patch", "patches")}\n"

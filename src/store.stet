@@ -14,15 +14,11 @@ import system
 import time
 import ./catalog { Catalog, loses_nothing }
 import ./file_names { file_name, number_in }
-import ./footprint { Footprint }
 import ./grid { Extent }
-import ./join_check
-import ./joining
 import ./layers { PatchId, Stamp }
 import ./patch { Patch }
-import ./patch_reader { Damaged, Reader }
+import ./patch_reader { Damaged, Reader, verify_all }
 import ./patch_writer
-import ./pile { PaddingLimit, Pile }
 import ./survey { Survey }
 
 pub table FolderError | message: Str {
@@ -132,140 +128,8 @@ pub fn submit(folder: MapFolder, submitted: Survey, date: time.Date) -> Patch {
 }
 
 // Says that no patch has been removed since a new one was written.
-spec fn keeps_new_files() -> Bool {
+pub spec fn keeps_new_files() -> Bool {
   after patch_writer.write(_) returned _ { remove_patch never called }
-}
-
-// `id` is the new patch, or none in a dry run.
-pub data Join { footprint: Frozen<Footprint>, id: PatchId? }
-
-// Makes all of the joins that `choose` makes in the pile, or none of them.
-pub fn join<E>(
-  folder: MapFolder,
-  limit: PaddingLimit,
-  choose: fn(edit Pile) fails E,
-) -> List<Join> {
-  claim before patch_writer.write(_, id) { last load_catalog(_) returned was and not was.keeps(id) }
-  claim before save_catalog(_) { keeps_new_files() }
-
-  // Joins are judged against the whole catalog.
-  claim before joining.load_pile(_, judged) { last load_catalog(_) returned was and judged == was }
-
-  // A patch only leaves the catalog for a joined one that's listed, and has passed its check.
-  claim before save_catalog(_, saved) {
-    last load_catalog(_) returned was and keeps_or_joins(was, saved)
-  }
-
-  claim before save_catalog(_, saved) {
-    last load_catalog(_) returned was and loses_nothing(was, saved)
-  }
-
-  claim before Catalog.replace(_, _, joined) { is_padded_within(joined, limit) }
-
-  // Only joins that the pile has allowed are carried out.
-  claim before joining.carry_out(_, _, planned) {
-    last Pile.joins(_) returned allowed and any each in allowed { identical(each.value, planned) }
-  }
-
-  // A joined patch may have the only good copy of a survey, so it's only joined again once all the
-  // surveys inside have been read from their own files.
-  claim before joining.carry_out(_, _, planned) {
-    last load_catalog(_) returned was and has_good_parts(was, planned)
-  }
-
-  change(folder, (edit current) => {
-    plans = plan(folder, current, limit, choose)
-    verify_parts(folder, current, plans)
-    carry_out_all(folder, edit current, plans)
-  })
-}
-
-// Says that each original in the plan's joined members has been read in full, from its own file.
-spec fn has_good_parts(current: Catalog, planned: Footprint) -> Bool {
-  every id in planned.patches {
-    if current.parts.get(id) is some(inside) {
-      every original in inside { Reader.verify(_, original) returned _ }
-    }
-  }
-}
-
-fn verify_parts(folder: MapFolder, current: Catalog, plans: [Frozen<Footprint>]) {
-  claim if succeeds {
-    every planned in plans { has_good_parts(current, planned) }
-  }
-
-  members = plans.flat_map(planned => planned.patches)
-  verify_all(folder, members.flat_map(id => current.parts.get(id) else []))
-}
-
-pub spec fn is_padded_within(joined: Patch, limit: Int) -> Bool {
-  slots = joined.bounds.width() * joined.bounds.height()
-  joined.kind is :scattered or 100 * (slots - joined.cell_count) <= limit * slots
-}
-
-fn carry_out_all(
-  folder: MapFolder,
-  edit current: Catalog,
-  plans: [Frozen<Footprint>],
-) -> List<Join> {
-  // No plan takes in the result of another.
-  require plans.all(planned => planned.patches.all(id => id < current.next_id))
-  claim if succeeds {
-    keeps_or_joins(old current, current) and loses_nothing(old current, current)
-  }
-
-  claim before Catalog.replace(_, _, joined) {
-    any planned in plans { joining.is_laid_out_as(joined, planned) }
-  }
-
-  var made = List<Join>()
-  for planned in plans {
-    invariant current.next_id >= old current.next_id and loses_nothing(old current, current)
-    invariant every listed in (old current).patches {
-      current.patches.has(listed) or any join_check.is_sound(_, _, members, joined) returned true {
-        members.has(listed) and current.patches.has(joined) and joined.id >= old current.next_id
-      }
-    }
-
-    id = joining.carry_out(folder.patches, edit current, planned)
-    made.push(Join { footprint: planned, id })
-  }
-
-  made
-}
-
-spec fn keeps_or_joins(was: Catalog, now: Catalog) -> Bool {
-  every listed in was.patches {
-    now.patches.has(listed) or any join_check.is_sound(_, _, members, joined) returned true {
-      members.has(listed) and now.patches.has(joined)
-    }
-  }
-}
-
-// Returns what `join` would do.
-pub fn preview<E>(
-  folder: MapFolder,
-  limit: PaddingLimit,
-  choose: fn(edit Pile) fails E,
-) -> List<Join> {
-  view(folder, current => {
-    plan(folder, current, limit, choose).map(planned => Join { footprint: planned, id: none })
-  })
-}
-
-fn plan<E>(
-  folder: MapFolder,
-  current: Catalog,
-  limit: PaddingLimit,
-  choose: fn(edit Pile) fails E,
-) -> List<Frozen<Footprint>> {
-  claim if succeeds {
-    every planned in result { pile.is_lightly_padded(planned, limit) }
-  }
-
-  var stored = joining.load_pile(folder.patches, current, limit)
-  choose(edit stored)
-  stored.joins()
 }
 
 // Withdraws all of these surveys or none. Returns the joined patches that were taken apart.
@@ -309,20 +173,10 @@ fn relist<T: Owned, E>(folder: MapFolder, work: fn(edit Catalog) -> T fails E) -
   change(folder, (edit current) => {
     (earlier, already_withdrawn) = (Set.of(current.patches), Set.of(current.withdrawn))
     outcome = work(edit current)
-    verify_all(folder, current.patches.filter(listed => not earlier.has(listed)))
+    verify_all(folder.patches, current.patches.filter(listed => not earlier.has(listed)))
     warn_of_damage(folder, current.withdrawn.filter(survey => not already_withdrawn.has(survey)))
     outcome
   })
-}
-
-// Fails for the lowest patch that's damaged or missing.
-fn verify_all(folder: MapFolder, patches: [Patch]) {
-  claim if succeeds {
-    every each in patches { Reader.verify(_, each) returned _ }
-  }
-
-  var reader = Reader(folder.patches)
-  for each in patches.sorted_by(listed => listed.id) { reader.verify(each) }
 }
 
 fn warn_of_damage(folder: MapFolder, withdrawn: [Patch]) {
@@ -336,7 +190,7 @@ fn warn_of_damage(folder: MapFolder, withdrawn: [Patch]) {
 }
 
 // Every change goes through here. `work` writes any new patches, and lists them in the catalog.
-fn change<T: Owned, E>(folder: MapFolder, work: fn(edit Catalog) -> T fails E) -> T {
+pub fn change<T: Owned, E>(folder: MapFolder, work: fn(edit Catalog) -> T fails E) -> T {
   // A patch's file is only removed once a catalog has been saved that gave out its number, and no
   // longer keeps it. So it's never removed for being later than the catalog.
   claim before remove_patch(_, id) {
