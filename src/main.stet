@@ -16,7 +16,9 @@ import ./planner { ReadCost }
 import ./report
 import ./scan { Scan }
 import ./store
+import ./submitting
 import ./survey { Survey }
+import ./withdrawing
 
 // Keeps a map of dry brush, as dated survey patches that are laid over each other.
 type Command =
@@ -138,7 +140,7 @@ fn run(command: Command) {
   claim store.open.calls.size + store.create.calls.size <= 1
 
   // No command stores a survey from before 1900.
-  claim before store.submit(_, _, date) { date.year >= 1900 }
+  claim before submitting.submit(_, _, date) { date.year >= 1900 }
 
   match command {
     :init(map, options) => store.create(map.path(), options.width, options.height)
@@ -160,11 +162,11 @@ fn run(command: Command) {
     :join(map, patches, options) =>
       join(map.path(), options, (edit pile) => pile.join(Set.of(patches)))
     :withdraw(map, surveys) => {
-      taken_apart = store.withdraw(store.open(map.path(), :to_change), Set.of(surveys))
+      taken_apart = withdrawing.withdraw(store.open(map.path(), :to_change), Set.of(surveys))
       io.write_stdout(report.withdrawal(Set.of(surveys), taken_apart))
     }
     :reinstate(map, surveys) => {
-      store.reinstate(store.open(map.path(), :to_change), Set.of(surveys))
+      withdrawing.reinstate(store.open(map.path(), :to_change), Set.of(surveys))
       io.write_stdout(report.reinstatement(Set.of(surveys)))
     }
   }
@@ -181,7 +183,7 @@ fn submit<E>(map: Path, date: time.Date, read_survey: fn(Area) -> Survey fails E
   // The input is read with no lock held, so that a slow pipe holds up nobody else.
   folder = store.open(map, :to_change)
   submitted = read_survey(store.view(folder, current => current.area()))
-  io.write_stdout(report.sealed(store.submit(folder, submitted, date)))
+  io.write_stdout(report.sealed(submitting.submit(folder, submitted, date)))
 }
 
 fn read_area(map: Path, options: Read) {

@@ -10,16 +10,12 @@
 // `patches`, which only puts off the removal of files that they may still need.
 import file_trees
 import io
-import system
-import time
-import ./catalog { Catalog, loses_nothing }
+import ./catalog { Catalog }
 import ./file_names { file_name, number_in }
 import ./grid { Extent }
-import ./layers { PatchId, Stamp }
-import ./patch { Patch }
-import ./patch_reader { Damaged, Reader, verify_all }
+import ./layers { PatchId }
+import ./patch_reader { Damaged, Reader }
 import ./patch_writer
-import ./survey { Survey }
 
 pub table FolderError | message: Str {
   no_map              | "there's no map in that folder"
@@ -83,110 +79,9 @@ pub fn view<T: Owned, E>(folder: MapFolder, look: fn(Catalog) -> T fails E) -> T
   look(load_catalog(folder))
 }
 
-// Seals a survey as a new patch.
-pub fn submit(folder: MapFolder, submitted: Survey, date: time.Date) -> Patch {
-  claim before patch_writer.write(_, id) { last load_catalog(_) returned was and not was.keeps(id) }
-  claim before save_catalog(_) { keeps_new_files() }
-
-  claim before save_catalog(_, saved) {
-    last load_catalog(_) returned was and loses_nothing(was, saved)
-  }
-
-  // A survey is only written into a map that has all of its cells.
-  claim before patch_writer.write(_, _, _, bounds) {
-    last load_catalog(_) returned was and was.area().contains(bounds)
-  }
-
-  // It only succeeds once the catalog has been saved with the new patch and all the old ones.
-  claim before save_catalog(_, saved) {
-    last load_catalog(_) returned was
-      and if patch_writer.write called {
-        last patch_writer.write(_) returned added and saved.patches == was.patches + [added]
-      } else {
-        saved == was
-      }
-  }
-
-  claim if succeeds {
-    last patch_writer.write(_) returned added
-      and added == result
-      and last save_catalog(_, saved) returned _
-      and saved.patches.has(result)
-  }
-
-  change(folder, (edit current) => {
-    if not current.area().contains(submitted.bounds) { fail Replaced {} }
-
-    id = current.new_id()
-    added = patch_writer.write(folder.patches, id, submitted.kind(), submitted.bounds, add => {
-      submitted.each_tile(Stamp { date, survey: id }, add)
-    })
-
-    current.add(added)
-    added
-  })
-}
-
 // Says that no patch has been removed since a new one was written.
 pub spec fn keeps_new_files() -> Bool {
   after patch_writer.write(_) returned _ { remove_patch never called }
-}
-
-// Withdraws all of these surveys or none. Returns the joined patches that were taken apart.
-pub fn withdraw(folder: MapFolder, numbers: Set<Int>) -> List<PatchId> {
-  claim before save_catalog(_, saved) {
-    last load_catalog(_) returned was and loses_nothing(was, saved)
-  }
-
-  claim if succeeds {
-    last save_catalog(_, saved) returned _ and every survey: Patch {
-      if survey.is_survey() and numbers.has(survey.id) { not saved.is_standing(survey) }
-    }
-  }
-
-  relist(folder, (edit current) => current.withdraw(numbers))
-}
-
-pub fn reinstate(folder: MapFolder, numbers: Set<Int>) {
-  claim before save_catalog(_, saved) {
-    last load_catalog(_) returned was and loses_nothing(was, saved)
-  }
-
-  claim if succeeds {
-    last save_catalog(_, saved) returned _ and every number in numbers {
-      any listed in saved.patches { listed.id == number }
-    }
-  }
-
-  relist(folder, (edit current) => current.reinstate(numbers))
-}
-
-// Makes a change that may withdraw surveys, or put patches back on the list. Both are read in full
-// first, since a joined patch that's taken apart may have the only good copy of their values.
-fn relist<T: Owned, E>(folder: MapFolder, work: fn(edit Catalog) -> T fails E) -> T {
-  claim before save_catalog(_, saved) {
-    last load_catalog(_) returned was and every listed in saved.patches {
-      was.patches.has(listed) or Reader.verify(_, listed) returned _
-    }
-  }
-
-  change(folder, (edit current) => {
-    (earlier, already_withdrawn) = (Set.of(current.patches), Set.of(current.withdrawn))
-    outcome = work(edit current)
-    verify_all(folder.patches, current.patches.filter(listed => not earlier.has(listed)))
-    warn_of_damage(folder, current.withdrawn.filter(survey => not already_withdrawn.has(survey)))
-    outcome
-  })
-}
-
-fn warn_of_damage(folder: MapFolder, withdrawn: [Patch]) {
-  var reader = Reader(folder.patches)
-  for survey in withdrawn.sorted_by(each => each.id) {
-    reader.verify(survey) catch e {
-      warning = "survey {survey.id} can't be reinstated until {file_name(:patch, survey.id)} is restored: {e}"
-      Log.line("fuelmap: {system.unquoted_line(warning)}")
-    }
-  }
 }
 
 // Every change goes through here. `work` writes any new patches, and lists them in the catalog.
