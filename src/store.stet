@@ -1,4 +1,4 @@
-// A map's folder, which holds the file `catalog` and the folder `patches`.
+// The steps that make a change to a map safe.
 //
 // A change writes its new patches as drafts, and takes effect all at once, when the catalog is
 // replaced. Only then are the drafts sealed, by giving them patches' names. So all that a crash can
@@ -6,8 +6,10 @@
 // catalog has been put back. A withdrawal or a reinstatement writes no patch, so it's sealed by an
 // empty `.revision` file, whose number is the catalog's revision.
 //
-// Changes take turns by a lock on the map's folder. Reads don't wait for them. They share a lock on
-// `patches`, which only puts off the removal of files that they may still need.
+// Opening the folder and removing leftovers are parts of this module, so that no command can save a
+// catalog or remove a file except through here.
+part store_folder, store_leftovers
+
 import file_trees
 import io
 import ./catalog { Catalog }
@@ -17,71 +19,10 @@ import ./layers { PatchId }
 import ./patch_reader { Damaged, Reader }
 import ./patch_writer
 
-pub table FolderError | message: Str {
-  no_map              | "there's no map in that folder"
-  has_map             | "that folder already holds a map"
-}
-
-pub FolderError is Shown {
-  fn text(self) -> Text { @message }
-}
-
-pub data OlderCatalog { first_later: Text }
-
-pub OlderCatalog is Shown {
-  fn text(self) -> Text {
-    "the catalog is older than the patches, starting with {@first_later}"
-  }
-}
-
 pub data Replaced {}
 
 pub Replaced is Shown {
   fn text(self) -> Text { "the map was replaced while this command ran" }
-}
-
-// A command opens its map once, and reaches every file through this. So it keeps to that map, even
-// if the path comes to name another.
-pub type MapFolder { top: io.Folder, pub readonly patches: io.Folder }
-
-pub type Access = to_read | to_change
-
-pub fn open(path: Path, access: Access) -> MapFolder {
-  top = match access {
-    :to_read => io.Folder.open_to_read(path)
-    :to_change => io.Folder.open_to_edit(path)
-  } catch io.Error { reason: :missing | :not_folder, .. } {
-    fail FolderError.no_map
-  }
-
-  if not holds_map(top) { fail FolderError.no_map }
-  MapFolder { patches: top.subfolder("patches"), top }
-}
-
-pub fn create(path: Path, width: Extent, height: Extent) {
-  top = io.Folder.open_or_create(path)
-  top.make_folders("patches")
-  _turn = top.lock()
-  if holds_map(top) { fail FolderError.has_map }
-  folder = MapFolder { patches: top.subfolder("patches"), top }
-  save_catalog(folder, Catalog(width, height))
-}
-
-// A map that has lost its catalog still counts, or a new one would have its patches swept away.
-fn holds_map(top: io.Folder) -> Bool {
-  top.exists("catalog")
-    or (top.exists("patches") and list_files(top.subfolder("patches")) != Files {})
-}
-
-// Passes on the catalog as it is now. Its patches stay readable until `look` returns.
-pub fn view<T: Owned, E>(folder: MapFolder, look: fn(Catalog) -> T fails E) -> T {
-  _pin = folder.patches.lock(shared: true)
-  look(load_catalog(folder))
-}
-
-// Says that no patch has been removed since a new one was written.
-pub spec fn keeps_new_files() -> Bool {
-  after patch_writer.write(_) returned _ { remove_patch never called }
 }
 
 // Every change goes through here. `work` writes any new patches, and lists them in the catalog.
@@ -144,33 +85,7 @@ pub fn change<T: Owned, E>(folder: MapFolder, work: fn(edit Catalog) -> T fails 
   }
 }
 
-// Removes the drafts of changes that never took effect, and those that came back with a backup. No
-// read can be using them, and a power cut can't bring back a catalog that needs them.
-fn discard_unfinished(folder: MapFolder, stored: Catalog) {
-  {
-    remove_temps(folder)
-    for id in list_files(folder.patches).drafts {
-      if not awaits_seal(folder, stored, id) { remove_draft(folder, id) }
-    }
-  } catch e {
-    warn_of_leftovers(e)
-  }
-}
-
-fn awaits_seal(folder: MapFolder, current: Catalog, draft: PatchId) -> Bool {
-  current.keeps(draft) and not is_sealed(folder, draft)
-}
-
-fn lacks_revision_file(found: Files, current: Catalog) -> Bool {
-  current.revision > 0 and not found.revisions.any(revision => revision == current.revision)
-}
-
-fn is_sealed(folder: MapFolder, id: PatchId) -> Bool {
-  folder.patches.exists(file_name(:patch, id))
-}
-
-fn warn_of_leftovers<E: Shown>(e: E) { Log.line("fuelmap: unused patches weren't removed: {e}") }
-
+// Saves the catalog, seals the change, and only then removes what's no longer needed.
 fn commit(folder: MapFolder, current: Catalog) {
   claim before save_catalog(_, saved) { saved == current }
   claim if succeeds {
@@ -200,17 +115,16 @@ fn commit(folder: MapFolder, current: Catalog) {
   sweep(folder, found, current) catch e { warn_of_leftovers(e) }
 }
 
-// Removes the joins that are no longer used. If a read is under way, they wait for the next change.
-fn sweep(folder: MapFolder, found: Files, current: Catalog) {
-  unused = unused_ids(found, current)
-  if unused.is_empty() { return }
+fn awaits_seal(folder: MapFolder, current: Catalog, draft: PatchId) -> Bool {
+  current.keeps(draft) and not is_sealed(folder, draft)
+}
 
-  // A catalog that doesn't match its own patches can't be trusted on which others were joined.
-  var reader = Reader(folder.patches)
-  for listed in current.patches { _ = reader.bands(listed) }
+fn lacks_revision_file(found: Files, current: Catalog) -> Bool {
+  current.revision > 0 and not found.revisions.any(revision => revision == current.revision)
+}
 
-  _no_reads = folder.patches.lock(0s) catch io.Error { reason: :busy, .. } { return }
-  for id in unused { remove_patch(folder, id) }
+fn is_sealed(folder: MapFolder, id: PatchId) -> Bool {
+  folder.patches.exists(file_name(:patch, id))
 }
 
 // The draft's contents are already durable. Its new name isn't until the folder has been synced.
@@ -222,66 +136,7 @@ fn seal_revision(folder: MapFolder, revision: Int) {
   folder.patches.save(file_name(:revision, revision), "")
 }
 
-fn remove_draft(folder: MapFolder, id: PatchId) {
-  folder.patches.remove(file_name(:draft, id), durable: false)
-}
-
-fn remove_patch(folder: MapFolder, id: PatchId) {
-  folder.patches.remove(file_name(:patch, id), durable: false)
-}
-
-// Removes what's left of saves that were killed. Only a change saves here, and it's this one's
-// turn.
-fn remove_temps(folder: MapFolder) {
-  for name in folder.patches.list_names() {
-    if file_trees.is_unfinished(name) { folder.patches.remove(name, durable: false) }
-  }
-}
-
-// The numbers of each kind of file in the folder `patches`.
-data Files { sealed: List<PatchId> = [], drafts: List<PatchId> = [], revisions: List<Int> = [] }
-
-fn list_files(patches: io.Folder) -> Files {
-  names = patches.list_names()
-  Files {
-    sealed: names.filter_map(name => number_in(name, :patch)),
-    drafts: names.filter_map(name => number_in(name, :draft)),
-    revisions: names.filter_map(name => number_in(name, :revision)),
-  }
-}
-
-// Returns the patches that the catalog has let go of, and that still have their files.
-fn unused_ids(found: Files, current: Catalog) -> List<PatchId> {
-  claim every id in result { id < current.next_id and not current.keeps(id) }
-
-  kept = current.kept_ids()
-  found.sealed.filter(id => id < current.next_id and not kept.has(id))
-}
-
-fn load_catalog(folder: MapFolder) -> Catalog {
-  // No command gets a catalog that's older than a patch or a revision file in the folder.
-  claim if succeeds {
-    last list_files(_) returned found
-      and every id in found.sealed { id < result.next_id }
-      and every revision in found.revisions { revision <= result.revision }
-  }
-
-  // The folder is listed first, or a change that ended in between would make the catalog look old.
-  found = list_files(folder.patches)
-  stored = catalog.decode(read_catalog(folder)) else fail Damaged { file: "the catalog" }
-  if found.sealed.filter(id => id >= stored.next_id).min() is some(id) {
-    fail OlderCatalog { first_later: file_name(:patch, id) }
-  }
-
-  if found.revisions.filter(revision => revision > stored.revision).min() is some(revision) {
-    fail OlderCatalog { first_later: file_name(:revision, revision) }
-  }
-
-  stored
-}
-
-fn read_catalog(folder: MapFolder) -> List<u8> { folder.top.read("catalog") }
-
-fn save_catalog(folder: MapFolder, current: Catalog) {
-  folder.top.save("catalog", current.encode())
+// Says that no patch has been removed since a new one was written.
+pub spec fn keeps_new_files() -> Bool {
+  after patch_writer.write(_) returned _ { remove_patch never called }
 }
