@@ -62,6 +62,10 @@ fn count_all(squares: Squares) -> Size {
   cell_count
 }
 
+// Tells the footprints of a pile apart, since each patch is in just one of them. A join keeps the
+// id of one of its members, so what was remembered by an id may be about a part of what has it now.
+pub fn Footprint.id(self) -> PatchId { @patches[0] }
+
 pub fn Footprint.is_join(self) -> Bool { @patches.size > 1 }
 
 // Returns the number of cells that the patch is laid out for, surveyed or not.

@@ -87,12 +87,12 @@ fn nested_group(
   group = sketch.inside(seed.bounds)
   if group.size < 2 or sketch.is_known_to_hide(group) { return none }
 
-  draft = Draft.of(group)
-  if draft.tally.is_worthwhile(terms) { return draft.patches }
+  candidate = Candidate.of(group)
+  if candidate.tally.is_worthwhile(terms) { return candidate.patches }
 
-  counted[seed.bounds] = draft.tally.cell_count
+  counted[seed.bounds] = candidate.tally.cell_count
   if not counted.has(widened) {
-    counted[widened] = Draft.of(sketch.inside(widened)).tally.cell_count
+    counted[widened] = Candidate.of(sketch.inside(widened)).tally.cell_count
   }
 
   none
@@ -103,16 +103,16 @@ fn fitting_group(
   newer: [Frozen<Footprint>],
   terms: Terms,
 ) -> List<PatchId>? {
-  var draft = Draft(seed)
+  var candidate = Candidate(seed)
   for other in newer {
-    if draft.is_improved_by(other, terms) {
-      draft.add(other)
-    } else if draft.overlaps(other) {
+    if candidate.is_improved_by(other, terms) {
+      candidate.add(other)
+    } else if candidate.overlaps(other) {
       break  // Any more members would lift the group over this patch's newer values.
     }
   }
 
-  if draft.tally.is_worthwhile(terms) { draft.patches } else { none }
+  if candidate.tally.is_worthwhile(terms) { candidate.patches } else { none }
 }
 
 // For each patch, the latest run that was tallied as far as that patch. Seeds are taken oldest
@@ -125,17 +125,17 @@ fn best_run(
   terms: Terms,
   edit earlier: EarlierRuns,
 ) -> List<PatchId>? {
-  var draft = Draft(seed), best_worth = i128(0), best_size: Size? = none
+  var candidate = Candidate(seed), best_worth = i128(0), best_size: Size? = none
   for other in newer[..hopeful_count(seed, newer, terms, earlier)] {
-    draft.add(other)
-    earlier[other.patches[0]] = draft.tally
-    if draft.tally.is_worthwhile(terms) and draft.tally.worth(terms) >= best_worth {
-      best_worth = draft.tally.worth(terms)
-      best_size = draft.patches.size
+    candidate.add(other)
+    earlier[other.id()] = candidate.tally
+    if candidate.tally.is_worthwhile(terms) and candidate.tally.worth(terms) >= best_worth {
+      best_worth = candidate.tally.worth(terms)
+      best_size = candidate.patches.size
     }
   }
 
-  copy draft.patches[..try best_size]
+  copy candidate.patches[..try best_size]
 }
 
 // Returns how many of the newer patches a worthwhile run may take in. It looks at none of their
@@ -150,7 +150,7 @@ fn hopeful_count(
   for at, other in newer {
     if not tally.could_fit(other, terms.total_cells, terms) { break }
     tally = tally.beside(other)
-    if earlier.get(other.patches[0]) is some(most) {
+    if earlier.get(other.id()) is some(most) {
       at_best = Tally { ..tally, cell_count: most.cell_count, reads_saved: most.reads_saved }
       if not at_best.is_worthwhile(terms) { continue }
     }
@@ -210,36 +210,37 @@ fn Tally.is_worthwhile(self, terms: Terms) -> Bool {
     and is_within_limit(@slot_count(), @cell_count, terms.limit)
 }
 
-// A group that's being built. That takes no time for the tiles of its largest member.
-type Draft {
+// A group that's being built up, to see if it's worth joining. That takes no time for the tiles of
+// its largest member.
+type Candidate {
   patches: List<PatchId>,
   largest: Frozen<Footprint>,
   rest: Map<Square, Mask> = Map(),  // the other members' cells
   tally: Tally,
 }
 
-fn Draft.new(seed: Frozen<Footprint>) -> Draft {
-  Draft { patches: seed.patches, largest: seed, tally: Tally(seed) }
+fn Candidate.new(seed: Frozen<Footprint>) -> Candidate {
+  Candidate { patches: seed.patches, largest: seed, tally: Tally(seed) }
 }
 
-fn Draft.of(group: [Frozen<Footprint>]) -> Draft {
-  var draft = Draft(group[0])
-  for other in group[1..] { draft.add(other) }
-  draft
+fn Candidate.of(group: [Frozen<Footprint>]) -> Candidate {
+  var candidate = Candidate(group[0])
+  for other in group[1..] { candidate.add(other) }
+  candidate
 }
 
 // Returns none unless the group has a tile in this square.
-fn Draft.cells_in(self, square: Square) -> Mask? {
+fn Candidate.cells_in(self, square: Square) -> Mask? {
   layers = @largest.squares.get(square) else return @rest.get(square)
   cells_of(layers).union(@rest.get(square) else Mask.empty())
 }
 
 // Either may be far larger than the other, so they're compared by going through the smaller.
-fn Draft.is_smaller_than(self, other: Footprint) -> Bool {
+fn Candidate.is_smaller_than(self, other: Footprint) -> Bool {
   @largest.squares.size + @rest.size < other.squares.size
 }
 
-fn Draft.tally_with(self, other: Footprint) -> Tally {
+fn Candidate.tally_with(self, other: Footprint) -> Tally {
   squares = if @is_smaller_than(other) {
     @largest.squares.keys() + @rest.keys().filter(square => not @largest.squares.has(square))
   } else {
@@ -257,7 +258,7 @@ fn Draft.tally_with(self, other: Footprint) -> Tally {
   tally
 }
 
-fn Draft.add(edit self, other: Frozen<Footprint>) {
+fn Candidate.add(edit self, other: Frozen<Footprint>) {
   @tally = @tally_with(other)
   @patches.extend(other.patches)
   is_largest = other.squares.size > @largest.squares.size
@@ -268,13 +269,13 @@ fn Draft.add(edit self, other: Frozen<Footprint>) {
   }
 }
 
-fn Draft.is_improved_by(self, other: Footprint, terms: Terms) -> Bool {
+fn Candidate.is_improved_by(self, other: Footprint, terms: Terms) -> Bool {
   if not @tally.could_fit(other, @tally.cell_count + other.cell_count, terms) { return false }
   tally = @tally_with(other)
   tally.is_worthwhile(terms) and tally.worth(terms) >= @tally.worth(terms)
 }
 
-fn Draft.overlaps(self, other: Footprint) -> Bool {
+fn Candidate.overlaps(self, other: Footprint) -> Bool {
   if @tally.bounds.overlap(other.bounds) is none { return false }
 
   if @is_smaller_than(other) {
@@ -285,7 +286,7 @@ fn Draft.overlaps(self, other: Footprint) -> Bool {
   }
 }
 
-fn Draft.overlaps_in(self, square: Square, other: Footprint) -> Bool {
+fn Candidate.overlaps_in(self, square: Square, other: Footprint) -> Bool {
   @cells_in(square) is some(cells)
     and other.squares.get(square) is some(layers)
     and cells.overlaps(cells_of(layers))

@@ -8,7 +8,7 @@ import ./mask { Mask }
 
 pub type Sketch {
   pub readonly footprints: List<Frozen<Footprint>>,  // oldest first
-  // Where a join would have hidden a newer value, by the first patch of the footprint that has it.
+  // Where a join would have hidden a newer value, by the id of the footprint that has it.
   obstacles: Map<PatchId, Square> = Map(),
 }
 
@@ -24,27 +24,28 @@ pub fn Sketch.is_known_to_hide(self, group: [Frozen<Footprint>]) -> Bool {
   top = group.max_by(member => member.newest) else panic("a group has members")
   @footprints.any(lower => {
     lower.newest < top.newest
-      and @obstacles.get(lower.patches[0]) is some(square)
+      and @obstacles.get(lower.id()) is some(square)
       and hides_in(square, group, lower)
   })
 }
 
-// Joins the footprints that hold these patches. Returns false if that would hide a newer value.
+// Joins some footprints, given all of their patches. Returns false if that would hide a newer
+// value.
 pub fn Sketch.join(edit self, patches: Set<PatchId>) -> Bool {
-  var group = @footprints.filter(each => patches.has(each.patches[0]))
+  var group = @footprints.filter(each => patches.has(each.id()))
   if @is_known_to_hide(group) { return false }
 
   at = group.find_max_by(member => member.squares.size) else panic("a group has members")
   var largest = group.remove(at)
   rest = if group.size == 1 { group[0] } else { Frozen.of(merge(group)) }
   for lower in @footprints {
-    if patches.has(lower.patches[0]) { continue }
-    @obstacles[lower.patches[0]] = hidden_square(largest, rest, lower) else continue
+    if patches.has(lower.id()) { continue }
+    @obstacles[lower.id()] = hidden_square(largest, rest, lower) else continue
     return false
   }
 
   // The largest is only copied the first time, while the Pile still shares it.
-  @footprints.retain(each => not patches.has(each.patches[0]))
+  @footprints.retain(each => not patches.has(each.id()))
   largest.edit_value(joined => joined.absorb(rest))
   @footprints.insert(@footprints.partition_point(each => each.newest < largest.newest), largest)
   true
