@@ -235,25 +235,39 @@ fn Candidate.cells_in(self, square: Square) -> Mask? {
   cells_of(layers).union(@rest.get(square) else Mask.empty())
 }
 
-// Either may be far larger than the other, so they're compared by going through the smaller.
-fn Candidate.is_smaller_than(self, other: Footprint) -> Bool {
-  @largest.squares.size + @rest.size < other.squares.size
+// Goes through the squares where both have a tile, until `test` accepts the cells that both have in
+// one. Either may be far larger than the other, so this follows the tiles of the smaller.
+fn Candidate.any_shared_square(self, other: Footprint, test: fn(Mask) -> Bool) -> Bool {
+  if @largest.squares.size + @rest.size >= other.squares.size {
+    return other.squares.any(
+      (square, _) => @shared_cells(square, other) is some(both) and test(both)
+    )
+  }
+
+  @largest.squares.any((square, _) => @shared_cells(square, other) is some(both) and test(both))
+    or @rest.any((square, _) => {
+      not @largest.squares.has(square) and @shared_cells(square, other) is some(both) and test(both)
+    })
+}
+
+// Returns none unless both have a tile in this square.
+fn Candidate.shared_cells(self, square: Square, other: Footprint) -> Mask? {
+  cells = try @cells_in(square)
+  cells.intersection(cells_of(try other.squares.get(square)))
+}
+
+fn Candidate.overlaps(self, other: Footprint) -> Bool {
+  @tally.bounds.overlap(other.bounds) is not none
+    and @any_shared_square(other, both => not both.is_empty())
 }
 
 fn Candidate.tally_with(self, other: Footprint) -> Tally {
-  squares = if @is_smaller_than(other) {
-    @largest.squares.keys() + @rest.keys().filter(square => not @largest.squares.has(square))
-  } else {
-    other.squares.keys()
-  }
-
   var tally = @tally.beside(other)
-  for square in squares {
-    cells = @cells_in(square) else continue
-    layers = other.squares.get(square) else continue
-    tally.cell_count -= cells.intersection(cells_of(layers)).count()
+  _ = @any_shared_square(other, both => {
+    tally.cell_count -= both.count()
     tally.reads_saved += 1
-  }
+    false  // Every square has to be counted.
+  })
 
   tally
 }
@@ -273,21 +287,4 @@ fn Candidate.is_improved_by(self, other: Footprint, terms: Terms) -> Bool {
   if not @tally.could_fit(other, @tally.cell_count + other.cell_count, terms) { return false }
   tally = @tally_with(other)
   tally.is_worthwhile(terms) and tally.worth(terms) >= @tally.worth(terms)
-}
-
-fn Candidate.overlaps(self, other: Footprint) -> Bool {
-  if @tally.bounds.overlap(other.bounds) is none { return false }
-
-  if @is_smaller_than(other) {
-    @largest.squares.any((square, _) => @overlaps_in(square, other))
-      or @rest.any((square, _) => @overlaps_in(square, other))
-  } else {
-    other.squares.any((square, _) => @overlaps_in(square, other))
-  }
-}
-
-fn Candidate.overlaps_in(self, square: Square, other: Footprint) -> Bool {
-  @cells_in(square) is some(cells)
-    and other.squares.get(square) is some(layers)
-    and cells.overlaps(cells_of(layers))
 }
