@@ -1,5 +1,14 @@
-// Picks the groups of patches that are worth joining. It only proposes them, and the Pile decides
-// whether they're allowed, so a mistake here can miss a join but can't break a rule.
+// Picks the groups of patches that are worth joining. It tries them out in a Sketch, and the Pile
+// then decides whether they're allowed. So a mistake here can't break a rule. But it can miss a
+// join, and if it proposes one that the Pile refuses, the whole consolidation fails with that
+// refusal.
+//
+// Three memories save going through the same tiles for each seed. They only rule out groups that
+// would have been turned down anyway.
+// - CountedAreas rules out a nested group that's too sparse, and lasts for the whole consolidation.
+// - EarlierRuns rules out a run that isn't worthwhile, and lasts for one pass over the seeds.
+// - The Sketch's `obstacles` rule out a group that hides a newer value. They last as long as it
+//   does, and are checked each time they're used.
 import ./footprint { Footprint, joined_kind, slot_count }
 import ./grid { Area, Square }
 import ./layers { PatchId, cells_of }
@@ -37,7 +46,7 @@ pub fn consolidate(edit pile: Pile, read_cost: ReadCost) {
 data Terms { limit: PaddingLimit, read_cost: ReadCost, total_cells: Int }
 
 fn choose_groups(take sketch: Sketch, terms: Terms) -> List<List<PatchId>> {
-  var counted = CountedAreas()
+  var counted = CountedAreas {}
   loop {
     size_before = sketch.footprints.size
     for strategy in Strategy.all { try_each_seed(edit sketch, strategy, terms, edit counted) }
@@ -51,7 +60,7 @@ fn try_each_seed(
   terms: Terms,
   edit counted: CountedAreas,
 ) {
-  var at = 0, earlier = EarlierRuns()
+  var at = 0, earlier = EarlierRuns {}
   while at < sketch.footprints.size {
     seed = sketch.footprints[at]
     proposal = match strategy {
@@ -66,8 +75,28 @@ fn try_each_seed(
   }
 }
 
-// How many cells the patches inside an area had between them. No join can add to that.
-type CountedAreas = Map<Area, Int>
+// The most cells that the patches inside an area have between them. A join is only inside an area
+// if its members were, and it adds no cell, so a count stays true whatever is joined later.
+type CountedAreas { most_cells: Map<Area, Int> = Map() }
+
+// A group that's turned down leaves two counts. Its own rectangle's is exact, but only serves seeds
+// with just that rectangle. Surveys of one plot may differ a little in their rectangles, but mostly
+// not in their squares, so those are counted too. That count can't serve alone, since it may take
+// in enough of the neighbors' cells to rule nothing out.
+fn CountedAreas.remember(edit self, group: Tally, sketch: Sketch) {
+  @most_cells[group.bounds] = group.cell_count
+  widened = group.bounds.whole_squares()
+  if not @most_cells.has(widened) {
+    @most_cells[widened] = Candidate.of(sketch.inside(widened)).tally.cell_count
+  }
+}
+
+// Says that the patches inside the seed's rectangle are known to leave too much of it empty.
+fn CountedAreas.rules_out(self, seed: Footprint, limit: PaddingLimit) -> Bool {
+  [seed.bounds, seed.bounds.whole_squares()].any(area => {
+    @most_cells.get(area) is some(most) and not is_within_limit(seed.slot_count(), most, limit)
+  })
+}
 
 fn nested_group(
   seed: Footprint,
@@ -75,14 +104,7 @@ fn nested_group(
   terms: Terms,
   edit counted: CountedAreas,
 ) -> List<PatchId>? {
-  if seed.kind is :scattered { return none }
-
-  // Surveys of one plot may differ a little in their rectangles, but mostly not in their squares.
-  widened = seed.bounds.whole_squares()
-  for area in [seed.bounds, widened] {
-    most_cells = counted.get(area) else continue
-    if not is_within_limit(seed.slot_count(), most_cells, terms.limit) { return none }
-  }
+  if seed.kind is :scattered or counted.rules_out(seed, terms.limit) { return none }
 
   group = sketch.inside(seed.bounds)
   if group.size < 2 or sketch.is_known_to_hide(group) { return none }
@@ -90,11 +112,7 @@ fn nested_group(
   candidate = Candidate.of(group)
   if candidate.tally.is_worthwhile(terms) { return candidate.patches }
 
-  counted[seed.bounds] = candidate.tally.cell_count
-  if not counted.has(widened) {
-    counted[widened] = Candidate.of(sketch.inside(widened)).tally.cell_count
-  }
-
+  counted.remember(candidate.tally, sketch)
   none
 }
 
@@ -115,9 +133,22 @@ fn fitting_group(
   if candidate.tally.is_worthwhile(terms) { candidate.patches } else { none }
 }
 
-// For each patch, the latest run that was tallied as far as that patch. Seeds are taken oldest
-// first, so a later seed's run to the same patch has no more cells, and saves no more reads.
-type EarlierRuns = Map<PatchId, Tally>
+// By a footprint's id, the latest run that was tallied as far as that footprint. Seeds are taken
+// oldest first, so a later seed's run to the same one has no more cells, and saves no more reads.
+//
+// That's still so after a run is joined, since the join takes its seed's position, and so ends no
+// later run. It isn't so in the next pass, which starts again from the oldest seed.
+type EarlierRuns { ending_at: Map<PatchId, Tally> = Map() }
+
+fn EarlierRuns.remember(edit self, last: Footprint, run: Tally) { @ending_at[last.id()] = run }
+
+// Says that this run wouldn't be worthwhile, even with all the cells and savings of the earlier
+// one.
+fn EarlierRuns.rules_out(self, last: Footprint, run: Tally, terms: Terms) -> Bool {
+  most = @ending_at.get(last.id()) else return false
+  at_best = Tally { ..run, cell_count: most.cell_count, reads_saved: most.reads_saved }
+  not at_best.is_worthwhile(terms)
+}
 
 fn best_run(
   seed: Frozen<Footprint>,
@@ -128,7 +159,7 @@ fn best_run(
   var candidate = Candidate(seed), best_worth = i128(0), best_size: Size? = none
   for other in newer[..hopeful_count(seed, newer, terms, earlier)] {
     candidate.add(other)
-    earlier[other.id()] = candidate.tally
+    earlier.remember(other, candidate.tally)
     if candidate.tally.is_worthwhile(terms) and candidate.tally.worth(terms) >= best_worth {
       best_worth = candidate.tally.worth(terms)
       best_size = candidate.patches.size
@@ -150,12 +181,7 @@ fn hopeful_count(
   for at, other in newer {
     if not tally.could_fit(other, terms.total_cells, terms) { break }
     tally = tally.beside(other)
-    if earlier.get(other.id()) is some(most) {
-      at_best = Tally { ..tally, cell_count: most.cell_count, reads_saved: most.reads_saved }
-      if not at_best.is_worthwhile(terms) { continue }
-    }
-
-    count = at + 1
+    if not earlier.rules_out(other, tally, terms) { count = at + 1 }
   }
 
   count

@@ -203,9 +203,9 @@ test "what's remembered of earlier runs never changes a seed's best run" (
 ) {
   stored = strips_of(drawn)
   terms = Terms { limit, read_cost: each(0, 4, 1024), total_cells: 64 }
-  var earlier = EarlierRuns()
+  var earlier = EarlierRuns {}
   for at, seed in stored {
-    var nothing = EarlierRuns()
+    var nothing = EarlierRuns {}
     expect best_run(seed, stored[at + 1..], terms, edit earlier)
       == best_run(seed, stored[at + 1..], terms, edit nothing)
   }

@@ -1,6 +1,9 @@
 // The planner's own copy of a pile, in which it tries out joins. A Pile goes through all the tiles
 // of a group, whether it allows the join or not. A sketch doesn't go through those of the largest
 // member, and remembers where it had to refuse.
+//
+// It has to refuse whatever a Pile would for hiding a newer value. The two check that with their
+// own code, so that a slip here is caught by the Pile.
 import ./footprint { Footprint, merge }
 import ./grid { Area, Square }
 import ./layers { PatchId }
@@ -8,7 +11,8 @@ import ./mask { Mask }
 
 pub type Sketch {
   pub readonly footprints: List<Frozen<Footprint>>,  // oldest first
-  // Where a join would have hidden a newer value, by the id of the footprint that has it.
+  // Where a join would have hidden a newer value, by the id of the footprint that has it. This
+  // only says where to look first, so an entry that a later join has made stale does no harm.
   obstacles: Map<PatchId, Square> = Map(),
 }
 
