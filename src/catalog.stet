@@ -299,8 +299,8 @@ pub fn Catalog.patches_as_of(self, day: time.Date) -> List<Patch> {
   }
 
   @patches.flat_map(listed => {
-    if listed.newest.date <= day { return [listed] }
-    @originals_in(listed).filter(original => original.oldest.date <= day)
+    if listed.newest.counts_as_of(day) { return [listed] }
+    @originals_in(listed).filter(original => original.oldest.counts_as_of(day))
   })
 }
 

@@ -92,6 +92,13 @@ pub fn Square.area(self) -> Area {
   Area { left: @x(0), top: @y(0), right: @x(spot_count - 1), bottom: @y(spot_count - 1) }
 }
 
+// These say that the area has a cell in this row or column of squares.
+pub fn Area.meets_band(self, band: SquareIndex) -> Bool { @top / side <= band <= @bottom / side }
+
+pub fn Area.meets_column(self, column: SquareIndex) -> Bool {
+  @left / side <= column <= @right / side
+}
+
 // Returns the smallest area around this one that's made of whole squares.
 pub fn Area.whole_squares(self) -> Area {
   Square.holding(@left, @top).area().around(Square.holding(@right, @bottom).area())

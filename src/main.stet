@@ -9,7 +9,7 @@ import ./grid { Area, Cell, Extent }
 import ./joining { is_padded_within }
 import ./layers { PatchId }
 import ./map_text { Format }
-import ./old_joins
+import ./past
 import ./patch_reader { Damaged }
 import ./pile { PaddingLimit, Pile }
 import ./planner { ReadCost }
@@ -207,15 +207,18 @@ fn read_area(map: Path, options: Read) {
   claim before Scan.new(_, _, area, as_of) {
     if as_of is some(day) {
       last store.load_catalog(_) returned current
-        and old_joins.check_past(_, current, area, day) returned _
+        and past.check_old_joins(_, current, area, day) returned _
     }
   }
 
   folder = store.open(map, :to_read)
   store.view(folder, current => {
     area = chosen_area(options, current.area())
-    if options.as_of is some(day) { old_joins.check_past(folder.patches, current, area, day) }
-    patches = if options.as_of is some(day) { current.patches_as_of(day) } else { current.patches }
+    patches = match options.as_of {
+      none => current.patches
+      some(day) => past.choose_patches(folder.patches, current, area, day)
+    }
+
     var tiles = Scan(folder.patches, patches, area, options.as_of)
     io.with_stdout(out => map_text.print(edit tiles, area, options.format, out))
     if options.stats { io.print_error(report.read_stats(tiles)) }

@@ -99,9 +99,7 @@ fn add_pages(edit found: List<PendingPage>, source: Size, entries: [BandEntry], 
   }
 
   for entry in entries {
-    if area.top / side <= entry.band <= area.bottom / side {
-      found.push(PendingPage { source, entry })
-    }
+    if area.meets_band(entry.band) { found.push(PendingPage { source, entry }) }
   }
 }
 
@@ -198,9 +196,7 @@ fn add_tiles(edit found: List<PendingTile>, source: Size, take all: List<ListedT
   }
 
   for listed in take all {
-    if area.left / side <= listed.square.column <= area.right / side {
-      found.push(PendingTile { source, listed })
-    }
+    if area.meets_column(listed.square.column) { found.push(PendingTile { source, listed }) }
   }
 }
 

@@ -1,9 +1,11 @@
+// Chooses the patches for a read as of a day, or refuses it.
+//
 // A version from before `withdraw` kept no files of the surveys that it joined. So wherever such a
 // join has a value from after some day, the one that showed on that day may be gone.
 import io
 import time
 import ./catalog { Catalog }
-import ./grid { Area, side }
+import ./grid { Area }
 import ./layers { PatchId }
 import ./mask { Mask }
 import ./patch { Patch }
@@ -17,8 +19,18 @@ pub PastIsGone is Shown {
   }
 }
 
+pub fn choose_patches(
+  folder: io.Folder,
+  current: Catalog,
+  area: Area,
+  day: time.Date,
+) -> List<Patch> {
+  check_old_joins(folder, current, area, day)
+  current.patches_as_of(day)
+}
+
 // Fails for the lowest old join that has a value from after the day in this area.
-pub fn check_past(folder: io.Folder, current: Catalog, area: Area, day: time.Date) {
+fn check_old_joins(folder: io.Folder, current: Catalog, area: Area, day: time.Date) {
   old_joins = current.standing().map(kept => kept.patch).filter(each => not each.is_survey())
   var reader = Reader(folder)
   for joined in old_joins.sorted_by(each => each.id) {
@@ -28,14 +40,14 @@ pub fn check_past(folder: io.Folder, current: Catalog, area: Area, day: time.Dat
 
 // Reads the patch's pages for the area, and none of its tiles.
 fn has_later_value(edit reader: Reader, joined: Patch, area: Area, day: time.Date) -> Bool {
-  if joined.newest.date <= day or joined.bounds.overlap(area) is none { return false }
+  if joined.newest.counts_as_of(day) or joined.bounds.overlap(area) is none { return false }
 
   for entry in reader.bands(joined) {
-    if entry.band < area.top / side or entry.band > area.bottom / side { continue }
+    if not area.meets_band(entry.band) { continue }
     for listed in reader.list_tiles(joined, entry) {
       wanted = Mask.of_area(listed.square, area)
-      if listed.layers.any(layer => layer.stamp.date > day and layer.cells.overlaps(wanted)) {
-        return true
+      for layer in listed.layers {
+        if not layer.stamp.counts_as_of(day) and layer.cells.overlaps(wanted) { return true }
       }
     }
   }
