@@ -30,8 +30,6 @@ pub Area is Shown {
   fn text(self) -> Text { "{@left},{@top} to {@right},{@bottom}" }
 }
 
-pub const everywhere = Area { left: 0, top: 0, right: max_extent - 1, bottom: max_extent - 1 }
-
 pub fn Area.of_cell(x: Coordinate, y: Coordinate) -> Area {
   Area { left: x, top: y, right: x, bottom: y }
 }

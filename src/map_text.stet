@@ -69,13 +69,15 @@ fn Printer.print_empty_rows(edit self, end: Int, out: fn([u8]) fails io.Error) {
 const unsurveyed = ".".pad_start(17)
 const cover_texts = List.filled_by(10_001, hundredths => cover.text(Cover(hundredths)))
 
+// These are padded when the program is built, or a read would allocate a text for each cell.
+const padded_cover_texts = cover_texts.map(text => text.pad_start(6))
+
 fn Printer.print_grid_row(edit self, row: [Entry], out: fn([u8]) fails io.Error) {
   var x: Int = @area.left, word = ""
   for entry in row {
     for _ in x..entry.x { out(unsurveyed) }
-    percent = cover_texts[entry.cover]
     word.clear()
-    word.add("{"      "[percent.size..]}{percent}@{@date_text(entry.date)}")
+    word.add("{padded_cover_texts[entry.cover]}@{@date_text(entry.date)}")
     out(word)
     x = entry.x + 1
   }

@@ -265,14 +265,14 @@ fn Scan.read_square(edit self) -> Tile {
   }
 
   square = @tiles[0].listed.square
-  pile = take_square(edit @tiles, square)
+  taken = take_square(edit @tiles, square)
   wanted = Mask.of_area(square, @area)
-  var counted = pile.flat_map(pending => pending.listed.layers)
+  var counted = taken.flat_map(pending => pending.listed.layers)
   counted.retain(layer => layer.stamp.counts_as_of(@as_of))
   shown = uncover(counted, wanted)
   needed = tiles_to_open(shown)
   var opened = Map<PatchId, Covers>()
-  for pending in pile {
+  for pending in taken {
     invariant every id, covers in opened, spot: Spot { was_read(id, square, spot, covers[spot]) }
 
     source = @patches[pending.source]
@@ -302,15 +302,15 @@ fn take_square(edit tiles: Deque<PendingTile>, square: Square) -> List<PendingTi
   )
   claim is_in_order(tiles.items())
 
-  var pile = List<PendingTile>()
+  var taken = List<PendingTile>()
   while tiles.first() is some(pending) and pending.listed.square == square {
-    invariant identical(pile + tiles.items(), (old tiles).items())
+    invariant identical(taken + tiles.items(), (old tiles).items())
 
-    pile.push(tiles.pop_front() else panic("there's a first tile"))
+    taken.push(tiles.pop_front() else panic("there's a first tile"))
   }
 
-  proof filters_a_run(pile, tiles.items(), square)
-  pile
+  proof filters_a_run(taken, tiles.items(), square)
+  taken
 }
 
 proof fn filters_a_run(run: [PendingTile], rest: [PendingTile], square: Square) {
