@@ -33,6 +33,10 @@ pub spec fn none_newer(layers: [Layer], spot: Spot, stamp: Stamp) -> Bool {
   }
 }
 
+pub spec fn is_newest(layers: [Layer], layer: Layer, spot: Spot) -> Bool {
+  layer.cells.has(spot) and none_newer(layers, spot, layer.stamp)
+}
+
 // Says that the survey has the cell, in the layer's patch.
 pub spec fn comes_from(layers: [Layer], spot: Spot, shown: Layer) -> Bool {
   any layer in layers {

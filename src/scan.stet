@@ -3,11 +3,11 @@ import io
 import time
 import ./cover { Cover }
 import ./grid { Area, Spot, Square, SquareIndex, side }
-import ./layers { Layer, PatchId, comes_from, is_surveyed, none_newer, uncover }
+import ./layers { Layer, PatchId, comes_from, is_newest, is_surveyed, none_newer, uncover }
 import ./mask { Mask }
 import ./patch { BandEntry, Patch }
 import ./patch_reader { ListedTile, Reader, is_from }
-import ./tile { Covers, Tile, assemble, is_newest, tiles_to_open }
+import ./tile { Covers, Tile, assemble, tiles_to_open }
 
 pub type Scan {
   reader: Reader,

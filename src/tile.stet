@@ -1,7 +1,7 @@
 // The surveyed cells of one square, and how several patches' tiles add up to what the map shows.
 import ./cover { Cover }
 import ./grid { Spot, Square, spot_count }
-import ./layers { Layer, PatchId, Stamp, is_flat, is_surveyed, none_newer, uncover }
+import ./layers { Layer, PatchId, Stamp, is_flat, is_surveyed }
 import ./mask { Mask }
 
 // The value of each cell in a square, which is none unless it was surveyed.
@@ -73,40 +73,6 @@ fn copy_cells(cells: Mask, source: Covers, edit covers: Covers) {
   }
 }
 
-pub spec fn stored_cover(opened: Map<PatchId, Covers>, patch: PatchId, spot: Spot) -> Cover? {
+spec fn stored_cover(opened: Map<PatchId, Covers>, patch: PatchId, spot: Spot) -> Cover? {
   if opened.get(patch) is some(covers) { covers[spot] } else { none }
-}
-
-pub spec fn is_newest(layers: [Layer], layer: Layer, spot: Spot) -> Bool {
-  layer.cells.has(spot) and none_newer(layers, spot, layer.stamp)
-}
-
-// A cell has the value and the date of its newest survey, and no reading at all if it has none.
-pub proof fn shows_the_newest(
-  square: Square,
-  layers: [Layer],
-  wanted: Mask,
-  opened: Map<PatchId, Covers>,
-  spot: Spot,
-) {
-  require wanted.has(spot)
-  claim if assemble(square, uncover(layers, wanted), opened).reading(spot) returns found {
-    match found {
-      none => not is_surveyed(layers, spot)
-      some(reading) => any layer in layers {
-        is_newest(layers, layer, spot)
-          and reading.stamp == layer.stamp
-          and reading.cover == stored_cover(opened, layer.patch, spot)
-      }
-    }
-  }
-}
-
-// A tile is only opened if it has the newest survey of a wanted cell.
-pub proof fn buried_tiles_stay_shut(layers: [Layer], wanted: Mask, patch: PatchId) {
-  claim if tiles_to_open(uncover(layers, wanted)).has(patch) {
-    any layer in layers, spot: Spot {
-      layer.patch == patch and wanted.has(spot) and is_newest(layers, layer, spot)
-    }
-  }
 }

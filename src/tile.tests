@@ -1,3 +1,4 @@
+import ./layers { uncover }
 import ./samples { covers_of, june, layer_of }
 
 const corner = Square { band: 0, column: 0 }
