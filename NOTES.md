@@ -26,9 +26,7 @@ None.
 ## Other rules
 
 ### Submitting
-- A value is percent cover, from 0 to 100, with up to two decimal places.
-- A map's size is fixed by `init`, at up to 1,000,000,000 cells on a side. A survey or a read that goes
-  outside it is refused.
+- A survey or a read that goes outside the map is refused.
 - A survey is refused for a bad cover, a ragged row, a cell given twice, lines that end in CR alone, or
   no values at all. Blank lines and a scattered survey's heading of `x,y,cover` are skipped.
 - A dense survey's values are placed by counting, so it's refused if tabs mark off an empty cell before a
@@ -95,6 +93,3 @@ None.
 - A catalog from another history of the map needn't be recognized. Files are only compared by number, so
   a change under such a catalog may remove a survey.
 - A submission opens the map's folder before it reads its input, and keeps to that one.
-- The map may be named by a link, but a link inside its folder isn't followed, and gives exit 3.
-- A change exits with 3 if another catalog was copied over the map's while it worked. One that lands just
-  as the change saves its own isn't noticed, so move a folder into place rather than copy it.
