@@ -111,8 +111,8 @@ A survey's number is the patch number that its submission printed.
   holds one is taken apart, and its other surveys are listed again, to be joined afresh.
 - `reinstate MAP N…` brings each back as its own patch, with its old number, date and place.
 
-Both change all the named surveys or none. They first read each patch that would come back in full, and
-if one is damaged or missing, they name it and exit with 3. Restore that file from a backup, or withdraw
+Both change all the named surveys or none. Each patch that would come back is read in full first, and if
+one is damaged or missing, they name it and exit with 3. Restore that file from a backup, or withdraw
 that survey too.
 
 A survey can be withdrawn even if its file or its joined patch is damaged or missing. If it's the
@@ -206,29 +206,34 @@ the joins from before `withdraw` have been checked. What that check finds is onl
 all this adds up to the map of that day.
 
 **Joins.** Given the patches' indexes, it's proved that a join's plan changes no cell's newest survey,
-whatever is submitted later. It covers no newer value outside its group and keeps to the padding limit,
-and a group of known patches is refused for nothing else. The new file is checked against the plan and
-its members on every join, and it's proved that no member is replaced until that check has passed.
-Loading the indexes, that a good file passes, and which groups consolidation picks are only tested.
+whatever is submitted later. The plan covers no newer value outside its group and keeps to the padding
+limit, and only those two rules can refuse a plan for two or more listed patches. The new file is
+checked against the plan and its members on every join, and it's proved that no member is replaced until
+that check has passed. Loading the indexes, that a good file passes, and which groups consolidation
+picks are only tested.
 
-**Submissions.** It's proved that a survey from before 1900 or outside the map is never stored, and that
-a submission only succeeds after saving a catalog with the new patch and all the old ones. An accepted
-dense survey fills just the rectangle from `--at` to any `--to`. Each of its tiles has its date and each
-value in its own cell, and a dot or padding never becomes a value. That the covers are the file's, that
-a good file is accepted and that every tile is written are only tested, as is reading a scattered survey.
+**Submissions.** It's proved that no survey is stored if it's dated before 1900 or its rectangle goes
+outside the map, and that a submission only succeeds after saving a catalog with the new patch and all
+the old ones. An accepted dense survey fills just the rectangle from `--at` to any `--to`. Each of its
+tiles has its date and each value in its own cell, and a dot or padding never becomes a value. That the
+covers are the file's, that a good file is accepted and that every tile is written are only tested, as
+is reading a scattered survey.
 
-**Withdrawals.** It's proved that `withdraw` and `reinstate` only succeed after saving a catalog with the
-named surveys off the map, or back on it. The catalog's step for each moves no other survey, and changes
-nothing if it refuses. No join brings a withdrawn survey back. That those steps are given just the
-surveys you named is only tested, as are what the cells then show, the messages and what `surveys` lists.
+**Withdrawals.** These proofs are about the catalog's record of which patch holds each survey.
+`withdraw` and `reinstate` only succeed after saving a catalog with the named surveys off the map, or
+back on it. The catalog's step for each leaves every other survey on or off the map as it was, and
+changes nothing if it refuses. No join brings a withdrawn survey back. That those steps are given just
+the surveys you named is only tested, as are what the cells then show, the messages and what `surveys`
+lists.
 
 **Keeping surveys.** It's proved that no change drops a survey from the catalog or reuses a kept patch's
 number. A patch is read in full before it's listed again, and so are the surveys inside a joined patch
 before it's joined again. A `.patch` is only removed after saving a catalog that no longer needs it, and
 a `.draft` only becomes one after its catalog is saved. A catalog is refused if a later `.patch` or
-`.revision` was found. Finding those files is only tested, and so is that a change's own new file
-survives, that `init` never overwrites a map, and that a command keeps to one map. Each block that's read
-is checked against its checksum.
+`.revision` was found. Finding those files is only tested, and so is that the catalog's file holds what
+was saved, that a patch's dates there are its surveys', that a change's own new file survives, that
+`init` never overwrites a map, and that a command keeps to one map. Each block that's read is checked
+against its checksum.
 
 **The tests** compare the whole program with a plain model, on generated histories of surveys, joins and
 withdrawals, and the planner with a plain one. Simulations try kills, power cuts, failing and full disks,
